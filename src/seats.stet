@@ -23,6 +23,13 @@ pub data Share { votes: Votes, seats: Size = 0, is_tied: Bool = false }
 // The quotient that would win this list one more seat.
 pub fn Share.next(self) -> Quotient { Quotient { votes: @votes, divisor: @seats + 1 } }
 
+// The quotient that won this list its last seat.
+pub fn Share.last(self) -> Quotient {
+  require @seats > 0
+
+  Quotient { votes: @votes, divisor: @seats }
+}
+
 // `shares` are in the order of the lists. The tied lists compete for `tied_seats`.
 pub data Sharing { shares: List<Share>, tied_seats: Size = 0 }
 

@@ -1,0 +1,83 @@
+// The steps that prove `safe_seats_stay`.
+part of outlook
+
+proof fn margins_hold(before: Sharing, after: Sharing, seats: Int, unsettled: Int) {
+  require before.shares.size == after.shares.size and is_fair(after, seats)
+  require before.shares.sum(share => share.seats) == seats
+  require every i in 0..before.shares.size {
+    before.shares[i].votes <= after.shares[i].votes <= before.shares[i].votes + unsettled
+  }
+
+  require every i in 0..before.shares.size {
+    every j in 0..before.shares.size {
+      holds_off(before.shares[i], before.shares[j])
+        and (i == j
+          or before.shares[i].seats == 0
+          or (before.shares[j].votes + unsettled) * before.shares[i].seats
+            < before.shares[i].votes * (before.shares[j].seats + 1))
+    }
+  }
+
+  claim after.tied_seats == 0
+  claim every i in 0..before.shares.size { after.shares[i].seats == before.shares[i].seats }
+
+  only_one_is_fair(before.shares, after, seats)
+}
+
+// If the seats in `held` still hold off every rival under the votes in `fair`, they're its seats.
+proof fn only_one_is_fair(held: [Share], fair: Sharing, seats: Int) {
+  require held.size == fair.shares.size and is_fair(fair, seats)
+  require held.sum(share => share.seats) == seats
+  require every i in 0..held.size {
+    every j in 0..held.size {
+      holds_off(
+        Share { ..fair.shares[i], seats: held[i].seats },
+        Share { ..fair.shares[j], seats: held[j].seats },
+      )
+    }
+  }
+
+  claim fair.tied_seats == 0
+  claim every list in 0..held.size { fair.shares[list].seats == held[list].seats }
+
+  if range_list(0, held.size).first_where(i => fair.shares[i].seats < held[i].seats)
+      is some(loser) {
+    // A list that gained, or is tied for a gain, would have had to reach the loser's seat.
+    prove every j in 0..held.size {
+      fair.shares[j].seats + Int(fair.shares[j].is_tied) <= held[j].seats
+    } by {
+      cannot_pass(fair.shares[j], held[j].seats, fair.shares[loser], held[loser].seats)
+    }
+
+    totals_in_order(fair.shares, held)
+  } else {
+    totals_at_least(fair.shares, held)
+  }
+}
+
+proof fn cannot_pass(rival: Share, rival_held: Size, loser: Share, loser_held: Size) {
+  require loser.seats < loser_held
+  require holds_off(Share { ..loser, seats: loser_held }, Share { ..rival, seats: rival_held })
+  require holds_off(rival, loser) and (not rival.is_tied or is_as_close(rival, loser))
+
+  claim rival.seats + Int(rival.is_tied) <= rival_held
+}
+
+proof fn totals_in_order(a: [Share], b: [Share]) {
+  require a.size == b.size
+  require every i in 0..a.size { a[i].seats + Int(a[i].is_tied) <= b[i].seats }
+
+  claim a.sum(share => share.seats) + a.count(share => share.is_tied) <= b.sum(share => share.seats)
+  claim every i in 0..a.size {
+    a.sum(share => share.seats) + b[i].seats - a[i].seats <= b.sum(share => share.seats)
+  }
+}
+
+proof fn totals_at_least(a: [Share], b: [Share]) {
+  require a.size == b.size and every i in 0..a.size { a[i].seats >= b[i].seats }
+
+  claim a.sum(share => share.seats) >= b.sum(share => share.seats)
+  claim every i in 0..a.size {
+    a.sum(share => share.seats) - a[i].seats + b[i].seats >= b.sum(share => share.seats)
+  }
+}
