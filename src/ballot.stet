@@ -1,0 +1,91 @@
+// One paper ballot, and the entries that have been keyed for it.
+
+// Ballots and lists are numbered from 1, as they are on paper.
+pub type Number = Size where it >= 1
+
+pub type Mark = vote(Number) | invalid | doubtful
+
+// Who looks at a ballot, in order. Only a disagreement is rechecked, and only a doubtful ballot
+// goes to the committee.
+pub type Step = first_pass | second_pass | recheck | committee
+
+pub type Standing = settled(Mark) | awaits(Step)
+
+pub data Ballot {
+  first_pass: Mark? = none,
+  second_pass: Mark? = none,
+  recheck: Mark? = none,
+  ruling: Mark? = none,
+}
+
+pub fn Ballot.entry(self, step: Step) -> Mark? {
+  match step {
+    :first_pass => @first_pass
+    :second_pass => @second_pass
+    :recheck => @recheck
+    :committee => @ruling
+  }
+}
+
+// Returns the ballot with that step's entry replaced, or erased if `mark` is none.
+pub fn Ballot.with_entry(self, step: Step, mark: Mark?) -> Ballot {
+  claim every other: Step {
+    result.entry(other) == if other == step { mark } else { @entry(other) }
+  }
+
+  match step {
+    :first_pass => Ballot { ..self, first_pass: mark }
+    :second_pass => Ballot { ..self, second_pass: mark }
+    :recheck => Ballot { ..self, recheck: mark }
+    :committee => Ballot { ..self, ruling: mark }
+  }
+}
+
+pub fn Ballot.standing(self) -> Standing {
+  // It counts only on the word of both passes, of a recheck after they differed, or of the
+  // committee, and a doubt is never an answer.
+  claim if result is :settled(mark) {
+    mark != :doubtful
+      and @first_pass is not none
+      and @second_pass is not none
+      and ((@first_pass == mark and @second_pass == mark)
+        or (@first_pass != @second_pass and @recheck == mark)
+        or @ruling == mark)
+  }
+
+  // Only the committee settles a ballot that the volunteers found doubtful.
+  claim if result is :settled(mark) and @finding() == :doubtful { @ruling == mark }
+
+  // Two passes that agree are enough, unless they agree on a doubt.
+  claim if @first_pass is some(mark) and @second_pass == mark and mark != :doubtful {
+    result == :settled(mark)
+  }
+
+  if @first_pass is none { return :awaits(:first_pass) }
+  if @second_pass is none { return :awaits(:second_pass) }
+  found = @finding() else return :awaits(:recheck)
+  if found != :doubtful { return :settled(found) }
+  if @ruling is some(mark) and mark != :doubtful { :settled(mark) } else { :awaits(:committee) }
+}
+
+// What the volunteers have made of it between them, if they've finished.
+fn Ballot.finding(self) -> Mark? {
+  if @is_disputed() { @recheck } else { @second_pass }
+}
+
+fn Ballot.is_disputed(self) -> Bool {
+  @first_pass is not none and @second_pass is not none and @first_pass != @second_pass
+}
+
+// Returns whether the ballot awaits this step, or has been through it.
+pub fn Ballot.has_reached(self, step: Step) -> Bool {
+  @entry(step) is not none or @standing() == :awaits(step)
+}
+
+// The last step that has an entry. Earlier entries can't change, since that one rests on them.
+pub fn Ballot.latest_step(self) -> Step? {
+  if @ruling is not none { return :committee }
+  if @recheck is not none { return :recheck }
+  if @second_pass is not none { return :second_pass }
+  if @first_pass is not none { :first_pass } else { none }
+}
