@@ -89,3 +89,7 @@ pub fn Ballot.latest_step(self) -> Step? {
   if @second_pass is not none { return :second_pass }
   if @first_pass is not none { :first_pass } else { none }
 }
+
+pub spec fn Ballot.is_vote_for(self, list: Int) -> Bool {
+  @standing() is :settled(:vote(number)) and number == list
+}

@@ -1,0 +1,28 @@
+// Counts for the other tests to start from.
+import ./ballot { Mark, Number, Step }
+import ./count { Action, BoxSize, Count, Election, Entry }
+import ./seats { Seats }
+
+pub fn election(box: BoxSize, seats: Seats) -> Election {
+  Election { title: "Harbor Works 2027", box, seats, lists: ["Shop Floor", "Office", "Drivers"] }
+}
+
+pub fn key(ballot: Number, step: Step, mark: Mark?) -> Action { :key(Entry { ballot, step, mark }) }
+
+// Returns a count in which both passes have agreed on these ballots. A digit is a vote, x is
+// invalid and d is doubtful.
+pub fn counted(marks: Str, seats: Seats) -> Count {
+  var count = Count.new(election(marks.size, seats))
+  for at, letter in marks.bytes {
+    mark: Mark = match letter {
+      'x' => :invalid
+      'd' => :doubtful
+      else => :vote(Int(letter - '0'))
+    }
+
+    count.apply(key(at + 1, :first_pass, mark))
+    count.apply(key(at + 1, :second_pass, mark))
+  }
+
+  count
+}
