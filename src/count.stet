@@ -1,6 +1,6 @@
 // The state of a count. It changes only by `Count.apply`, one action at a time.
 import ./ballot { Ballot, Mark, Number, Step }
-import ./seats { Seats, Votes, max_ballots }
+import ./seats { Seats, Sharing, Votes, max_ballots, share_seats }
 
 pub type BoxSize = Int where 1 <= it <= max_ballots
 pub type ListNames = List<Text> where it.size >= 1
@@ -11,7 +11,11 @@ pub data Election { title: Text, box: BoxSize, seats: Seats, lists: ListNames }
 // What was keyed for a ballot at one step. With no mark, it erases that step's entry.
 pub data Entry { ballot: Number, step: Step, mark: Mark? = none }
 
-pub type Action = key(Entry)
+pub type Action =
+  | key(Entry)
+  // The lists to which the committee gives the tied seats.
+  | decide_tie(List<Number>)
+  | declare_final(Moment)
 
 pub type Refusal =
   | no_such_ballot
@@ -19,12 +23,37 @@ pub type Refusal =
   | not_reached
   | has_later_entry(Step)
   | doubt_is_no_ruling
+  | ballots_unsettled
+  | no_tie
+  | wrong_winners
+  | tie_undecided
+  | already_final
 
-pub type Count { pub readonly election: Election, pub readonly ballots: List<Ballot> }
+pub type Count {
+  pub readonly election: Election,
+  pub readonly ballots: List<Ballot>,
+  // This is empty until the committee has decided a tie.
+  pub readonly tie_winners: List<Number> = [],
+  pub readonly final_at: Moment? = none,
+}
   claim @ballots.size == @election.box
+
+  // No result is final while a ballot is unsettled, and a final result never changes.
+  claim @final_at is none or every ballot in @ballots { ballot.standing() is :settled(_) }
+  claim every method { old @final_at is none or identical(self, old self) }
 
 // `votes` has the valid ballots for each list.
 pub data Tally { votes: List<Votes>, invalid: Size = 0, unsettled: Votes = 0 }
+
+// The result as it stands, from the ballots that are settled.
+pub data Outcome { tally: Tally, sharing: Sharing, tie_winners: List<Number> }
+
+pub fn Outcome.has_open_tie(self) -> Bool { @sharing.tied_seats > 0 and @tie_winners.is_empty() }
+
+// The seats of the list at this position, with any that the committee has given it.
+pub fn Outcome.seats(self, list: Size) -> Size {
+  @sharing.shares[list].seats + Int(@tie_winners.has(list + 1))
+}
 
 pub fn Count.new(election: Election) -> Count {
   claim every ballot in result.ballots { ballot == Ballot {} }
@@ -59,10 +88,57 @@ pub fn Count.tally(self) -> Tally {
   Tally { votes, invalid, unsettled }
 }
 
+pub fn Count.outcome(self) -> Outcome {
+  claim result.tally == @tally() and result.tie_winners == @tie_winners
+  claim result.sharing == share_seats(result.tally.votes, @election.seats)
+
+  tally = @tally()
+  Outcome { tally, sharing: share_seats(tally.votes, @election.seats), tie_winners: @tie_winners }
+}
+
 pub fn Count.refusal(self, action: Action) -> Refusal? {
+  if @final_at is not none { return :already_final }
   match action {
     :key(entry) => @entry_refusal(entry)
+    :decide_tie(winners) => tie_refusal(@outcome(), winners)
+    :declare_final(_) => final_refusal(@outcome())
   }
+}
+
+// Once every ballot is settled, the committee gives out just the tied seats, one each, and only to
+// lists that are tied.
+spec fn decides_tie(outcome: Outcome, winners: [Number]) -> Bool {
+  shares = outcome.sharing.shares
+  outcome.tally.unsettled == 0
+    and 0 < winners.size == outcome.sharing.tied_seats
+    and (every list in winners { list <= shares.size and shares[list - 1].is_tied })
+    and every i in 0..winners.size {
+      every j in 0..i { winners[i] != winners[j] }
+    }
+}
+
+fn tie_refusal(outcome: Outcome, winners: [Number]) -> Refusal? {
+  claim (result is none) == decides_tie(outcome, winners)
+
+  sharing = outcome.sharing
+  if outcome.tally.unsettled > 0 { return :ballots_unsettled }
+  if sharing.tied_seats == 0 { return :no_tie }
+
+  are_tied = winners.all(list => sharing.shares.get(list - 1) is some(share) and share.is_tied)
+  are_different = every i in 0..winners.size {
+    every j in 0..i { winners[i] != winners[j] }
+  }
+
+  if winners.size == sharing.tied_seats and are_tied and are_different {
+    none
+  } else {
+    :wrong_winners
+  }
+}
+
+fn final_refusal(outcome: Outcome) -> Refusal? {
+  if outcome.tally.unsettled > 0 { return :ballots_unsettled }
+  if outcome.has_open_tie() { :tie_undecided } else { none }
 }
 
 fn Count.entry_refusal(self, entry: Entry) -> Refusal? {
@@ -93,11 +169,36 @@ pub fn Count.apply(edit self, action: Action) {
     }
   }
 
+  // The committee's decision stands only for the ballots that it was made on.
+  claim if succeeds and action is :key(_) { @tie_winners.is_empty() }
+
+  claim if succeeds and action is :decide_tie(winners) and (old self).outcome() returns before {
+    identical(self, Count { ..old self, tie_winners: winners }) and decides_tie(before, winners)
+  }
+
+  // A result can be made final just when no ballot and no tie is left open, and only by asking.
+  claim if action is :declare_final(_)
+      and old @final_at is none
+      and (old self).outcome() returns before {
+    succeeds
+      == (before.tally.unsettled == 0
+        and (before.sharing.tied_seats == 0 or not (old @tie_winners).is_empty()))
+  }
+
+  claim if succeeds and action is :declare_final(at) {
+    identical(self, Count { ..old self, final_at: at })
+  } else {
+    @final_at == old @final_at
+  }
+
   if @refusal(action) is some(refusal) { fail refusal }
   match action {
     :key(entry) => {
       at = entry.ballot - 1
       @ballots[at] = @ballots[at].with_entry(entry.step, entry.mark)
+      @tie_winners.clear()
     }
+    :decide_tie(winners) => @tie_winners = winners
+    :declare_final(at) => @final_at = at
   }
 }

@@ -33,3 +33,45 @@ test "an entry can't change until the later ones are erased" {
   expect count.ballots[0].standing() == :awaits(:recheck)
   expect count.apply(key(1, :first_pass, :vote(2))) fails :has_later_entry(:second_pass)
 }
+
+const declare: Action = :declare_final(Moment.epoch())
+
+test "a result isn't final while a ballot is unsettled, even one that can't move a seat" {
+  var count = counted("11111d", 1)
+  expect count.apply(declare) fails :ballots_unsettled
+  count.apply(key(6, :committee, :invalid))
+  count.apply(declare)
+  expect count.apply(key(6, :committee, none)) fails :already_final
+}
+
+test "the committee gives the tied seats to as many of the tied lists" {
+  var count = counted("123", 2)
+  expect count.apply(declare) fails :tie_undecided
+  wrong: List<Number> = each([], [1], [1, 1], [1, 4], [1, 2, 3])
+  expect count.apply(:decide_tie(wrong)) fails :wrong_winners
+
+  count.apply(:decide_tie([3, 1]))
+  expect [0, 1, 2].map(list => count.outcome().seats(list)) == [1, 0, 1]
+  count.apply(declare)
+}
+
+test "a tie can't be decided early, when there's none, or for a list that isn't in it" {
+  var early = counted("12d", 1), clear = counted("112", 1), tied = counted("11223", 1)
+  expect early.apply(:decide_tie([1])) fails :ballots_unsettled
+  expect clear.apply(:decide_tie([2])) fails :no_tie
+  expect tied.apply(:decide_tie([3])) fails :wrong_winners
+}
+
+test "changing a ballot withdraws the decision on a tie" {
+  var count = counted("12d", 1)
+  count.apply(key(3, :committee, :invalid))
+  count.apply(:decide_tie([1]))
+  count.apply(key(3, :committee, :vote(3)))
+  expect count.outcome().has_open_tie()
+}
+
+test "a count with no valid ballot can be final, and gives no seats" {
+  var count = counted("xx", 3)
+  count.apply(declare)
+  expect count.outcome().sharing.shares.all(share => share.seats == 0)
+}
