@@ -1,4 +1,5 @@
 // The state of a count. It changes only by `Count.apply`, one action at a time.
+import json { Json }
 import ./ballot { Ballot, Mark, Number, Step }
 import ./seats { Seats, Sharing, Votes, max_ballots, share_seats }
 
@@ -16,6 +17,9 @@ pub type Action =
   // The lists to which the committee gives the tied seats.
   | decide_tie(List<Number>)
   | declare_final(Moment)
+
+pub Election is Json { is_saved = true }
+pub Action is Json { is_saved = true }
 
 pub type Refusal =
   | no_such_ballot

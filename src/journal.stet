@@ -1,0 +1,73 @@
+// Keeps a count in its folder. The journal's first line is the election, and each line after that
+// is an action, in JSON. So a key costs one short write, and a correction leaves a trace.
+import io
+import json
+import ./count { Action, Count, Election }
+
+pub type Journal {
+  pub readonly folder: Path,
+  pub readonly count: Count,
+  // Whether opening it dropped a last line that a crash had cut short.
+  pub readonly was_torn: Bool = false,
+  // What the file should hold.
+  contents: List<u8>,
+  bookmark: io.Bookmark? = none,
+}
+
+pub data Damaged { line_number: Int }
+
+fn journal_path(folder: Path) -> Path { "{folder}/journal.jsonl" }
+
+pub fn create(folder: Path, election: Election) -> Journal {
+  contents = concat([json.encode(election), "\n"])
+  io.save_new(journal_path(folder), contents)
+  Journal { folder, count: Count.new(election), contents }
+}
+
+// Returns none if no count has been started in the folder. The actions are applied afresh, so an
+// edited file can't break the count's rules.
+pub fn open(folder: Path) -> Journal? {
+  saved = io.read(journal_path(folder)) catch io.Error { reason: :missing, .. } { return none }
+  var lines = (saved.strip_suffix("\n") else saved).split('\n').list()
+  was_torn = lines.size > 1 and not is_json(lines[lines.size - 1])
+  if was_torn { lines.truncate(lines.size - 1) }
+
+  election = json.decode_saved<Election>(lines[0]) catch _ { fail Damaged { line_number: 1 } }
+  var count = Count.new(election), contents = concat([lines[0], "\n"])
+  for at in 1..lines.size {
+    count.apply(json.decode_saved<Action>(lines[at])) catch _ {
+      fail Damaged { line_number: at + 1 }
+    }
+
+    contents.extend(lines[at])
+    contents.push('\n')
+  }
+
+  // A run that was killed may have left lines that read back but aren't on the disk yet.
+  io.save(journal_path(folder), contents)
+  Journal { folder, count, was_torn, contents }
+}
+
+fn is_json(line: [u8]) -> Bool {
+  line.utf8() is some(text) and json.try_decode<json.RawJson>(text) is not none
+}
+
+// Saves the action, and then applies it.
+pub fn Journal.enter(edit self, action: Action) {
+  claim before Count.apply(_, _) { io.Appender.sync returned _ }
+  claim if fails { identical(@count, old @count) }
+
+  if @count.refusal(action) is some(refusal) { fail refusal }
+  line = concat([json.encode(action), "\n"])
+  var log = io.open_appender(journal_path(@folder), @bookmark.take())
+  if log.change is not :same {
+    if not log.file.read_all().starts_with(@contents) { fail log.file.error(:changed) }
+    log.cut_to(@contents.size)  // A write that failed may have left part of a line.
+  }
+
+  log.add(line)
+  log.sync()
+  @bookmark = log.into_bookmark()
+  @contents.extend(line)
+  @count.apply(action)
+}

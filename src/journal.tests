@@ -1,0 +1,96 @@
+import sim
+import system { FakeDisk, FakeLog }
+import ./samples { election, key }
+
+with Fs, Disk, FileInfo, FileControl = FakeDisk.new()
+
+const file = "count/journal.jsonl"
+
+fn started() -> Journal {
+  io.make_folders("count")
+  var journal = create("count", election(9, 1))
+  journal.enter(key(1, :first_pass, :vote(2)))
+  journal
+}
+
+fn reopened() -> Journal { open("count") else panic("the journal is missing") }
+
+test "a count reads back, from a file that a person can read" {
+  expect open("count") is none
+  journal = started()
+  expect reopened().count == journal.count
+  expect io.read_text(file).lines()[1]
+    == `{"key":{"ballot":1,"step":"first_pass","mark":{"vote":2}}}`
+}
+
+test "a new count never replaces one" {
+  _ = started()
+  expect create("count", election(3, 1)) fails io.Error { reason: :exists, .. }
+}
+
+test "an action that's refused or can't be saved isn't counted" {
+  var journal = started()
+  expect journal.enter(key(2, :recheck, :invalid)) fails count.Refusal.not_reached
+  Fs.free_bytes = 0
+  expect journal.enter(key(2, :first_pass, :invalid)) fails io.Error { reason: :full, .. }
+  expect journal.count.ballots[1].first_pass is none
+
+  Fs.free_bytes = 1_000_000
+  journal.enter(key(3, :first_pass, :doubtful))
+  expect reopened().count == journal.count
+}
+
+test "a last line that was cut short is dropped" {
+  journal = started()
+  tail = each(`{"key":{"bal`, "\0\0\0\0}}\n")
+  Fs.files[file].extend(tail)
+  again = reopened()
+  expect again.was_torn and again.count == journal.count
+  expect not reopened().was_torn
+}
+
+test "a line that's damaged or breaks a rule is reported, and left alone" {
+  _ = started()
+  tail = each("oops\n\{}\n", `{"declare_final":"2027-03-01T18:00:00Z"}`)
+  Fs.files[file].extend(tail)
+  before = io.read(file)
+  expect open("count") fails Damaged { line_number: 3 }
+  expect io.read(file) == before
+}
+
+test "a journal that's replaced during the count isn't written to" {
+  var journal = started()
+  io.save(file, "something else\n")
+  expect journal.enter(key(2, :first_pass, :invalid)) fails io.Error { reason: :changed, .. }
+  expect io.read_text(file) == "something else\n"
+}
+
+test "what was accepted survives a failing disk and a power cut" with Log = FakeLog.new() {
+  _ = started()
+  simulate(() => sim.with_crashes(() => {
+    var journal = reopened() catch _ { return }
+    for number in 2..=4 {
+      if journal.count.ballots[number - 1].first_pass is not none { continue }
+      journal.enter(key(number, :first_pass, :invalid)) catch _ { continue }
+      Log.line("accepted {number}")
+    }
+  }))
+
+  Disk.restart(Sim.below(9))
+  ballots = reopened().count.ballots
+  expect ballots[0].first_pass == :vote(2)
+  for number in 2..=4 {
+    if Log.lines.has("accepted {number}") { expect ballots[number - 1].first_pass == :invalid }
+  }
+}
+
+test "a power cut in the middle of a write loses nothing that came before" {
+  var journal = started()
+  Disk.power_loss_after = each(0..4)
+  journal.enter(key(2, :first_pass, :invalid)) catch _ {}
+  Disk.restart(each(0..10))
+
+  ballots = reopened().count.ballots
+  expect ballots[0] == journal.count.ballots[0]
+  expect journal.count.ballots[1].first_pass is none or ballots[1].first_pass == :invalid
+}
