@@ -4,10 +4,11 @@ import ./ballot { Ballot, Mark, Number, Step }
 import ./seats { Seats, Sharing, Votes, max_ballots, share_seats }
 
 pub type BoxSize = Int where 1 <= it <= max_ballots
-pub type ListNames = List<Text> where it.size >= 1
+pub type Name = Text where not it.is_blank() and not it.chars.any(char => char.is_unsafe_to_print())
+pub type ListNames = List<Name> where it.size >= 1
 
 // `box` is the number of ballots in the box.
-pub data Election { title: Text, box: BoxSize, seats: Seats, lists: ListNames }
+pub data Election { title: Name, box: BoxSize, seats: Seats, lists: ListNames }
 
 // What was keyed for a ballot at one step. With no mark, it erases that step's entry.
 pub data Entry { ballot: Number, step: Step, mark: Mark? = none }

@@ -1,0 +1,98 @@
+// The form that starts a new count.
+import unicode
+import extra/term_ui as ui
+import extra/tui { Style }
+import ./count { BoxSize, Election, ListNames, Name }
+import ./seats { Seats, max_ballots, max_seats }
+
+pub data Form {
+  title: Text = "",
+  box: Text = "",
+  seats: Text = "",
+  lists: Text = "",
+  problem: Text = "",
+}
+
+pub data Mistake { field: Text, message: Text }
+
+pub fn parse_box(typed: Str) -> BoxSize {
+  if typed.trim().to_int() is some(number) and BoxSize.of(number) is some(box) { return box }
+  fail Mistake { field: "box", message: "The box holds 1 to {max_ballots.with_commas()} ballots." }
+}
+
+pub fn parse_seats(typed: Str) -> Seats {
+  if typed.trim().to_int() is some(number) and Seats.of(number) is some(seats) { return seats }
+  fail Mistake { field: "seats", message: "The council has 1 to {max_seats} seats." }
+}
+
+fn parse_name(field: Str, typed: Str) -> Name {
+  Name.of(Text(unicode.trim(typed)))
+    else fail Mistake { field, message: "A name can't be blank, or hold a tab or a control code." }
+}
+
+fn parse_lists(typed: Str) -> ListNames {
+  var names = List<Name>(), seen = Set<Text>()
+  for line in typed.lines() {
+    if unicode.trim(line).is_empty() { continue }
+    name = parse_name("lists", line)
+    key = unicode.name_key(name)
+    if seen.has(key) {
+      fail Mistake { field: "lists", message: "Two lists are called {name}." }
+    }
+
+    seen.add(key)
+    names.push(name)
+  }
+
+  ListNames.of(names) else fail Mistake { field: "lists", message: "Name at least one list." }
+}
+
+fn Form.election(self) -> Election {
+  Election {
+    title: parse_name("title", @title),
+    box: parse_box(@box),
+    seats: parse_seats(@seats),
+    lists: parse_lists(@lists),
+  }
+}
+
+// Returns the election when the user starts the count.
+pub fn show(edit form: Form) -> Election? {
+  var is_submitted = false
+  ui.panel("New count", height: :fill, gap: 1, padding: (2, 1), () => {
+    line_field("title", "Election", edit form.title, next: "box")
+    line_field("box", "Ballots in the box", edit form.box, next: "seats")
+    line_field("seats", "Seats", edit form.seats, next: "lists")
+    ui.row(() => {
+      ui.text("Candidate lists,\none on each line", width: caption_width)
+      _ = ui.text_input(
+        "lists",
+        edit form.lists,
+        placeholder: "as ordered on the ballot, then Tab",
+        max_rows: 9,
+        submits_on_enter: false,
+      )
+    })
+
+    ui.row(() => is_submitted = ui.button("start", "Start counting"))
+    ui.text(form.problem, style: Style { color: :red, bold: true })
+  })
+
+  ui.label("Tab next field   Shift-Tab previous field   Ctrl-C quit", style: Style { dim: true })
+
+  if not is_submitted { return none }
+  form.election() catch mistake {
+    form.problem = mistake.message
+    ui.focus(mistake.field)
+    return none
+  }
+}
+
+const caption_width: ui.Length = :fixed(21)
+
+fn line_field(name: Str, caption: Str, edit value: Text, next: Str) {
+  ui.row(() => {
+    ui.label(caption, width: caption_width)
+    if ui.text_input(name, edit value) { ui.focus(next) }
+  })
+}
