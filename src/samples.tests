@@ -1,6 +1,8 @@
 // Counts for the other tests to start from.
+import io
 import ./ballot { Mark, Number, Step }
 import ./count { Action, BoxSize, Count, Election, Entry }
+import ./journal { Journal }
 import ./seats { Seats }
 
 pub fn election(box: BoxSize, seats: Seats) -> Election {
@@ -25,4 +27,10 @@ pub fn counted(marks: Str, seats: Seats) -> Count {
   }
 
   count
+}
+
+// Starts a count in the folder "count", on the test's disk.
+pub fn new_journal(chosen: Election) -> Journal {
+  io.make_folders("count")
+  journal.create("count", chosen)
 }
