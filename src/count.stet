@@ -93,6 +93,10 @@ pub fn Count.tally(self) -> Tally {
   Tally { votes, invalid, unsettled }
 }
 
+pub fn Count.awaiting(self, step: Step) -> Size {
+  @ballots.count(ballot => ballot.standing() == :awaits(step))
+}
+
 pub fn Count.outcome(self) -> Outcome {
   claim result.tally == @tally() and result.tie_winners == @tie_winners
   claim result.sharing == share_seats(result.tally.votes, @election.seats)

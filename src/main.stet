@@ -7,9 +7,10 @@ import io
 import screen_io { ScreenIo }
 import terminal
 import extra/term_ui as ui
-import ./journal { Journal }
+import ./app { App }
+import ./journal
 import ./setup
-import ./words
+import ./view
 
 // Counts a works council election, and keeps the count in FOLDER.
 data Options { folder: cli.File }
@@ -24,8 +25,8 @@ const screen_options = ui.Options { uses_mouse: false, uses_alt: false }
 
 type Failure { message: LogLine }
 
-fn load(folder: Path) -> Journal? {
-  journal.open(folder) catch e {
+fn load(folder: Path) -> App? {
+  saved = journal.open(folder) catch e {
     fail Failure {
       message: match e {
         io.Error(problem) => "can't open the count: {problem}"
@@ -33,17 +34,15 @@ fn load(folder: Path) -> Journal? {
       },
     }
   }
+
+  App.new(try saved)
 }
 
-fn show(folder: Path, edit form: setup.Form, edit current: Journal?) {
-  if current is some(started) {
-    ui.label(words.balance(started.count.tally(), started.count.election.box))
-    if ui.is_pressed(:char('q')) { ui.quit() }
-    return
-  }
+fn show(folder: Path, edit form: setup.Form, edit current: App?) {
+  if edit current is some(started) { return view.show(edit started) }
 
   election = setup.show(edit form) else return
-  current = journal.create(folder, election) catch e {
+  current = App.new(journal.create(folder, election)) catch e {
     form.problem = "Can't save the count: {e}"
     return
   }
@@ -51,7 +50,7 @@ fn show(folder: Path, edit form: setup.Form, edit current: Journal?) {
 
 // Undoing an event after a panic would part the count from its journal, so a panic ends the
 // program. Every accepted key is saved by then.
-fn run_on_screen(folder: Path, edit current: Journal?) -> ui.Ending {
+fn run_on_screen(folder: Path, edit current: App?) -> ui.Ending {
   var form = setup.Form {}
   (ending, received) = terminal.full_screen(time_to_stop, screen => with ScreenIo = screen.io() {
     ui.run_without_undo(screen_options, (edit provider) => with ui.View = edit provider {

@@ -59,10 +59,10 @@ pub fn Pile.type_char(edit self, edit journal: Journal, char: Char) {
   @enter(edit journal, :vote(Number.of(list) else fail UnknownKey { typed }))
 }
 
-// Erases the current ballot's entry, and moves down by one.
+// The cursor stays, since the next key is likely to be this ballot's right entry.
 pub fn Pile.erase(edit self, edit journal: Journal) {
   @replace_entry(edit journal, none)
-  @move_to(@cursor + 1)
+  @digits.clear()
 }
 
 fn Pile.enter(edit self, edit journal: Journal, mark: Mark) {

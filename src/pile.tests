@@ -47,6 +47,8 @@ test "a run of entries can be erased" {
   pile.type_all(edit journal, "123")
   pile.move_to(1)
   pile.erase(edit journal)
+  expect pile.current() == 2
+  pile.move_to(2)
   pile.erase(edit journal)
   expect first_pass(journal) == [:vote(1), none, none]
 }

@@ -1,0 +1,77 @@
+// A Session runs the view with no terminal.
+import system { FakeDisk }
+import ./count { BoxSize }
+import ./samples { election, new_journal }
+import ./seats { Seats }
+
+with Fs, Disk, FileInfo, FileControl = FakeDisk.new()
+
+const up = "\x1b[A"
+const left = "\x1b[D"
+const end = "\x1b[F"
+const delete = "\x1b[3~"
+const backspace = "\x7f"
+const escape = "\x1b"
+
+type Desk { app: App, session: ui.Session }
+
+fn Desk.new(box: BoxSize, seats: Seats) -> Desk {
+  Desk { app: App.new(new_journal(election(box, seats))), session: ui.Session.new((80, 24)) }
+}
+
+// Returns the screen after these keys.
+fn Desk.press(edit self, keys: Str) -> Text {
+  @session.send_keys(keys, uses_alt: false)
+  @session.render((edit provider) => with ui.View = edit provider { show(edit @app) }).text()
+}
+
+test "two passes, a recheck and a ruling settle the box" {
+  var desk = Desk.new(4, 1)
+  expect desk.press("12xd").contains("Enter: Second pass, 4 ballots to do.")
+  expect desk.press("\r13xd").contains("1 valid + 1 invalid + 2 unsettled = 4 in the box")
+
+  recheck = desk.press("\r")
+  expect recheck.contains("Ballot 2  (1 of 1)")
+  expect recheck.contains("First pass   2 Office") and recheck.contains("Second pass  3 Drivers")
+  expect desk.press("3\r").contains("Ballot 4  (1 of 1)")
+  expect desk.press("1").contains("3 valid + 1 invalid + 0 unsettled")
+}
+
+test "the second pass doesn't show the first" {
+  var desk = Desk.new(2, 1)
+  after_one_pass = desk.press("12\r")
+  Fs.files.clear()
+  var other = Desk.new(2, 1)
+  expect other.press("dx\r") == after_one_pass
+}
+
+test "after a wrong key, nothing counts until Esc" {
+  var desk = Desk.new(5, 1)
+  wrong = each("7", "z", " ")
+  expect desk.press("1{wrong}2\r2q{backspace}{delete}").contains("ballot 2.")
+  expect desk.app.journal.count.awaiting(:first_pass) == 4 and not desk.session.has_quit()
+  expect desk.press("{escape}3").contains("2  3 Drivers")
+}
+
+test "a full disk stops the keying" {
+  var desk = Desk.new(5, 1)
+  Fs.free_bytes = 0
+  expect desk.press("1").contains("couldn't be saved") and desk.app.pile.current() == 1
+}
+
+test "a key too many doesn't spill into the second pass" {
+  var desk = Desk.new(2, 1)
+  expect desk.press("111").contains("no more ballots")
+  expect desk.app.journal.count.awaiting(:second_pass) == 2
+}
+
+test "the first pass can't be made to match the second" {
+  var desk = Desk.new(1, 1)
+  expect desk.press("1\r2{left}{up}2").contains("later entry")
+  expect desk.app.journal.count.awaiting(:recheck) == 1
+}
+
+test "Enter goes back to a ballot that was erased" {
+  var desk = Desk.new(3, 1)
+  expect desk.press("111{up}{up}{delete}{end}\r").contains("Ballot 2  (2 of 3)")
+}
