@@ -4,6 +4,7 @@ import extra/tui { Style }
 import ./app { App, next_step }
 import ./ballot { Step }
 import ./count { Count, Outcome }
+import ./outlook { could_move }
 import ./pile { Pile, list_key }
 import ./words
 
@@ -20,7 +21,7 @@ pub fn show(edit app: App) {
     lists_panel(app.journal.count, outcome)
   })
 
-  ui.label(" {words.balance(outcome.tally, app.journal.count.election.box)}")
+  standing(app.journal.count, outcome)
 
   pile_keys(edit app)
   if ui.is_pressed(:tab) or ui.is_pressed(:right) { app.change_tab(1) }
@@ -45,6 +46,19 @@ fn pile_keys(edit app: App) {
   if ui.is_pressed(:backspace) { app.key(:undo) }
   if ui.is_pressed(:delete) { app.key(:erase) }
   if app.pile.current() is none and ui.is_pressed(:enter) { app.go_on() }
+}
+
+fn standing(count: Count, outcome: Outcome) {
+  is_open = could_move(outcome.sharing, outcome.tally.unsettled) or outcome.has_open_tie()
+  ui.column(padding: (1, 0), () => {
+    ui.label(words.balance(outcome.tally, count.election.box))
+
+    // Its height is fixed, so that the ballots above don't jump as the sentence changes.
+    ui.column(height: :fixed(2), () => {
+      style = Style { color: if is_open { :yellow } else { :green } }
+      ui.text(words.prospect(count, outcome), style: style)
+    })
+  })
 }
 
 // Each tab says how many ballots await its step.

@@ -75,3 +75,10 @@ test "Enter goes back to a ballot that was erased" {
   var desk = Desk.new(3, 1)
   expect desk.press("111{up}{up}{delete}{end}\r").contains("Ballot 2  (2 of 3)")
 }
+
+test "each ruling updates whether a seat could move" {
+  var desk = Desk.new(5, 1)
+  expect desk.press("112dd\r112dd\r").contains("The 2 doubtful ballots COULD move a seat.")
+  expect desk.press("1").contains("The 1 doubtful ballot can't move a seat.")
+  expect desk.press("{backspace}22").contains("Every ballot is settled.")
+}

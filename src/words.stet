@@ -1,6 +1,7 @@
 // The wording that the screen and the count record share.
 import ./ballot { Mark, Step }
-import ./count { Election, Refusal, Tally }
+import ./count { Count, Election, Outcome, Refusal, Tally }
+import ./outlook { challenge, could_move }
 
 pub table step_title(step: Step) -> Str {
   :first_pass  => "First pass"
@@ -25,6 +26,60 @@ pub fn mark_name(election: Election, mark: Mark?) -> Text {
 pub fn balance(tally: Tally, box: Int) -> Text {
   settled = "{tally.votes.sum()} valid + {tally.invalid} invalid"
   "{settled} + {tally.unsettled} unsettled = {box} in the box"
+}
+
+// Says whether the unsettled ballots could move a seat, or once there are none, what's left to do.
+pub fn prospect(count: Count, outcome: Outcome) -> Text {
+  unsettled = outcome.tally.unsettled
+  if unsettled == 0 {
+    if outcome.tally.votes.sum() == 0 { return "No ballot is valid, so no seat is given." }
+    if outcome.has_open_tie() {
+      return "{tie(count.election, outcome)} The committee has to decide."
+    }
+
+    return "Every ballot is settled."
+  }
+
+  kind = if count.awaiting(:committee) == unsettled { "doubtful" } else { "unsettled" }
+  ballots = unsettled.with_noun("{kind} ballot", "{kind} ballots")
+  verb = if could_move(outcome.sharing, unsettled) { "COULD" } else { "can't" }
+  "The {ballots} {verb} move a seat.{closest_race(count.election, outcome)}"
+}
+
+fn closest_race(election: Election, outcome: Outcome) -> Text {
+  if outcome.sharing.tied_seats > 0 { return " As it stands, there's a tie." }
+  shares = outcome.sharing.shares
+  var races = List<(Size, outlook.Challenge)>()
+  for list in 0..shares.size {
+    if challenge(shares, list) is some(found) { races.push((list, found)) }
+  }
+
+  (list, closest) = races.min_by(race => (race.1.votes, race.1.only_ties)) else return ""
+  votes = closest.votes.with_noun("more vote", "more votes")
+  holder = election.lists[closest.holder]
+  effect = if closest.only_ties {
+    "tie with {holder} for a seat"
+  } else {
+    "take a seat from {holder}"
+  }
+
+  " With {votes}, {election.lists[list]} would {effect}."
+}
+
+pub fn tie(election: Election, outcome: Outcome) -> Text {
+  var names = List<Text>()
+  for list, share in outcome.sharing.shares {
+    if share.is_tied { names.push(election.lists[list]) }
+  }
+
+  tied_seats = outcome.sharing.tied_seats
+  seats: Text = if tied_seats == 1 { "seat" } else { "{tied_seats} seats" }
+  "{series(names)} tie for the last {seats}."
+}
+
+pub fn series(names: [Text]) -> Text {
+  if names.size < 2 { return names.join("") }
+  "{names[..names.size - 1].join(", ")} and {names[names.size - 1]}"
 }
 
 pub fn reason(refusal: Refusal) -> Text {
