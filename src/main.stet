@@ -9,6 +9,7 @@ import terminal
 import extra/term_ui as ui
 import ./app { App }
 import ./journal
+import ./record
 import ./setup
 import ./view
 
@@ -76,7 +77,14 @@ fn run(folder: Path) -> ui.Ending {
   }
 
   var current = load(folder)
-  run_on_screen(folder, edit current)
+  ending = run_on_screen(folder, edit current)
+  if current is some(counted) {
+    record.save(folder, counted.journal.count) catch e {
+      fail Failure { message: "the count is saved, but not its record: {e}" }
+    }
+  }
+
+  ending
 }
 
 fn main() -> u8 {

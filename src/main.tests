@@ -66,3 +66,19 @@ test "it says so if there's no terminal" with scenarios {
     expect refused.exit_code == 1 and refused.stderr.contains("can't use the terminal")
   })
 }
+
+test "however it's stopped, the record is saved and the terminal is put back" with scenarios {
+  scenarios.run(main, autostart: false, () => {
+    program = new_count()
+    press(program, "11211\r1", "1 valid")
+    match each(0..3) {
+      0 => program.type_text("q")
+      1 => program.type_text("\x03")
+      else => program.signal(:term)
+    }
+
+    expect program.wait_for_exit(1s) is not none
+    expect program.terminal_output().contains("\x1b[?1049l")  // This leaves the full screen.
+    expect read_file("count/record.txt") is some(saved) and saved.contains("1 valid + 0 invalid")
+  })
+}
