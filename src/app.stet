@@ -1,22 +1,31 @@
 // The state of the interface, and what the user can do to it.
 import io
-import ./ballot { Step }
-import ./count { Count, Refusal }
+import ./ballot { Number, Step }
+import ./count { Action, Count, Refusal }
 import ./journal { Journal }
 import ./pile { NothingToUndo, Pile, PileEnded, UnknownKey }
+import ./record
 import ./words
+
+// The result tab shows the lines of the count record.
+pub type Tab = keying(Pile) | result(List<Text>)
+
+pub data Candidate { list: Number, is_chosen: Bool = false }
+
+pub type Dialog = decide_tie(List<Candidate>) | confirm_final | record_saved
 
 pub data App {
   journal: Journal,
-  pile: Pile,
+  tab: Tab,
+  dialog: Dialog? = none,
   // A volunteer looks at the paper and not the screen, so after a key that wasn't counted, each
   // later one would land on the wrong ballot. An alert stops all keys until it's been read.
   alert: Text? = none,
 }
 
 pub fn App.new(take journal: Journal) -> App {
-  pile = Pile.new(journal.count, next_step(journal.count) else :committee)
-  var app = App { journal, pile }
+  tab = new_tab(journal.count, next_step(journal.count))
+  var app = App { journal, tab }
   if app.journal.was_torn {
     app.alert = "The last entry was cut short, and has been dropped."
   }
@@ -27,31 +36,106 @@ pub fn App.new(take journal: Journal) -> App {
 // The earliest step that some ballot awaits.
 pub fn next_step(count: Count) -> Step? { Step.all.first_where(step => count.awaiting(step) > 0) }
 
-pub fn App.open(edit self, step: Step) { @pile = Pile.new(@journal.count, step) }
+// With no step, it's the result.
+fn new_tab(count: Count, step: Step?) -> Tab {
+  if step is some(chosen) { return :keying(Pile.new(count, chosen)) }
+  :result(record.text(count).lines().map(line => Text(line)))
+}
+
+pub fn App.step(self) -> Step? {
+  if @tab is :keying(pile) { pile.step } else { none }
+}
+
+pub fn App.current_ballot(self) -> Number? {
+  if @tab is :keying(pile) { pile.current() } else { none }
+}
 
 // Opens the tab that's this many places to the right, going round at the ends.
 pub fn App.change_tab(edit self, places: Int) {
-  @open(Step.all[(Int(@pile.step) + places).floor_mod(Step.all.size)])
+  position = if @step() is some(step) { Int(step) } else { Step.all.size }
+  @tab = new_tab(@journal.count, Step.all.get((position + places).floor_mod(Step.all.size + 1)))
 }
 
-pub fn App.go_on(edit self) { @open(next_step(@journal.count) else :committee) }
+pub fn App.go_on(edit self) { @tab = new_tab(@journal.count, next_step(@journal.count)) }
 
 pub type Keystroke = char(Char) | erase | undo
 
 pub fn App.key(edit self, keystroke: Keystroke) {
-  {
-    match keystroke {
-      :char(char) => @pile.type_char(edit @journal, char)
-      :erase => @pile.erase(edit @journal)
-      :undo => @pile.undo(edit @journal)
-    }
-  } catch e {
-    @alert = match e {
-      Refusal(refusal) => words.reason(refusal)
-      io.Error(problem) => "That couldn't be saved, so it isn't counted: {problem}"
-      UnknownKey(key) => "\"{key.typed}\" isn't a list's number, x for invalid or d for doubtful."
-      PileEnded(_) => "There are no more ballots in this pile."
-      NothingToUndo(_) => "There's no key to take back. Use Up and Delete to erase an older entry."
+  if edit @tab is :keying(pile) {
+    {
+      match keystroke {
+        :char(char) => pile.type_char(edit @journal, char)
+        :erase => pile.erase(edit @journal)
+        :undo => pile.undo(edit @journal)
+      }
+    } catch e {
+      @alert = match e {
+        Refusal(refusal) => words.reason(refusal)
+        io.Error(problem) => not_saved(problem)
+        UnknownKey(key) => "\"{key.typed}\" isn't a list's number, x for invalid or d for doubtful."
+        PileEnded(_) => "There are no more ballots in this pile."
+        NothingToUndo(_) => "There's no key to take back. Use Up and Delete for an older entry."
+      }
     }
   }
+}
+
+fn not_saved(problem: io.Error) -> Text { "That couldn't be saved, so it isn't counted: {problem}" }
+
+// Carries out what a dialog asked for, and closes it. Returns false after an alert.
+fn App.confirm(edit self, action: Action) -> Bool {
+  @journal.enter(action) catch e {
+    @alert = match e {
+      Refusal(refusal) => words.reason(refusal)
+      io.Error(problem) => not_saved(problem)
+    }
+
+    return false
+  }
+
+  @dialog = none
+  @tab = new_tab(@journal.count, @step())
+  true
+}
+
+pub fn App.ask_about_tie(edit self) {
+  // Nobody has been chosen yet, so only the other refusals apply.
+  if @journal.count.refusal(:decide_tie([])) is some(refusal) and refusal != :wrong_winners {
+    @alert = words.reason(refusal)
+    return
+  }
+
+  var candidates = List<Candidate>()
+  for at, share in @journal.count.outcome().sharing.shares {
+    if share.is_tied { candidates.push(Candidate { list: at + 1 }) }
+  }
+
+  @dialog = :decide_tie(candidates)
+}
+
+pub fn App.decide_tie(edit self, candidates: [Candidate]) {
+  _ = @confirm(
+    :decide_tie(candidates.filter(candidate => candidate.is_chosen).map(chosen => chosen.list))
+  )
+}
+
+pub fn App.ask_about_final(edit self, now: Moment) {
+  if @journal.count.refusal(:declare_final(now)) is some(refusal) {
+    @alert = words.reason(refusal)
+  } else {
+    @dialog = :confirm_final
+  }
+}
+
+pub fn App.declare_final(edit self, now: Moment) {
+  if @confirm(:declare_final(now)) { @save_record() }
+}
+
+pub fn App.save_record(edit self) {
+  record.save(@journal.folder, @journal.count) catch e {
+    @alert = "The count is saved, but not its record: {e}"
+    return
+  }
+
+  @dialog = :record_saved
 }

@@ -4,6 +4,7 @@ import extra/tui { Style }
 import ./app { App, next_step }
 import ./ballot { Step }
 import ./count { Count, Outcome }
+import ./dialogs
 import ./outlook { could_move }
 import ./pile { Pile, list_key }
 import ./words
@@ -13,39 +14,74 @@ const dim = Style { dim: true }
 
 // This runs several times for each key, so it changes the state only inside a handler.
 pub fn show(edit app: App) {
-  outcome = app.journal.count.outcome()
-  ui.label(" {app.journal.count.election.title}", style: bold)
+  heading(app.journal.count)
   tab_bar(app)
-  ui.row(height: :fill, () => {
-    pile_panel(app.journal.count, app.pile)
-    lists_panel(app.journal.count, outcome)
-  })
+  match app.tab {
+    :keying(pile) => keying_tab(app.journal.count, pile)
+    :result(lines) => result_tab(lines)
+  }
 
-  standing(app.journal.count, outcome)
-
-  pile_keys(edit app)
   if ui.is_pressed(:tab) or ui.is_pressed(:right) { app.change_tab(1) }
   if ui.is_pressed(:tab, mods: :shift) or ui.is_pressed(:left) { app.change_tab(-1) }
   if ui.is_pressed(:char('q')) { ui.quit() }
+  if app.tab is :keying(_) { keying_keys(edit app) } else { result_keys(edit app) }
+  dialogs.show(edit app)
+}
+
+fn keying_keys(edit app: App) {
+  ui.label(" Backspace undo  ↑↓ move  Del erase  ←→ step  q quit", style: dim)
+  if edit app.tab is :keying(pile) {
+    if ui.is_pressed(:up) { pile.move_to(pile.cursor - 1) }
+    if ui.is_pressed(:down) { pile.move_to(pile.cursor + 1) }
+    if ui.is_pressed(:home) { pile.move_to(0) }
+    if ui.is_pressed(:end) { pile.move_to(pile.numbers.size) }
+  }
+
+  if ui.is_pressed(:backspace) { app.key(:undo) }
+  if ui.is_pressed(:delete) { app.key(:erase) }
+  if app.current_ballot() is none and ui.is_pressed(:enter) { app.go_on() }
   ui.on_event(event => {
     :key(:char(char), :plain) = event else return false
     app.key(:char(char))
     true
   })
-
-  ui.label(" Backspace undo  ↑↓ move  Del erase  ←→ step  q quit", style: dim)
-
-  if app.alert is some(message) and alert_dialog(message, app.pile) { app.alert = none }
 }
 
-fn pile_keys(edit app: App) {
-  if ui.is_pressed(:up) { app.pile.move_to(app.pile.cursor - 1) }
-  if ui.is_pressed(:down) { app.pile.move_to(app.pile.cursor + 1) }
-  if ui.is_pressed(:home) { app.pile.move_to(0) }
-  if ui.is_pressed(:end) { app.pile.move_to(app.pile.numbers.size) }
-  if ui.is_pressed(:backspace) { app.key(:undo) }
-  if ui.is_pressed(:delete) { app.key(:erase) }
-  if app.pile.current() is none and ui.is_pressed(:enter) { app.go_on() }
+fn result_keys(edit app: App) {
+  ui.label(
+    " t decide a tie  f declare final  s save record  ↑↓ scroll  ←→ step  q quit",
+    style: dim,
+  )
+  if ui.is_pressed(:char('t')) { app.ask_about_tie() }
+  if ui.is_pressed(:char('f')) { app.ask_about_final(Clock.now()) }
+  if ui.is_pressed(:char('s')) { app.save_record() }
+}
+
+fn heading(count: Count) {
+  ui.row(gap: 1, padding: (1, 0), () => {
+    ui.label(count.election.title, style: bold, width: :fill)
+    if count.final_at is none {
+      ui.label("not final", style: dim)
+    } else {
+      ui.label("FINAL", style: Style { bold: true, color: :green })
+    }
+  })
+}
+
+fn keying_tab(count: Count, pile: Pile) {
+  outcome = count.outcome()
+  ui.row(height: :fill, () => {
+    pile_panel(count, pile)
+    lists_panel(count, outcome)
+  })
+
+  standing(count, outcome)
+}
+
+fn result_tab(lines: [Text]) {
+  ui.panel("Result", padding: (1, 0), () => {
+    ui.scroll_list("record", lines.size, at => ui.text(lines[at]))
+  })
 }
 
 fn standing(count: Count, outcome: Outcome) {
@@ -63,19 +99,15 @@ fn standing(count: Count, outcome: Outcome) {
 
 // Each tab says how many ballots await its step.
 fn tab_bar(app: App) {
-  ui.row(
-    gap: 1,
-    () => for step in Step.all {
+  ui.row(gap: 1, () => {
+    for step in Step.all {
       waiting = app.journal.count.awaiting(step)
-      title = if waiting > 0 {
-        "{words.step_title(step)} ({waiting})"
-      } else {
-        Text(words.step_title(step))
-      }
+      badge: Text = if waiting > 0 { " ({waiting})" } else { "" }
+      ui.label(" {words.step_title(step)}{badge} ", style: Style { reverse: app.step() == step })
+    }
 
-      ui.label(" {title} ", style: Style { reverse: step == app.pile.step })
-    },
-  )
+    ui.label(" Result ", style: Style { reverse: app.step() is none })
+  })
 }
 
 table instruction(step: Step) -> Str {
@@ -109,7 +141,7 @@ fn pile_panel(count: Count, pile: Pile) {
 }
 
 fn what_is_next(count: Count) -> Text {
-  step = next_step(count) else return "Every ballot is settled."
+  step = next_step(count) else return "Enter: the result."
   "Enter: {words.step_title(step)}, {count.awaiting(step).with_noun("ballot", "ballots")} to do."
 }
 
@@ -157,17 +189,4 @@ fn list_row(key: Str, name: Str, votes: Str, seats: Str, style: Style = Style {}
     ui.label(votes, align: :right, width: :fixed(6))
     ui.label(seats, align: :right, width: :fixed(5))
   })
-}
-
-// Returns true when it's dismissed. Enter doesn't do that, since it may be pressed without looking.
-fn alert_dialog(message: Str, pile: Pile) -> Bool {
-  var is_read = false
-  ui.dialog("alert", "Stop", gap: 1, () => {
-    ui.text(message, style: Style { color: :red, bold: true })
-    place = if pile.current() is some(number) { ", and carry on from ballot {number}" } else { "" }
-    ui.text("Keys aren't being counted. Press Esc{place}.")
-    is_read = ui.is_pressed(:escape)
-  })
-
-  is_read
 }

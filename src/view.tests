@@ -1,4 +1,5 @@
 // A Session runs the view with no terminal.
+import io
 import system { FakeDisk }
 import ./count { BoxSize }
 import ./samples { election, new_journal }
@@ -7,6 +8,7 @@ import ./seats { Seats }
 with Fs, Disk, FileInfo, FileControl = FakeDisk.new()
 
 const up = "\x1b[A"
+const down = "\x1b[B"
 const left = "\x1b[D"
 const end = "\x1b[F"
 const delete = "\x1b[3~"
@@ -56,7 +58,7 @@ test "after a wrong key, nothing counts until Esc" {
 test "a full disk stops the keying" {
   var desk = Desk.new(5, 1)
   Fs.free_bytes = 0
-  expect desk.press("1").contains("couldn't be saved") and desk.app.pile.current() == 1
+  expect desk.press("1").contains("couldn't be saved") and desk.app.current_ballot() == 1
 }
 
 test "a key too many doesn't spill into the second pass" {
@@ -81,4 +83,31 @@ test "each ruling updates whether a seat could move" {
   expect desk.press("112dd\r112dd\r").contains("The 2 doubtful ballots COULD move a seat.")
   expect desk.press("1").contains("The 1 doubtful ballot can't move a seat.")
   expect desk.press("{backspace}22").contains("Every ballot is settled.")
+}
+
+test "the result can't be declared while a ballot is unsettled" {
+  var desk = Desk.new(2, 1)
+  expect desk.press("1d\r1d\r\t").contains("PROVISIONAL")
+  expect desk.press(each("fy", "t")).contains("still unsettled")
+  expect desk.app.journal.count.final_at is none
+}
+
+test "the committee decides a tie, and the result is declared and saved" {
+  var desk = Desk.new(2, 1)
+  expect desk.press("12\r12\rf").contains("has to decide the tie first")
+  expect desk.press("{escape}t {down} {down}\r").contains("Choose one of the tied lists")
+  expect desk.press("{escape}{up}{up} {down}{down}\r").contains("The committee decided for Office.")
+  expect desk.press("f{escape}").contains("not final")
+  expect desk.press("fy").contains("count/record.txt")
+  expect io.read_text("count/record.txt").contains("FINAL")
+  expect desk.press("\r{left}{left}{left}{up}1").contains("The result is final")
+}
+
+test "a record that can't be saved is reported, and can be saved later" {
+  var desk = Desk.new(1, 1)
+  _ = desk.press("1\r1\r")
+  Fs.free_bytes = 0
+  expect desk.press("s").contains("not its record")
+  Fs.free_bytes = 1_000_000
+  expect desk.press("{escape}s").contains("count/record.txt")
 }

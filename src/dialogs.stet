@@ -1,0 +1,66 @@
+// The boxes that open over the screen, and take every key.
+import extra/term_ui as ui
+import extra/tui { Style }
+import ./app { App, Candidate }
+import ./record
+import ./words
+
+pub fn show(edit app: App) {
+  if app.dialog is some(dialog) {
+    match copy dialog {
+      :decide_tie(candidates) => tie_dialog(edit app, candidates)
+      :confirm_final => final_dialog(edit app)
+      :record_saved => saved_dialog(edit app)
+    }
+  }
+
+  if app.alert is some(message) { alert_dialog(edit app, copy message) }
+}
+
+fn tie_dialog(edit app: App, take candidates: List<Candidate>) {
+  ui.dialog("tie", "The committee's decision", () => {
+    election = copy app.journal.count.election
+    outcome = app.journal.count.outcome()
+    ui.text(words.tie(election, outcome))
+    ui.text("Choose {outcome.sharing.tied_seats} with ↑↓ and Space. Esc cancels.\n")
+    for edit candidate in candidates {
+      name = words.list_name(election, candidate.list - 1)
+      ui.checkbox(name, name, edit candidate.is_chosen)
+    }
+
+    app.dialog = :decide_tie(candidates)
+    ui.row(() => if ui.button("decide", "Record the decision") { app.decide_tie(candidates) })
+    if ui.is_pressed(:escape) { app.dialog = none }
+  })
+}
+
+fn final_dialog(edit app: App) {
+  ui.dialog("final", "Declare the result final?", gap: 1, () => {
+    ui.text("After this, nothing in the count can be changed.")
+    if ui.is_pressed(:char('y'), help: "declare it final") { app.declare_final(Clock.now()) }
+    if ui.is_pressed(:escape, help: "not yet") { app.dialog = none }
+    ui.key_help()
+  })
+}
+
+fn saved_dialog(edit app: App) {
+  ui.dialog("saved", "Saved", gap: 1, () => {
+    ui.text("The count record is in {app.journal.folder.display()}/{record.file_name}.")
+    if ui.is_pressed(:escape, help: "close") or ui.is_pressed(:enter) { app.dialog = none }
+    ui.key_help()
+  })
+}
+
+// Enter doesn't dismiss it, since that may be pressed without looking.
+fn alert_dialog(edit app: App, message: Str) {
+  ui.dialog("alert", "Stop", gap: 1, () => {
+    ui.text(message, style: Style { color: :red, bold: true })
+    if app.current_ballot() is some(number) {
+      ui.text("Keys aren't being counted. Press Esc, and carry on from ballot {number}.")
+    } else {
+      ui.text("Press Esc.")
+    }
+
+    if ui.is_pressed(:escape) { app.alert = none }
+  })
+}
