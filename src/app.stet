@@ -5,6 +5,7 @@ import ./count { Action, Count, Refusal }
 import ./journal { Journal }
 import ./pile { NothingToUndo, Pile, PileEnded, UnknownKey }
 import ./record
+import ./setup
 import ./words
 
 // The result tab shows the lines of the count record.
@@ -12,7 +13,17 @@ pub type Tab = keying(Pile) | result(List<Text>)
 
 pub data Candidate { list: Number, is_chosen: Bool = false }
 
-pub type Dialog = decide_tie(List<Candidate>) | confirm_final | record_saved
+pub table Question | title: Str {
+  go_to            | "Go to ballot"
+  box              | "Correct the number in the box"
+  seats            | "Correct the number of seats"
+}
+
+pub type Dialog =
+  | ask_number(Question, typed: Text)
+  | decide_tie(List<Candidate>)
+  | confirm_final
+  | record_saved
 
 pub data App {
   journal: Journal,
@@ -96,6 +107,29 @@ fn App.confirm(edit self, action: Action) -> Bool {
   @dialog = none
   @tab = new_tab(@journal.count, @step())
   true
+}
+
+pub fn App.answer(edit self, question: Question, typed: Str) {
+  {
+    match question {
+      :go_to => @go_to(typed)
+      :box => _ = @confirm(:correct_box(setup.parse_box(typed)))
+      :seats => _ = @confirm(:correct_seats(setup.parse_seats(typed)))
+    }
+  } catch mistake {
+    @alert = mistake.message
+  }
+}
+
+fn App.go_to(edit self, typed: Str) {
+  if edit @tab is :keying(pile)
+      and typed.trim().to_int() is some(wanted)
+      and pile.numbers.find_where(number => number == wanted) is some(position) {
+    pile.move_to(position)
+    @dialog = none
+  } else {
+    @alert = "No ballot in this pile has that number."
+  }
 }
 
 pub fn App.ask_about_tie(edit self) {

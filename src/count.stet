@@ -15,6 +15,8 @@ pub data Entry { ballot: Number, step: Step, mark: Mark? = none }
 
 pub type Action =
   | key(Entry)
+  | correct_box(BoxSize)
+  | correct_seats(Seats)
   // The lists to which the committee gives the tied seats.
   | decide_tie(List<Number>)
   | declare_final(Moment)
@@ -28,6 +30,7 @@ pub type Refusal =
   | not_reached
   | has_later_entry(Step)
   | doubt_is_no_ruling
+  | would_drop_entries
   | ballots_unsettled
   | no_tie
   | wrong_winners
@@ -109,6 +112,8 @@ pub fn Count.refusal(self, action: Action) -> Refusal? {
   if @final_at is not none { return :already_final }
   match action {
     :key(entry) => @entry_refusal(entry)
+    :correct_box(box) => @box_refusal(box)
+    :correct_seats(_) => none
     :decide_tie(winners) => tie_refusal(@outcome(), winners)
     :declare_final(_) => final_refusal(@outcome())
   }
@@ -150,6 +155,11 @@ fn final_refusal(outcome: Outcome) -> Refusal? {
   if outcome.has_open_tie() { :tie_undecided } else { none }
 }
 
+fn Count.box_refusal(self, box: BoxSize) -> Refusal? {
+  drops_entries = any at in box..@ballots.size { @ballots[at] != Ballot {} }
+  if drops_entries { :would_drop_entries } else { none }
+}
+
 fn Count.entry_refusal(self, entry: Entry) -> Refusal? {
   ballot = @ballots.get(entry.ballot - 1) else return :no_such_ballot
   if entry.mark is some(:vote(list)) and list > @election.lists.size { return :no_such_list }
@@ -178,8 +188,15 @@ pub fn Count.apply(edit self, action: Action) {
     }
   }
 
-  // The committee's decision stands only for the ballots that it was made on.
-  claim if succeeds and action is :key(_) { @tie_winners.is_empty() }
+  // Correcting a number loses no entry, and adds none.
+  claim if action is :correct_box(_) | :correct_seats(_) {
+    every at in 0..max_ballots {
+      (@ballots.get(at) else Ballot {}) == ((old @ballots).get(at) else Ballot {})
+    }
+  }
+
+  // The committee's decision stands only for the ballots and seats that it was made on.
+  claim if succeeds and action is not :decide_tie(_) | :declare_final(_) { @tie_winners.is_empty() }
 
   claim if succeeds and action is :decide_tie(winners) and (old self).outcome() returns before {
     identical(self, Count { ..old self, tie_winners: winners }) and decides_tie(before, winners)
@@ -205,6 +222,16 @@ pub fn Count.apply(edit self, action: Action) {
     :key(entry) => {
       at = entry.ballot - 1
       @ballots[at] = @ballots[at].with_entry(entry.step, entry.mark)
+      @tie_winners.clear()
+    }
+    :correct_box(box) => {
+      @election.box = box
+      @ballots.truncate(box)
+      @ballots.grow_to(box, Ballot {})
+      @tie_winners.clear()
+    }
+    :correct_seats(seats) => {
+      @election.seats = seats
       @tie_winners.clear()
     }
     :decide_tie(winners) => @tie_winners = winners

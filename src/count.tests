@@ -75,3 +75,20 @@ test "a count with no valid ballot can be final, and gives no seats" {
   count.apply(declare)
   expect count.outcome().sharing.shares.all(share => share.seats == 0)
 }
+
+test "the box can be corrected, but not so that it drops an entry" {
+  var count = counted("12", 1)
+  count.apply(:decide_tie([1]))
+  count.apply(:correct_box(4))
+  expect count.tally().unsettled == 2
+  expect count.apply(:correct_box(1)) fails :would_drop_entries
+  count.apply(:correct_box(2))
+  expect count == counted("12", 1)
+}
+
+test "the seats can be corrected" {
+  var count = counted("12", 1)
+  count.apply(:decide_tie([1]))
+  count.apply(:correct_seats(3))
+  expect count == counted("12", 3)
+}

@@ -1,13 +1,14 @@
 // The boxes that open over the screen, and take every key.
 import extra/term_ui as ui
 import extra/tui { Style }
-import ./app { App, Candidate }
+import ./app { App, Candidate, Question }
 import ./record
 import ./words
 
 pub fn show(edit app: App) {
   if app.dialog is some(dialog) {
     match copy dialog {
+      :ask_number(question, typed) => number_dialog(edit app, question, typed)
       :decide_tie(candidates) => tie_dialog(edit app, candidates)
       :confirm_final => final_dialog(edit app)
       :record_saved => saved_dialog(edit app)
@@ -15,6 +16,16 @@ pub fn show(edit app: App) {
   }
 
   if app.alert is some(message) { alert_dialog(edit app, copy message) }
+}
+
+fn number_dialog(edit app: App, question: Question, take typed: Text) {
+  ui.dialog("number", question.title, gap: 1, () => {
+    is_entered = ui.text_input("number", edit typed, placeholder: "a number, then Enter")
+    app.dialog = :ask_number(question, typed)
+    if is_entered { app.answer(question, typed) }
+    if ui.is_pressed(:escape, help: "cancel") { app.dialog = none }
+    ui.key_help()
+  })
 }
 
 fn tie_dialog(edit app: App, take candidates: List<Candidate>) {
@@ -55,7 +66,7 @@ fn saved_dialog(edit app: App) {
 fn alert_dialog(edit app: App, message: Str) {
   ui.dialog("alert", "Stop", gap: 1, () => {
     ui.text(message, style: Style { color: :red, bold: true })
-    if app.current_ballot() is some(number) {
+    if app.dialog is none and app.current_ballot() is some(number) {
       ui.text("Keys aren't being counted. Press Esc, and carry on from ballot {number}.")
     } else {
       ui.text("Press Esc.")

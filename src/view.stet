@@ -29,7 +29,7 @@ pub fn show(edit app: App) {
 }
 
 fn keying_keys(edit app: App) {
-  ui.label(" Backspace undo  ↑↓ move  Del erase  ←→ step  q quit", style: dim)
+  ui.label(" Backspace undo  ↑↓ move  g go to  Del erase  ←→ step  q quit", style: dim)
   if edit app.tab is :keying(pile) {
     if ui.is_pressed(:up) { pile.move_to(pile.cursor - 1) }
     if ui.is_pressed(:down) { pile.move_to(pile.cursor + 1) }
@@ -37,6 +37,7 @@ fn keying_keys(edit app: App) {
     if ui.is_pressed(:end) { pile.move_to(pile.numbers.size) }
   }
 
+  if ui.is_pressed(:char('g')) { app.dialog = :ask_number(:go_to, "") }
   if ui.is_pressed(:backspace) { app.key(:undo) }
   if ui.is_pressed(:delete) { app.key(:erase) }
   if app.current_ballot() is none and ui.is_pressed(:enter) { app.go_on() }
@@ -48,10 +49,10 @@ fn keying_keys(edit app: App) {
 }
 
 fn result_keys(edit app: App) {
-  ui.label(
-    " t decide a tie  f declare final  s save record  ↑↓ scroll  ←→ step  q quit",
-    style: dim,
-  )
+  ui.label(" t decide a tie  f declare final  s save the record  ↑↓ scroll", style: dim)
+  ui.label(" b correct the box  n correct the number of seats  ←→ step  q quit", style: dim)
+  if ui.is_pressed(:char('b')) { app.dialog = :ask_number(:box, "") }
+  if ui.is_pressed(:char('n')) { app.dialog = :ask_number(:seats, "") }
   if ui.is_pressed(:char('t')) { app.ask_about_tie() }
   if ui.is_pressed(:char('f')) { app.ask_about_final(Clock.now()) }
   if ui.is_pressed(:char('s')) { app.save_record() }

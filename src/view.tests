@@ -111,3 +111,16 @@ test "a record that can't be saved is reported, and can be saved later" {
   Fs.free_bytes = 1_000_000
   expect desk.press("{escape}s").contains("count/record.txt")
 }
+
+test "g goes to a ballot by its number" {
+  var desk = Desk.new(500, 1)
+  expect desk.press("g501\r").contains("No ballot in this pile")
+  expect desk.press("{escape}{backspace}\r2").contains("50  2 Office")
+}
+
+test "a box that was miscounted, and the seats, can be corrected" {
+  var desk = Desk.new(3, 1)
+  expect desk.press("12{left}b0\r").contains("The box holds 1 to")
+  expect desk.press("{escape}{backspace}2\r").contains("2 unsettled = 2 in the box")
+  expect desk.press("n5\r").contains("Seats (5)")
+}

@@ -90,6 +90,7 @@ pub fn reason(refusal: Refusal) -> Text {
     :has_later_entry(step) =>
       "This ballot has a later entry. Erase it first, under {step_title(step)}."
     :doubt_is_no_ruling => "The committee has to give the ballot to a list, or rule it invalid."
+    :would_drop_entries => "A ballot with a higher number has been keyed. Erase its entries first."
     :ballots_unsettled => "Some ballots are still unsettled."
     :no_tie => "There's no tie to decide."
     :wrong_winners => "Choose one of the tied lists for each tied seat."
