@@ -82,3 +82,17 @@ test "however it's stopped, the record is saved and the terminal is put back" wi
     expect read_file("count/record.txt") is some(saved) and saved.contains("1 valid + 0 invalid")
   })
 }
+
+test "a count carries on after a kill or a power cut, to its final record" with scenarios {
+  scenarios.run(main, autostart: false, () => {
+    first = new_count()
+    press(first, "1122d\r11", "Ballot 3")
+    if each(true, false) { first.signal(:kill) } else { scenarios.power_loss() }
+
+    second = launch("Ballot 3")
+    press(second, "22d\r", "The 1 doubtful ballot can't move a seat.")
+    press(second, "x\rfy", "The count record is in")
+    second.signal(:kill)
+    expect read_file("count/record.txt") is some(saved) and saved.contains("FINAL")
+  })
+}

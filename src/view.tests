@@ -2,6 +2,7 @@
 import io
 import system { FakeDisk }
 import ./count { BoxSize }
+import ./journal
 import ./samples { election, new_journal }
 import ./seats { Seats }
 
@@ -123,4 +124,59 @@ test "a box that was miscounted, and the seats, can be corrected" {
   expect desk.press("12{left}b0\r").contains("The box holds 1 to")
   expect desk.press("{escape}{backspace}2\r").contains("2 unsettled = 2 in the box")
   expect desk.press("n5\r").contains("Seats (5)")
+}
+
+// Whole counts are among these, since single keys would seldom reach a tie or a final result.
+const moves: List<Text> = [
+  "1",
+  "2",
+  "3",
+  "x",
+  "d",
+  "7",
+  "\r",
+  "\t",
+  " ",
+  "t",
+  "f",
+  "y",
+  "s",
+  "b2\r",
+  "b4\r",
+  "n1\r",
+  "g2\r",
+  up,
+  down,
+  left,
+  delete,
+  backspace,
+  escape,
+  escape,
+  "12x\r12x\r",
+  "12d\r13d\r",
+  "t {down}{down}\r",
+]
+
+test "whatever is pressed, the journal matches the screen's count" (choices: List<u8>) {
+  var desk = Desk.new(3, 1)
+  for choice in choices.first_items(40) {
+    _ = desk.press(moves[choice % moves.size])
+    count = desk.app.journal.count
+    expect journal.open("count") is some(saved) and saved.count == count
+
+    outcome = count.outcome()
+    if count.final_at is not none and outcome.tally.votes.sum() > 0 {
+      expect outcome.tally.unsettled == 0
+      expect outcome.seats(0) + outcome.seats(1) + outcome.seats(2) == count.election.seats
+    }
+  }
+}
+
+type Cells = Int where 0 <= it <= 100
+
+test "a screen of any size can be drawn" (columns: Cells, rows: Cells) {
+  var desk = Desk.new(3, 1)
+  desk.session.resize((columns, rows))
+  for keys in ["12d", "\r13d\r", "2\r", "7", escape, "x\r", "t"] { _ = desk.press(keys) }
+  expect desk.app.dialog is some(:decide_tie(_))
 }

@@ -1,0 +1,86 @@
+#!/usr/bin/env python3
+"""Types into the built program, $PROGRAM, on a pseudo-terminal, and checks the record it saves."""
+import fcntl
+import os
+import pty
+import select
+import struct
+import subprocess
+import termios
+import time
+from fractions import Fraction
+
+
+def run(folder, first_screen, keys):
+    """Types the keys once the program shows `first_screen`, and returns the lines of its record."""
+    keyboard, terminal = pty.openpty()
+    fcntl.ioctl(terminal, termios.TIOCSWINSZ, struct.pack("4H", 24, 80, 0, 0))
+    mode = termios.tcgetattr(keyboard)
+    started = time.monotonic()
+    program = subprocess.Popen([os.environ["PROGRAM"], folder], stdin=terminal, stdout=terminal)
+    os.close(terminal)
+
+    def read():
+        assert select.select([keyboard], [], [], 120)[0], "the program has stopped drawing"
+        try:
+            return os.read(keyboard, 65536)
+        except OSError:
+            return b""  # On Linux, this is how a read says that the program has ended.
+
+    try:
+        screen = b""
+        while first_screen.encode() not in screen:
+            output = read()
+            assert output, screen
+            screen += output
+        opened = time.monotonic()
+        os.write(keyboard, keys.encode())
+        while read():
+            pass
+        assert program.wait() == 0
+    finally:
+        program.kill()
+
+    assert termios.tcgetattr(keyboard) == mode, "the terminal wasn't put back"
+    print(f"{folder}: {opened - started:.2f} s to open, {time.monotonic() - opened:.2f} s of keys")
+    with open(f"{folder}/record.txt") as file:
+        return [" ".join(line.split()) for line in file]
+
+
+def small_count():
+    """The example in README.md."""
+    setup = "Harbor Works\r6\r2\rShop Floor\rOffice\t\r"
+    record = run("harbor", "New count", setup + "1121xd\r1122xd\r1\r2\rfy\rq")
+    assert record[1].startswith("FINAL"), record
+    assert "5 valid + 1 invalid + 0 unsettled = 6 in the box" in record, record
+    assert "1 Shop Floor 3 1" in record and "2 Office 2 1" in record, record
+
+
+def largest_count():
+    """The fullest box and the most seats, with 20 doubtful ballots left to rule on."""
+    box, lists, doubtful = 999_999, 12, 20
+    names = ",".join(f'"List {number + 1}"' for number in range(lists))
+    votes = [0] * lists
+    os.mkdir("largest")
+    with open("largest/journal.jsonl", "w") as file:
+        file.write(f'{{"title":"Largest","box":{box},"seats":999,"lists":[{names}]}}\n')
+        for ballot in range(1, box + 1):
+            mark = '"doubtful"'
+            if ballot > doubtful:
+                chosen = int((ballot / (box + 1)) ** 2 * lists)
+                votes[chosen] += 1
+                mark = f'{{"vote":{chosen + 1}}}'
+            for step in ("first_pass", "second_pass"):
+                file.write(f'{{"key":{{"ballot":{ballot},"step":"{step}","mark":{mark}}}}}\n')
+
+    record = run("largest", "Committee", "12" * doubtful + "\rfy\rq")
+    votes[11] += doubtful
+    quotients = [(Fraction(votes[at], by), at) for at in range(lists) for by in range(1, 1000)]
+    winners = [at for _, at in sorted(quotients, reverse=True)[:999]]
+    assert record[1].startswith("FINAL"), record[:20]
+    for at in range(lists):
+        assert f"{at + 1} List {at + 1} {votes[at]} {winners.count(at)}" in record, record[:20]
+
+
+small_count()
+largest_count()
