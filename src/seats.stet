@@ -93,6 +93,14 @@ pub fn share_seats(votes: [Votes], seats: Seats) -> Sharing {
   Sharing { shares }
 }
 
+// A list with more votes never has fewer seats, even if the committee gives its rival a tied one.
+pub proof fn more_votes_never_lose(sharing: Sharing, seats: Seats, more: Share, fewer: Share) {
+  require is_fair(sharing, seats) and sharing.shares.has(more) and sharing.shares.has(fewer)
+  require more.votes > fewer.votes
+
+  claim more.seats >= fewer.seats + Int(fewer.is_tied)
+}
+
 // Marks as tied the lists whose next quotient is the highest, even if that's just one.
 fn mark_leaders(shares: [Share]) -> List<Share> {
   claim result.size == shares.size
