@@ -48,8 +48,6 @@ proof fn only_one_is_fair(held: [Share], fair: Sharing, seats: Int) {
     } by {
       cannot_pass(fair.shares[j], held[j].seats, fair.shares[loser], held[loser].seats)
     }
-
-    totals_in_order(fair.shares, held)
   } else {
     totals_at_least(fair.shares, held)
   }
@@ -61,16 +59,6 @@ proof fn cannot_pass(rival: Share, rival_held: Size, loser: Share, loser_held: S
   require holds_off(rival, loser) and (not rival.is_tied or is_as_close(rival, loser))
 
   claim rival.seats + Int(rival.is_tied) <= rival_held
-}
-
-proof fn totals_in_order(a: [Share], b: [Share]) {
-  require a.size == b.size
-  require every i in 0..a.size { a[i].seats + Int(a[i].is_tied) <= b[i].seats }
-
-  claim a.sum(share => share.seats) + a.count(share => share.is_tied) <= b.sum(share => share.seats)
-  claim every i in 0..a.size {
-    a.sum(share => share.seats) + b[i].seats - a[i].seats <= b.sum(share => share.seats)
-  }
 }
 
 proof fn totals_at_least(a: [Share], b: [Share]) {
