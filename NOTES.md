@@ -18,3 +18,27 @@
 6. **No result is final while a ballot is unsettled** or a tie is undecided, and a final result
    never changes.
 7. **What the screen has accepted is saved,** even if the power fails.
+
+## Other rules
+- A count has 1 to 999,999 ballots, numbered from 1, and 1 to 999 seats. SPEC.md gives no limits.
+  These keep a mistyped number from filling the memory.
+- Lists need names that differ by more than case. They and the title can't change once the count
+  has started.
+- The second pass doesn't show the first pass's entries.
+- Each ballot goes through the steps in order, but a step needn't wait for the rest of the box.
+- An entry can't change while its ballot has a later one. That has to be erased first.
+- A wrong key, or one that can't be saved, stops the keying until Esc is pressed, so that later
+  keys don't land on the wrong ballots.
+- After a key, the cursor goes to the next ballot that has no entry for that step. Backspace
+  reaches back only to when the step was opened.
+- The committee has to give a doubtful ballot to a list, or rule it invalid.
+- "Could move a seat" takes in every unsettled ballot, and making or breaking a tie counts as a move.
+- A list with no votes gets no seat, and is in no tie.
+- The box can't be made smaller than the highest ballot that has an entry.
+- The record is also saved when the result is declared, and whenever the program ends. Until the
+  declaration it's marked PROVISIONAL. Its time is in UTC.
+- A count can be open in only one window.
+- If the journal's last line was cut short, it's dropped, with an alert. Any other damage stops the
+  program from opening the count, and the file is left alone.
+- The exit code is 0 after `q`, 130 after Ctrl-C, and 1 if the count can't be opened or its record
+  can't be saved.
