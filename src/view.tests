@@ -139,7 +139,7 @@ const moves: List<Text> = [
   " ",
   "t",
   "f",
-  "y",
+  "fy",
   "s",
   "b2\r",
   "b4\r",
@@ -159,6 +159,7 @@ const moves: List<Text> = [
 
 test "whatever is pressed, the journal matches the screen's count" (choices: List<u8>) {
   var desk = Desk.new(3, 1)
+  _ = desk.press(each("", "12d\r13d\r", "12x\r12x\r", "112\r112\r"))
   for choice in choices.first_items(40) {
     _ = desk.press(moves[choice % moves.size])
     count = desk.app.journal.count
