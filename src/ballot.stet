@@ -41,24 +41,47 @@ pub fn Ballot.with_entry(self, step: Step, mark: Mark?) -> Ballot {
   }
 }
 
+// The rules, in terms of the entries alone. The code mustn't share these, or a slip would change
+// both.
+pub spec fn Ballot.passes_differ(self) -> Bool {
+  @first_pass is some(first) and @second_pass is some(second) and first != second
+}
+
+// Both passes keyed this mark, or they differed and the recheck did.
+pub spec fn Ballot.volunteers_found(self, mark: Mark) -> Bool {
+  (@first_pass == mark and @second_pass == mark) or (@passes_differ() and @recheck == mark)
+}
+
 pub fn Ballot.standing(self) -> Standing {
-  // It counts only on the word of both passes, of a recheck after they differed, or of the
-  // committee, and a doubt is never an answer.
-  claim if result is :settled(mark) {
-    mark != :doubtful
-      and @first_pass is not none
-      and @second_pass is not none
-      and ((@first_pass == mark and @second_pass == mark)
-        or (@first_pass != @second_pass and @recheck == mark)
-        or @ruling == mark)
+  // It's settled just when the volunteers found an answer, or they found it doubtful and the
+  // committee gave one. A doubt is never an answer.
+  claim every mark: Mark {
+    (result == :settled(mark))
+      == (mark != :doubtful
+        and (@volunteers_found(mark) or (@volunteers_found(:doubtful) and @ruling == mark)))
   }
 
-  // Only the committee settles a ballot that the volunteers found doubtful.
-  claim if result is :settled(mark) and @finding() == :doubtful { @ruling == mark }
+  // Until then, it awaits the first step that it needs and hasn't had.
+  claim if result is :awaits(step) {
+    match step {
+      :first_pass => @first_pass is none
+      :second_pass => @first_pass is not none and @second_pass is none
+      :recheck => @passes_differ() and @recheck is none
+      :committee => @volunteers_found(:doubtful) and @ruling is none | some(:doubtful)
+    }
+  }
 
-  // Two passes that agree are enough, unless they agree on a doubt.
-  claim if @first_pass is some(mark) and @second_pass == mark and mark != :doubtful {
-    result == :settled(mark)
+  // Nobody settles a ballot alone: it has had both passes, and if they differ, a recheck too.
+  claim if result is :settled(_) {
+    @first_pass is not none
+      and @second_pass is not none
+      and (@first_pass == @second_pass or @recheck is not none)
+  }
+
+  // The committee can't overrule volunteers who keyed no doubt.
+  claim if @first_pass != :doubtful and @second_pass != :doubtful and @recheck != :doubtful {
+    result != :awaits(:committee)
+      and if result is :settled(mark) { @second_pass == mark or @recheck == mark }
   }
 
   if @first_pass is none { return :awaits(:first_pass) }

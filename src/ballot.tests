@@ -27,3 +27,13 @@ test "a doubtful ballot awaits the committee" {
   expect ruled.standing() == :settled(:invalid)
   expect ruled.has_reached(:committee) and ruled.latest_step() == :committee
 }
+
+test "a ruling counts only for a ballot that was found doubtful" {
+  expect Ballot { ..keyed(:vote(1), :vote(1)), ruling: :vote(2) }.standing() == :settled(:vote(1))
+
+  // One volunteer's doubt is only a disagreement.
+  disputed = Ballot { ..keyed(:vote(1), :doubtful), ruling: :vote(2) }
+  expect disputed.standing() == :awaits(:recheck)
+  expect disputed.with_entry(:recheck, :invalid).standing() == :settled(:invalid)
+  expect disputed.with_entry(:recheck, :doubtful).standing() == :settled(:vote(2))
+}
