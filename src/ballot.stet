@@ -52,6 +52,27 @@ pub spec fn Ballot.volunteers_found(self, mark: Mark) -> Bool {
   (@first_pass == mark and @second_pass == mark) or (@passes_differ() and @recheck == mark)
 }
 
+// Whether the entries before this step call for it.
+pub spec fn Ballot.calls_for(self, step: Step) -> Bool {
+  match step {
+    :first_pass => true
+    :second_pass => @first_pass is not none
+    :recheck => @passes_differ()
+    :committee => @volunteers_found(:doubtful)
+  }
+}
+
+// Each entry was called for and names no list beyond `list_count`, and a ruling is never a doubt.
+pub spec fn Ballot.is_in_order(self, list_count: Int) -> Bool {
+  @ruling != :doubtful and every step: Step {
+    if @entry(step) is some(mark) { @calls_for(step) and is_on_the_paper(mark, list_count) }
+  }
+}
+
+pub spec fn is_on_the_paper(mark: Mark, list_count: Int) -> Bool {
+  if mark is :vote(list) { list <= list_count }
+}
+
 pub fn Ballot.standing(self) -> Standing {
   // It's settled just when the volunteers found an answer, or they found it doubtful and the
   // committee gave one. A doubt is never an answer.

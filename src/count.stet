@@ -1,6 +1,6 @@
 // The state of a count. It changes only by `Count.apply`, one action at a time.
 import json { Json }
-import ./ballot { Ballot, Mark, Number, Step }
+import ./ballot { Ballot, Mark, Number, Step, is_on_the_paper }
 import ./seats { Seats, Sharing, Votes, max_ballots, share_seats }
 
 pub type BoxSize = Int where 1 <= it <= max_ballots
@@ -45,6 +45,7 @@ pub type Count {
   pub readonly final_at: Moment? = none,
 }
   claim @ballots.size == @election.box
+  claim every ballot in @ballots { ballot.is_in_order(@election.lists.size) }
 
   // No result is final while a ballot is unsettled, and a final result never changes.
   claim @final_at is none or every ballot in @ballots { ballot.standing() is :settled(_) }
@@ -65,6 +66,7 @@ pub fn Outcome.seats(self, list: Size) -> Size {
 
 pub fn Count.new(election: Election) -> Count {
   claim every ballot in result.ballots { ballot == Ballot {} }
+  claim result.election == election and result.tie_winners.is_empty() and result.final_at is none
 
   Count { election, ballots: List.filled(election.box, Ballot {}) }
 }
@@ -108,7 +110,31 @@ pub fn Count.outcome(self) -> Outcome {
   Outcome { tally, sharing: share_seats(tally.votes, @election.seats), tie_winners: @tie_winners }
 }
 
+// The actions that have to be accepted. All others have to be refused.
+pub spec fn Count.allows(self, action: Action, outcome: Outcome) -> Bool {
+  @final_at is none and match action {
+    :key(entry) => @allows_entry(entry)
+    :correct_box(box) => every at, ballot in @ballots { at < box or ballot == Ballot {} }
+    :correct_seats(_) => true
+    :decide_tie(winners) => decides_tie(outcome, winners)
+    :declare_final(_) => outcome.tally.unsettled == 0
+      and (outcome.sharing.tied_seats == 0 or not @tie_winners.is_empty())
+  }
+}
+
+spec fn Count.allows_entry(self, entry: Entry) -> Bool {
+  entry.ballot <= @election.box
+    and @ballots[entry.ballot - 1].calls_for(entry.step)
+    and (every later: Step {
+      if Int(later) > Int(entry.step) { @ballots[entry.ballot - 1].entry(later) is none }
+    })
+    and (if entry.mark is some(mark) { is_on_the_paper(mark, @election.lists.size) })
+    and not (entry.step == :committee and entry.mark == :doubtful)
+}
+
 pub fn Count.refusal(self, action: Action) -> Refusal? {
+  claim if @outcome() returns outcome { (result is none) == @allows(action, outcome) }
+
   if @final_at is not none { return :already_final }
   match action {
     :key(entry) => @entry_refusal(entry)
@@ -161,6 +187,8 @@ fn Count.box_refusal(self, box: BoxSize) -> Refusal? {
 }
 
 fn Count.entry_refusal(self, entry: Entry) -> Refusal? {
+  claim (result is none) == @allows_entry(entry)
+
   ballot = @ballots.get(entry.ballot - 1) else return :no_such_ballot
   if entry.mark is some(:vote(list)) and list > @election.lists.size { return :no_such_list }
   if not ballot.has_reached(entry.step) { return :not_reached }
@@ -172,7 +200,21 @@ fn Count.entry_refusal(self, entry: Entry) -> Refusal? {
 }
 
 pub fn Count.apply(edit self, action: Action) {
+  claim if (old self).outcome() returns before { succeeds == (old self).allows(action, before) }
   claim if fails { identical(self, old self) }
+
+  // No ballot gets stuck. The step that it awaits takes any list or "invalid", and is then done.
+  claim if action is :key(entry)
+      and (old @ballots).get(entry.ballot - 1) is some(ballot)
+      and ballot.standing() == :awaits(entry.step)
+      and entry.mark is some(mark)
+      and mark != :doubtful
+      and is_on_the_paper(mark, @election.lists.size) {
+    succeeds and match @ballots[entry.ballot - 1].standing() {
+      :settled(settled) => settled == mark
+      :awaits(next) => Int(next) > Int(entry.step)
+    }
+  }
 
   // A key changes one entry of one ballot, and nothing else.
   claim if succeeds and action is :key(entry) {
@@ -186,6 +228,15 @@ pub fn Count.apply(edit self, action: Action) {
           }
       }
     }
+  }
+
+  // A corrected number is the one that was asked for, and the rest of the election is as it was.
+  claim if succeeds and action is :correct_box(box) {
+    @election == Election { ..old @election, box }
+  }
+
+  claim if succeeds and action is :correct_seats(seats) {
+    @election == Election { ..old @election, seats }
   }
 
   // Correcting a number loses no entry, and adds none.
