@@ -103,6 +103,8 @@ pub fn Count.awaiting(self, step: Step) -> Size {
 }
 
 pub fn Count.outcome(self) -> Outcome {
+  claim never panics
+  claim terminates
   claim result.tally == @tally() and result.tie_winners == @tie_winners
   claim result.sharing == share_seats(result.tally.votes, @election.seats)
 
@@ -133,7 +135,7 @@ spec fn Count.allows_entry(self, entry: Entry) -> Bool {
 }
 
 pub fn Count.refusal(self, action: Action) -> Refusal? {
-  claim if @outcome() returns outcome { (result is none) == @allows(action, outcome) }
+  claim (result is none) == @allows(action, @outcome())
 
   if @final_at is not none { return :already_final }
   match action {
@@ -200,7 +202,9 @@ fn Count.entry_refusal(self, entry: Entry) -> Refusal? {
 }
 
 pub fn Count.apply(edit self, action: Action) {
-  claim if (old self).outcome() returns before { succeeds == (old self).allows(action, before) }
+  claim never panics
+  claim terminates
+  claim succeeds == (old self).allows(action, (old self).outcome())
   claim if fails { identical(self, old self) }
 
   // No ballot gets stuck. The step that it awaits takes any list or "invalid", and is then done.

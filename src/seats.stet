@@ -1,5 +1,6 @@
 // Shares seats by the highest quotients (D'Hondt's method): each list's votes are divided by one,
 // two, three and so on, and the highest results win.
+part proofs/seats
 
 // SPEC.md gives no limits. These are far above any workplace's, and keep a slip of the finger from
 // filling the memory.
@@ -62,6 +63,8 @@ pub spec fn is_fair(sharing: Sharing, seats: Int) -> Bool {
 }
 
 pub fn share_seats(votes: [Votes], seats: Seats) -> Sharing {
+  claim never panics
+  claim terminates
   claim result.shares.size == votes.size
   claim every list in 0..votes.size { result.shares[list].votes == votes[list] }
   claim if votes.any(count => count > 0) { is_fair(result, seats) } else { result.tied_seats == 0 }
@@ -74,6 +77,7 @@ pub fn share_seats(votes: [Votes], seats: Seats) -> Sharing {
 
   // Lists whose quotients are equal take their seats together, so their order can't matter.
   while left > 0 {
+    decreases left
     invariant shares.size == votes.size
     invariant every list in 0..votes.size { shares[list].votes == votes[list] }
     invariant shares.sum(share => share.seats) + left == seats
@@ -103,6 +107,10 @@ pub proof fn more_votes_never_lose(sharing: Sharing, seats: Seats, more: Share, 
 
 // Marks as tied the lists whose next quotient is the highest, even if that's just one.
 fn mark_leaders(shares: [Share]) -> List<Share> {
+  proved require shares.size > 0 and every share in shares { share.seats <= max_seats }
+
+  claim never panics
+  claim result.any(share => share.is_tied)
   claim result.size == shares.size
   claim every list in 0..shares.size {
     result[list].votes == shares[list].votes and result[list].seats == shares[list].seats
@@ -113,6 +121,7 @@ fn mark_leaders(shares: [Share]) -> List<Share> {
     a.is_tied == every b in result { is_as_close(a, b) }
   }
 
+  proof some_list_leads(shares)
   shares.map(share => Share {
     ..share,
     is_tied: not shares.any(other => other.next().beats(share.next())),
@@ -129,7 +138,9 @@ fn seat_leaders(marked: [Share]) -> List<Share> {
   }
 
   proved require marked.any(share => share.votes > 0)
+  proved require every share in marked { share.seats <= max_seats }
 
+  claim never panics
   claim result.size == marked.size
   claim every list in 0..marked.size { result[list].votes == marked[list].votes }
   claim result.sum(share => share.seats)
