@@ -1,7 +1,9 @@
 // The state of a count. It changes only by `Count.apply`, one action at a time.
+part proofs/count
+
 import json { Json }
 import ./ballot { Ballot, Mark, Number, Step, is_on_the_paper }
-import ./seats { Seats, Sharing, Votes, max_ballots, share_seats }
+import ./seats { Seats, Share, Sharing, Votes, max_ballots, share_seats }
 
 pub type BoxSize = Int where 1 <= it <= max_ballots
 pub type Name = Text where not it.is_blank() and not it.chars.any(char => char.is_unsafe_to_print())
@@ -47,8 +49,14 @@ pub type Count {
   claim @ballots.size == @election.box
   claim every ballot in @ballots { ballot.is_in_order(@election.lists.size) }
 
-  // No result is final while a ballot is unsettled, and a final result never changes.
+  // The committee's decision, if there is one, is about the tie as it stands now.
+  claim @tie_winners.is_empty()
+    or decides_tie(outcome_of(@election, @ballots, @tie_winners), @tie_winners)
+
+  // No result is final while a ballot is unsettled or a tie is undecided, and a final result never
+  // changes.
   claim @final_at is none or every ballot in @ballots { ballot.standing() is :settled(_) }
+  claim @final_at is none or not outcome_of(@election, @ballots, @tie_winners).has_open_tie()
   claim every method { old @final_at is none or identical(self, old self) }
 
 // `votes` has the valid ballots for each list.
@@ -61,7 +69,15 @@ pub fn Outcome.has_open_tie(self) -> Bool { @sharing.tied_seats > 0 and @tie_win
 
 // The seats of the list at this position, with any that the committee has given it.
 pub fn Outcome.seats(self, list: Size) -> Size {
+  claim result == @seats_of(list)
+
   @sharing.shares[list].seats + Int(@tie_winners.has(list + 1))
+}
+
+// The same, for claims to add up.
+pub spec fn Outcome.seats_of(self, list: Int) -> Int {
+  share = @sharing.shares.get(list) else return 0
+  if any winner in @tie_winners { winner == list + 1 } { share.seats + 1 } else { share.seats }
 }
 
 pub fn Count.new(election: Election) -> Count {
@@ -71,20 +87,27 @@ pub fn Count.new(election: Election) -> Count {
   Count { election, ballots: List.filled(election.box, Ballot {}) }
 }
 
-pub fn Count.tally(self) -> Tally {
+// This and `outcome_of` take a Count's fields, so that its own claims can call them.
+fn tally_of(ballots: [Ballot], list_count: Size) -> Tally {
+  proved require ballots.size <= max_ballots
+  proved require every ballot in ballots { ballot.is_in_order(list_count) }
+
+  claim never panics
+  claim terminates
+
   // Every ballot is accounted for.
-  claim result.votes.sum() + result.invalid + result.unsettled == @election.box
+  claim result.votes.sum() + result.invalid + result.unsettled == ballots.size
 
   // And each is counted as what it is.
-  claim result.votes.size == @election.lists.size
+  claim result.votes.size == list_count
   claim every list in 0..result.votes.size {
-    result.votes[list] == @ballots.count(ballot => ballot.is_vote_for(list + 1))
+    result.votes[list] == ballots.count(ballot => ballot.is_vote_for(list + 1))
   }
 
-  claim result.unsettled == @ballots.count(ballot => ballot.standing() is :awaits(_))
+  claim result.unsettled == ballots.count(ballot => ballot.standing() is :awaits(_))
 
-  var votes = List.filled(@election.lists.size, Votes(0)), invalid: Size = 0, unsettled: Votes = 0
-  for at, ballot in @ballots {
+  var votes = List.filled(list_count, Votes(0)), invalid: Size = 0, unsettled: Votes = 0
+  for at, ballot in ballots {
     invariant votes.sum() + invalid + unsettled == at
 
     match ballot.standing() {
@@ -105,11 +128,51 @@ pub fn Count.awaiting(self, step: Step) -> Size {
 pub fn Count.outcome(self) -> Outcome {
   claim never panics
   claim terminates
-  claim result.tally == @tally() and result.tie_winners == @tie_winners
+  claim result.tally == tally_of(@ballots, @election.lists.size)
+    and result.tie_winners == @tie_winners
   claim result.sharing == share_seats(result.tally.votes, @election.seats)
+  claim result.tally.votes.sum() + result.tally.invalid + result.tally.unsettled == @election.box
 
-  tally = @tally()
-  Outcome { tally, sharing: share_seats(tally.votes, @election.seats), tie_winners: @tie_winners }
+  outcome_of(@election, @ballots, @tie_winners)
+}
+
+fn outcome_of(election: Election, ballots: [Ballot], tie_winners: [Number]) -> Outcome {
+  proved require ballots.size <= max_ballots
+  proved require every ballot in ballots { ballot.is_in_order(election.lists.size) }
+
+  claim never panics
+  claim terminates
+
+  tally = tally_of(ballots, election.lists.size)
+  Outcome { tally, sharing: share_seats(tally.votes, election.seats), tie_winners }
+}
+
+// The seats that users read, with the committee's tied seats included, are all of the council's.
+pub proof fn seats_fill_the_council(count: Count, outcome: Outcome) {
+  require outcome == count.outcome()
+
+  spec given = range_list(0, count.election.lists.size).sum(list => outcome.seats_of(list))
+  spec has_votes = outcome.tally.votes.sum() > 0
+  claim if count.final_at is not none and has_votes { given == count.election.seats }
+
+  // Before it's final too, only the seats in an undecided tie are held back.
+  spec held_back = if outcome.has_open_tie() { outcome.sharing.tied_seats } else { 0 }
+  claim given + held_back == if has_votes { count.election.seats } else { 0 }
+
+  winners_add_up(outcome.sharing.shares, outcome.tie_winners)
+}
+
+// However the committee decides a tie, no list is cheated.
+pub proof fn seats_follow_the_votes(count: Count, outcome: Outcome, a: Size, b: Size) {
+  require outcome == count.outcome()
+  require a < count.election.lists.size and b < count.election.lists.size
+
+  // No quotient that got a seat is below one that didn't.
+  spec votes = outcome.tally.votes
+  claim votes[a] * (outcome.seats_of(b) + 1) >= votes[b] * outcome.seats_of(a)
+
+  claim if votes[a] > votes[b] { outcome.seats_of(a) >= outcome.seats_of(b) }
+  claim if votes[a] == 0 { outcome.seats_of(a) == 0 }
 }
 
 // The actions that have to be accepted. All others have to be refused.

@@ -1,5 +1,7 @@
 import ./samples { counted, election, key }
 
+fn Count.tally(self) -> Tally { @outcome().tally }
+
 expect Count.new(election(5, 1)).tally() == Tally { votes: [0, 0, 0], unsettled: 5 }
 expect counted("1121xd", 1).tally() == Tally { votes: [3, 1, 0], invalid: 1, unsettled: 1 }
 
@@ -53,6 +55,13 @@ test "the committee gives the tied seats to as many of the tied lists" {
   count.apply(:decide_tie([3, 1]))
   expect [0, 1, 2].map(list => count.outcome().seats(list)) == [1, 0, 1]
   count.apply(declare)
+}
+
+test "tied seats come on top of those that were won outright" {
+  var count = counted("11112233", 3)
+  expect [0, 1, 2].map(list => count.outcome().seats(list)) == [1, 0, 0]
+  count.apply(:decide_tie([1, 3]))
+  expect [0, 1, 2].map(list => count.outcome().seats(list)) == [2, 0, 1]
 }
 
 test "a tie can't be decided early, when there's none, or for a list that isn't in it" {
