@@ -136,6 +136,11 @@ pub fn Count.outcome(self) -> Outcome {
   outcome_of(@election, @ballots, @tie_winners)
 }
 
+// Unlike `==` alone, this tells a proof that the call returned.
+pub spec fn Count.has_outcome(self, outcome: Outcome) -> Bool {
+  @outcome() returns _ and @outcome() == outcome
+}
+
 fn outcome_of(election: Election, ballots: [Ballot], tie_winners: [Number]) -> Outcome {
   proved require ballots.size <= max_ballots
   proved require every ballot in ballots { ballot.is_in_order(election.lists.size) }
@@ -149,7 +154,7 @@ fn outcome_of(election: Election, ballots: [Ballot], tie_winners: [Number]) -> O
 
 // The seats that users read, with the committee's tied seats included, are all of the council's.
 pub proof fn seats_fill_the_council(count: Count, outcome: Outcome) {
-  require outcome == count.outcome()
+  require count.has_outcome(outcome)
 
   spec given = range_list(0, count.election.lists.size).sum(list => outcome.seats_of(list))
   spec has_votes = outcome.tally.votes.sum() > 0
@@ -164,7 +169,7 @@ pub proof fn seats_fill_the_council(count: Count, outcome: Outcome) {
 
 // However the committee decides a tie, no list is cheated.
 pub proof fn seats_follow_the_votes(count: Count, outcome: Outcome, a: Size, b: Size) {
-  require outcome == count.outcome()
+  require count.has_outcome(outcome)
   require a < count.election.lists.size and b < count.election.lists.size
 
   // No quotient that got a seat is below one that didn't.

@@ -86,6 +86,8 @@ fn result_tab(lines: [Text]) {
 }
 
 fn standing(count: Count, outcome: Outcome) {
+  proved require count.has_outcome(outcome)
+
   is_open = could_move(outcome.sharing, outcome.tally.unsettled) or outcome.has_open_tie()
   ui.column(padding: (1, 0), () => {
     ui.label(words.balance(outcome.tally, count.election.box))

@@ -1,5 +1,7 @@
 // The wording that the screen and the count record share.
-import ./ballot { Mark, Step }
+part proofs/words
+
+import ./ballot { Ballot, Mark, Step }
 import ./count { Count, Election, Outcome, Refusal, Tally }
 import ./outlook { challenge, could_move }
 
@@ -28,8 +30,25 @@ pub fn balance(tally: Tally, box: Int) -> Text {
   "{settled} + {tally.unsettled} unsettled = {box} in the box"
 }
 
+// Whether the text opens by saying this of the count's unsettled ballots.
+pub spec fn says(text: [u8], count: Count, verdict: [u8]) -> Bool {
+  unsettled = count.ballots.count(ballot => ballot.standing() is :awaits(_))
+  doubtful = count.ballots.count(ballot => ballot.standing() == :awaits(:committee))
+  kind = if doubtful == unsettled { " doubtful" } else { " unsettled" }
+  noun = if unsettled == 1 { " ballot " } else { " ballots " }
+  ("The " + decimal_with_commas(unsettled) + kind + noun + verdict).is_prefix_of(text)
+}
+
 // Says whether the unsettled ballots could move a seat, or once there are none, what's left to do.
 pub fn prospect(count: Count, outcome: Outcome) -> Text {
+  proved require count.has_outcome(outcome)
+
+  claim if outcome.tally.unsettled > 0 {
+    moves = could_move(outcome.sharing, outcome.tally.unsettled)
+    says(result, count, "COULD move a seat.") == moves
+      and says(result, count, "can't move a seat.") == not moves
+  }
+
   unsettled = outcome.tally.unsettled
   if unsettled == 0 {
     if outcome.tally.votes.sum() == 0 { return "No ballot is valid, so no seat is given." }
@@ -44,6 +63,30 @@ pub fn prospect(count: Count, outcome: Outcome) -> Text {
   ballots = unsettled.with_noun("{kind} ballot", "{kind} ballots")
   verb = if could_move(outcome.sharing, unsettled) { "COULD" } else { "can't" }
   "The {ballots} {verb} move a seat.{closest_race(count.election, outcome)}"
+}
+
+// Once users have read "can't move a seat", no list's seats change and no tie arises, whatever
+// becomes of the ballots that were unsettled.
+pub proof fn cant_move_is_true(now: Count, before: Outcome, later: Count, after: Outcome) {
+  require now.has_outcome(before) and later.has_outcome(after)
+  require before.tally.unsettled > 0 and later.election == now.election
+  require every at, ballot in now.ballots {
+    ballot.standing() is :awaits(_) or later.ballots[at].standing() == ballot.standing()
+  }
+
+  claim if prospect(now, before) returns text and says(text, now, "can't move a seat.") {
+    after.sharing.tied_seats == 0
+      and every list in 0..now.election.lists.size { after.seats_of(list) == before.seats_of(list) }
+  }
+
+  (votes, unsettled) = (before.tally.votes, before.tally.unsettled)
+  prove every list in 0..votes.size {
+    votes[list] <= after.tally.votes[list] <= votes[list] + unsettled
+  } by {
+    gains_only_unsettled(now.ballots, later.ballots, list + 1)
+  }
+
+  outlook.safe_seats_stay(votes, after.tally.votes, now.election.seats, unsettled)
 }
 
 fn closest_race(election: Election, outcome: Outcome) -> Text {
