@@ -33,6 +33,8 @@
   reaches back only to when the step was opened.
 - The committee has to give a doubtful ballot to a list, or rule it invalid.
 - "Could move a seat" takes in every unsettled ballot, and making or breaking a tie counts as a move.
+- That sentence goes on to name a list that needs the fewest votes to reach a seat. If several lists
+  are equally close to losing that seat, it names them all.
 - A list with no votes gets no seat, and is in no tie.
 - The box can't be made smaller than the highest ballot that has an entry.
 - The record is also saved when the result is declared, and whenever the program ends. Until the

@@ -4,8 +4,9 @@ part proofs/outlook
 import ./seats { Seats, Share, Sharing, Votes, holds_off, is_as_close, is_fair, share_seats }
 
 // A list's shortest way to another seat: with this many more `votes` it would take the last seat of
-// the list at `holder`, or else tie for it.
-pub data Challenge { holder: Size, votes: Int, only_ties: Bool }
+// one of the lists at `holders`, or else tie for it. There are several if their last quotients are
+// equal, and then it's not for the program to say which would lose.
+pub data Challenge { holders: List<Size>, votes: Int, only_ties: Bool }
 
 // Returns none if no other list holds a seat.
 pub fn challenge(shares: [Share], list: Size) -> Challenge? {
@@ -19,9 +20,15 @@ pub fn challenge(shares: [Share], list: Size) -> Challenge? {
   }
 
   holder = try weakest
+  var holders = List<Size>()
+  for other, share in shares {
+    if other == list or share.seats == 0 { continue }
+    if not share.last().beats(shares[holder].last()) { holders.push(other) }
+  }
+
   target = shares[holder].votes * (shares[list].seats + 1)
   Challenge {
-    holder,
+    holders,
     votes: target.ceil_div(shares[holder].seats) - shares[list].votes,
     only_ties: target % shares[holder].seats == 0,
   }

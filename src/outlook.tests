@@ -1,6 +1,6 @@
 test "a seat can move once the unsettled ballots close the gap" {
   sharing = share_seats([50, 23], 2)
-  expect challenge(sharing.shares, 1) == Challenge { holder: 0, votes: 2, only_ties: true }
+  expect challenge(sharing.shares, 1) == Challenge { holders: [0], votes: 2, only_ties: true }
   expect challenge(sharing.shares, 0) is none
   expect not could_move(sharing, 1)
   expect could_move(sharing, 2)
@@ -45,5 +45,6 @@ test "a challenge has the fewest votes that reach a seat" (few: [FewVotes; 3], s
 
   // Where there are fewer votes than seats, one vote can take several.
   expect if found.only_ties { later[0] == (now[0].0, true) } else { later[0].0 > now[0].0 }
-  expect later[found.holder].0 < now[found.holder].0
+  expect not found.holders.is_empty()
+  expect found.holders.all(holder => later[holder].0 < now[holder].0)
 }

@@ -29,6 +29,14 @@ pub fn counted(marks: Str, seats: Seats) -> Count {
   count
 }
 
+// Returns a count whose first ballots are doubtful, followed by an invalid one and the votes for
+// the three lists.
+pub fn with_votes(votes: [Int], seats: Seats, doubtful: Size = 0) -> Count {
+  var marks = "{"d".repeat(doubtful)}x"
+  for at, count in votes { marks.add("{at + 1}".repeat(count)) }
+  counted(marks, seats)
+}
+
 // Starts a count in the folder "count", on the test's disk.
 pub fn new_journal(chosen: Election) -> Journal {
   io.make_folders("count")

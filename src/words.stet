@@ -99,11 +99,11 @@ fn closest_race(election: Election, outcome: Outcome) -> Text {
 
   (list, closest) = races.min_by(race => (race.1.votes, race.1.only_ties)) else return ""
   votes = closest.votes.with_noun("more vote", "more votes")
-  holder = election.lists[closest.holder]
+  holders = closest.holders.map(holder => Text(election.lists[holder]))
   effect = if closest.only_ties {
-    "tie with {holder} for a seat"
+    "tie with {series(holders)} for a seat"
   } else {
-    "take a seat from {holder}"
+    "take a seat from {series(holders, "or")}"
   }
 
   " With {votes}, {election.lists[list]} would {effect}."
@@ -120,9 +120,9 @@ pub fn tie(election: Election, outcome: Outcome) -> Text {
   "{series(names)} tie for the last {seats}."
 }
 
-pub fn series(names: [Text]) -> Text {
+pub fn series(names: [Text], conjunction: Str = "and") -> Text {
   if names.size < 2 { return names.join("") }
-  "{names[..names.size - 1].join(", ")} and {names[names.size - 1]}"
+  "{names[..names.size - 1].join(", ")} {conjunction} {names[names.size - 1]}"
 }
 
 pub fn reason(refusal: Refusal) -> Text {

@@ -1,4 +1,5 @@
-import ./samples { counted }
+import ./model { holdings }
+import ./samples { counted, with_votes }
 
 fn prospect_of(count: Count) -> Text { prospect(count, count.outcome()) }
 
@@ -7,6 +8,13 @@ expect prospect_of(counted("111112d", 1))
 
 expect prospect_of(counted("111112dd", 2))
   == "The 2 doubtful ballots COULD move a seat. With 2 more votes, Office would take a seat from Shop Floor."
+
+// Where two lists are equally at risk, the sentence doesn't choose between them.
+expect prospect_of(counted("123d", 3))
+  == "The 1 doubtful ballot COULD move a seat. With 1 more vote, Shop Floor would tie with Office and Drivers for a seat."
+
+expect prospect_of(counted("123d", 6))
+  == "The 1 doubtful ballot COULD move a seat. With 1 more vote, Shop Floor would take a seat from Office or Drivers."
 
 expect prospect_of(counted("12d", 1))
   == "The 1 doubtful ballot COULD move a seat. As it stands, there's a tie."
@@ -19,3 +27,61 @@ expect prospect_of(counted("123", 2))
 
 expect prospect_of(counted("xx", 2)) == "No ballot is valid, so no seat is given."
 expect prospect_of(counted("112", 1)) == "Every ballot is settled."
+
+const names: List<Text> = ["Shop Floor", "Office", "Drivers"]
+
+// Every way that three lists can have up to this many votes each.
+fn small_votes(most: Int) -> List<List<Int>> {
+  base = most + 1
+  List.filled_by(base.pow(3), n => [n % base, n / base % base, n / base / base])
+}
+
+test "the verdict matches trying every ruling" {
+  (seats, doubtful) = (each(1..=4), each(1..=3))
+  rulings = small_votes(doubtful).filter(gains => gains.sum() <= doubtful)
+  for votes in small_votes(5) {
+    now = holdings(votes, seats)
+    moves = rulings.any(gains => {
+      holdings(List.filled_by(3, list => votes[list] + gains[list]), seats) != now
+    })
+
+    ballots = if doubtful == 1 { "ballot" } else { "ballots" }
+    verb = if moves { "COULD" } else { "can't" }
+    expect prospect_of(with_votes(votes, seats, doubtful))
+      .starts_with("The {doubtful} doubtful {ballots} {verb} move a seat.")
+  }
+}
+
+// Gives each list one more vote after another, until some list's seats change.
+fn model_race(votes: [Int], seats: Int) -> Text {
+  now = holdings(votes, seats)
+  if now.any(holding => holding.is_tied) { return " As it stands, there's a tie." }
+  if votes.sum() == 0 { return "" }
+
+  var more = 0
+  loop {
+    more += 1
+    tries = List.filled_by(3, list => {
+      holdings(List.filled_by(3, at => votes[at] + if at == list { more } else { 0 }), seats)
+    })
+
+    taker = [0, 1, 2].first_where(list => tries[list][list].won > now[list].won)
+    list = taker else [0, 1, 2].first_where(list => tries[list] != now) else continue
+    losers = [0, 1, 2].filter(at => tries[list][at].won < now[at].won).map(at => names[at])
+    effect = if taker is none {
+      "tie with {losers.join(" and ")} for a seat"
+    } else {
+      "take a seat from {losers.join(" or ")}"
+    }
+
+    return " With {more} more {if more == 1 { "vote" } else { "votes" }}, {names[list]} would {effect}."
+  }
+}
+
+test "the closest race matches adding votes one by one" {
+  seats = each(1..=5)
+  for votes in small_votes(6) {
+    (_, race) = prospect_of(with_votes(votes, seats, 1)).cut('.')
+    expect (votes, race) == (votes, model_race(votes, seats))
+  }
+}
