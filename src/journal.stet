@@ -18,7 +18,20 @@ pub data Damaged { line_number: Int }
 
 fn journal_path(folder: Path) -> Path { "{folder}/journal.jsonl" }
 
+// Whether these bytes are just one line, which reads as the value.
+spec fn is_line_for<T: json.Json>(bytes: [u8], value: T) -> Bool {
+  bytes.last() == '\n' and json.spells(bytes[..bytes.size - 1], value)
+}
+
 pub fn create(folder: Path, election: Election) -> Journal {
+  claim if succeeds {
+    result.count.election == election and any io.save_new(path, saved) returned _ {
+      path.display() == journal_path(folder).display()
+        and saved == result.contents
+        and is_line_for(saved, election)
+    }
+  }
+
   contents = concat([json.encode(election), "\n"])
   io.save_new(journal_path(folder), contents)
   Journal { folder, count: Count.new(election), contents }
@@ -54,8 +67,44 @@ fn is_json(line: [u8]) -> Bool {
 
 // Saves the action, and then applies it.
 pub fn Journal.enter(edit self, action: Action) {
-  claim before Count.apply(_, _) { io.Appender.sync returned _ }
-  claim if fails { identical(@count, old @count) }
+  // An action counts only once its own line, and nothing else, has been added to this folder's
+  // journal and then synced.
+  claim before Count.apply(_, applied) {
+    applied == action and any io.Appender.sync(log) returned _ {
+      log.file.name == journal_path(old @folder).display() and is_line_for(log.added, action)
+    }
+  }
+
+  // No earlier line is ever cut off, and nothing touches the file once it's synced.
+  claim before io.Appender.cut_to(_, size) {
+    size == (old @contents).size and io.Appender.sync never called
+  }
+
+  claim before io.Appender.add(_, _) { io.Appender.sync never called }
+  claim never uses files except [
+    files.read,
+    io.open_appender,
+    io.Appender.cut_to,
+    io.Appender.add,
+    io.Appender.sync,
+    io.Appender.into_bookmark,
+  ]
+
+  // An action that's refused never reaches the file, where it would stop the count from opening.
+  claim before io.open_appender(_, _, _, _) { (old @count).refusal(action) is none }
+
+  // It counts just once if this succeeds, and otherwise not at all.
+  claim if succeeds {
+    Count.apply.calls.size == 1
+      and Count.apply returned _
+      and (old @contents).is_prefix_of(@contents)
+      and is_line_for(@contents[(old @contents).size..], action)
+  } else {
+    identical(@count, old @count) and @contents == old @contents
+  }
+
+  // Only the rules or the disk can stop it.
+  claim if (old @count).refusal(action) is none { succeeds or fails io.Error }
 
   if @count.refusal(action) is some(refusal) { fail refusal }
   line = concat([json.encode(action), "\n"])

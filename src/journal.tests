@@ -40,6 +40,35 @@ test "an action that's refused or can't be saved isn't counted" {
   expect reopened().count == journal.count
 }
 
+test "an action whose sync fails doesn't turn up later" {
+  var journal = started()
+  Fs.failing_syncs = 1
+  expect journal.enter(key(2, :first_pass, :invalid)) fails io.Error { .. }
+  if each(false, true) { journal.enter(key(3, :first_pass, :doubtful)) }
+  expect journal.count.ballots[1].first_pass is none and reopened().count == journal.count
+}
+
+test "each kind of action survives a power cut just after it's accepted" {
+  var journal = started()
+  actions: List<Action> = [
+    key(1, :second_pass, :invalid),
+    key(1, :recheck, :doubtful),
+    key(1, :committee, :vote(3)),
+    key(1, :committee, none),
+    key(1, :committee, :vote(1)),
+    :correct_box(2),
+    key(2, :first_pass, :vote(2)),
+    key(2, :second_pass, :vote(2)),
+    :correct_seats(3),
+    :decide_tie([2]),
+    :declare_final(Clock.now()),
+  ]
+  for action in actions[..each(1..=actions.size)] { journal.enter(action) }
+
+  Disk.restart(each(0..4))
+  expect reopened().count == journal.count
+}
+
 test "a last line that was cut short is dropped" {
   journal = started()
   tail = each(`{"key":{"bal`, "\0\0\0\0}}\n")

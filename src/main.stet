@@ -8,10 +8,14 @@ import screen_io { ScreenIo }
 import terminal
 import extra/term_ui as ui
 import ./app { App }
+import ./count
 import ./journal
 import ./record
 import ./setup
 import ./view
+
+// A count changes only by an action that has just been saved, or is being read back.
+claim never uses count.Count.apply except [journal.Journal.enter, journal.open]
 
 // Counts a works council election, and keeps the count in FOLDER.
 data Options { folder: cli.File }
