@@ -32,3 +32,9 @@ pub fn holdings(votes: [Int], seats: Int) -> List<Holding> {
     }
   })
 }
+
+// Every way that three lists can have up to this many votes each.
+pub fn small_votes(most: Int) -> List<List<Int>> {
+  base = most + 1
+  List.filled_by(base.pow(3), n => [n % base, n / base % base, n / base / base])
+}

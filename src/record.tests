@@ -1,4 +1,7 @@
-import ./samples { counted, key }
+import ./ballot { Number }
+import ./model
+import ./samples { counted, key, with_votes }
+import ./seats { Seats, Votes }
 
 test "a final record shows how the result was reached" {
   var count = counted("1111112xd3", 4)
@@ -60,4 +63,86 @@ test "a tie is recorded, and so is the committee's decision" {
   decided = text(count)
   expect decided.contains("tie for the last seat.\nThe committee decided for Office.")
   expect decided.contains("1  2 Office      1 / 1     1\n   -  1 Shop Floor  1 / 1     1")
+}
+
+// Returns the rows of the record's table with this title, without its heading, split into cells.
+fn rows(count: Count, title: Str) -> List<List<Text>> {
+  record = text(count)
+  lines = record.lines()
+  start = lines.find_where(line => line.starts_with(title)) else panic("no such section")
+  var found = List<List<Text>>()
+  for line in lines[start + 3..] {
+    if line.is_empty() { break }
+    found.push(line.split_text("  ").map(cell => Text(cell.trim())).filter(cell => cell != ""))
+  }
+
+  found
+}
+
+// Writes the fraction with the smallest denominator that can hold it.
+fn model_fraction(votes: Int, divisor: Int) -> Text {
+  var below = 1
+  while votes * below % divisor != 0 { below += 1 }
+  above = votes * below / divisor
+  if below == 1 { return "{above}" }
+  if above < below { "{above}/{below}" } else { "{above / below} {above % below}/{below}" }
+}
+
+const labels: List<Text> = ["1 Shop Floor", "2 Office", "3 Drivers"]
+
+// `winners` are the lists to which the committee has given a tied seat.
+fn check_tables(count: Count, votes: [Int], winners: [Number]) {
+  holdings = model.holdings(votes, count.election.seats)
+  seats = List.filled_by(3, list => holdings[list].won + Int(winners.has(list + 1)))
+  expect rows(count, "Seats") == List.filled_by(3, list => {
+    var row: List<Text> = [labels[list], "{votes[list]}", "{seats[list]}"]
+    if holdings[list].is_tied and winners.is_empty() { row.push("and tied for one more") }
+    row
+  })
+
+  divisions = model.divisions(votes)
+  won = divisions.filter(division => division.divisor <= seats[division.list])
+  best_left = divisions.filter(division => division.divisor == seats[division.list] + 1)
+  var expected = List<List<Text>>()
+  for at, division in won + best_left {
+    expected.push([
+      if at < won.size { "{at + 1}" } else { "-" },
+      labels[division.list],
+      "{votes[division.list]} / {division.divisor}",
+      model_fraction(votes[division.list], division.divisor),
+    ])
+  }
+
+  expect rows(count, "Highest quotients") == expected
+}
+
+// Checks the tables before any tie is decided, and after each decision that the committee can make.
+fn check_count(votes: [Int], seats: Seats) {
+  var count = with_votes(votes, seats)
+  check_tables(count, votes, [])
+
+  holdings = model.holdings(votes, seats)
+  left = seats - holdings.sum(holding => holding.won)
+  decisions: List<List<Number>> = [[1], [2], [3], [1, 2], [3, 1], [2, 3]]
+  for winners in decisions {
+    if winners.size != left or winners.any(list => not holdings[list - 1].is_tied) { continue }
+    count.apply(:decide_tie(winners))
+    check_tables(count, votes, winners)
+  }
+}
+
+test "the tables match the model in every small count" {
+  seats: Seats = each(1..=6)
+  for votes in model.small_votes(6) { check_count(votes, seats) }
+}
+
+type SomeVotes = Int where 0 <= it <= 200
+type FewSeats = Int where 1 <= it <= 9
+
+test "the tables match the model in larger counts" (votes: [SomeVotes; 3], seats: FewSeats) {
+  check_count([votes[0], votes[1], votes[2]], seats)
+}
+
+test "a quotient is written exactly, in lowest terms" (votes: Votes, divisor: Seats) {
+  expect mixed_number(Quotient { votes, divisor }) == model_fraction(votes, divisor)
 }

@@ -1,4 +1,4 @@
-import ./model { holdings }
+import ./model { holdings, small_votes }
 import ./samples { counted, with_votes }
 
 fn prospect_of(count: Count) -> Text { prospect(count, count.outcome()) }
@@ -29,12 +29,6 @@ expect prospect_of(counted("xx", 2)) == "No ballot is valid, so no seat is given
 expect prospect_of(counted("112", 1)) == "Every ballot is settled."
 
 const names: List<Text> = ["Shop Floor", "Office", "Drivers"]
-
-// Every way that three lists can have up to this many votes each.
-fn small_votes(most: Int) -> List<List<Int>> {
-  base = most + 1
-  List.filled_by(base.pow(3), n => [n % base, n / base % base, n / base / base])
-}
 
 test "the verdict matches trying every ruling" {
   (seats, doubtful) = (each(1..=4), each(1..=3))
@@ -74,7 +68,8 @@ fn model_race(votes: [Int], seats: Int) -> Text {
       "take a seat from {losers.join(" or ")}"
     }
 
-    return " With {more} more {if more == 1 { "vote" } else { "votes" }}, {names[list]} would {effect}."
+    noun = if more == 1 { "vote" } else { "votes" }
+    return " With {more} more {noun}, {names[list]} would {effect}."
   }
 }
 

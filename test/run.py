@@ -81,6 +81,20 @@ def largest_count():
     for at in range(lists):
         assert f"{at + 1} List {at + 1} {votes[at]} {winners.count(at)}" in record, record[:20]
 
+    # The table has each winning quotient and then each list's best that lost, highest first.
+    won = [(at, by) for at in range(lists) for by in range(1, winners.count(at) + 1)]
+    lost = [(at, winners.count(at) + 1) for at in range(lists)]
+    expected = []
+    for places in (won, lost):
+        for at, by in sorted(places, key=lambda place: -Fraction(votes[place[0]], place[1])):
+            seat = len(expected) + 1 if places is won else "-"
+            whole, rest = divmod(Fraction(votes[at], by), 1)
+            exactly = " ".join(str(part) for part in (whole, rest) if part)
+            expected.append(f"{seat} {at + 1} List {at + 1} {votes[at]} / {by} {exactly}")
+    start = record.index("Seat List Division Exactly") + 1
+    table = record[start:record.index("", start)]
+    assert table == expected, [row for row in zip(table, expected) if row[0] != row[1]][:5]
+
 
 small_count()
 largest_count()
