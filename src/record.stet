@@ -1,10 +1,12 @@
 // The count record: the result, and how it was reached, as text to print and sign.
+part proofs/record
+
 import io
 import time
 import unicode
 import ./ballot { Step }
-import ./count { Count, Election, Outcome }
-import ./seats { Quotient }
+import ./count { Count, Election, Outcome, seats_follow_the_votes }
+import ./seats { Quotient, max_seats }
 import ./words
 
 pub const file_name = "record.txt"
@@ -25,7 +27,7 @@ pub fn text(count: Count) -> Text {
     "{words.balance(outcome.tally, election.box)}\n{words.prospect(count, outcome)}\n",
     section("Seats ({election.seats})", seats_table(election, outcome)),
     section("Tie", tie_decision(election, outcome)),
-    section("Highest quotients", quotients_table(election, outcome)),
+    section("Highest quotients", quotients_table(count, outcome)),
     section("Disagreements between the passes", ballots_table(count, :recheck)),
     section("Doubtful ballots", ballots_table(count, :committee)),
   ]
@@ -65,11 +67,37 @@ fn tie_decision(election: Election, outcome: Outcome) -> Text {
 
 data Place { list: Size, quotient: Quotient, is_seat: Bool }
 
-// Lists each quotient that won a seat, and each list's best that didn't, so that anyone can check
-// the result by hand.
-fn quotients_table(election: Election, outcome: Outcome) -> Text {
+// A tied seat that the committee has given comes before the equal quotients that lost.
+fn Place.outranks(self, other: Place) -> Bool {
+  @quotient.beats(other.quotient)
+    or (@is_seat and not other.is_seat and not other.quotient.beats(@quotient))
+}
+
+spec fn Place.is_right_for(self, outcome: Outcome) -> Bool {
+  @list < outcome.sharing.shares.size
+    and 0 < @quotient.votes == outcome.sharing.shares[@list].votes
+    and @quotient.divisor <= outcome.seats_of(@list) + 1
+    and @is_seat == (@quotient.divisor <= outcome.seats_of(@list))
+}
+
+// Whether these are just the quotients that won a seat, and each list's best that didn't.
+spec fn are_the_places(places: [Place], outcome: Outcome) -> Bool {
+  (every place in places { place.is_right_for(outcome) })
+    and every list, share in outcome.sharing.shares {
+      every divisor in 1..=outcome.seats_of(list) + 1 {
+        share.votes == 0
+          or any place in places { place.list == list and place.quotient.divisor == divisor }
+      }
+    }
+}
+
+fn places_of(outcome: Outcome) -> List<Place> {
+  claim are_the_places(result, outcome)
+
   var places = List<Place>()
   for list, share in outcome.sharing.shares {
+    invariant every place in places { place.is_right_for(outcome) }
+
     if share.votes == 0 { continue }
     for divisor in 1..=outcome.seats(list) + 1 {
       quotient = Quotient { votes: share.votes, divisor }
@@ -77,15 +105,64 @@ fn quotients_table(election: Election, outcome: Outcome) -> Text {
     }
   }
 
+  places
+}
+
+fn ranking(count: Count, outcome: Outcome) -> List<Place> {
+  proved require count.has_outcome(outcome)
+
+  claim are_the_places(result, outcome)
+
+  // The highest come first, and no seat comes after a quotient that lost.
+  claim every i in 0..result.size {
+    every j in 0..i { result[j].quotient.is_at_least(result[i].quotient) }
+  }
+
+  claim every i in 0..result.size {
+    every j in 0..i { result[j].is_seat or not result[i].is_seat }
+  }
+
+  prove every share in outcome.sharing.shares { share.seats <= max_seats }
+  places = ranked(places_of(outcome))
+  prove every won in places {
+    every lost in places {
+      if won.is_seat and not lost.is_seat { won.quotient.is_at_least(lost.quotient) }
+    }
+  } by {
+    seats_rank_first(count, outcome, won, lost)
+  }
+
+  places
+}
+
+fn ranked(take places: List<Place>) -> List<Place> {
+  proved require every place in places { place.quotient.divisor <= max_seats + 2 }
+
+  claim every place in result { (old places).has(place) }
+  claim every place in old places { result.has(place) }
+  claim every i in 0..result.size {
+    every j in 0..i { not result[i].outranks(result[j]) }
+  }
+
+  prove is_strict_weak_order(places, (a, b) => a.outranks(b))
+  places.sort_with((a, b) => a.outranks(b))
+  prove every place in places { place.quotient.divisor <= max_seats + 2 }
+  prove places.sorted((a, b) => a.outranks(b))
+  places
+}
+
+// Anyone can check the result by hand from this.
+fn quotients_table(count: Count, outcome: Outcome) -> Text {
+  proved require count.has_outcome(outcome)
+
+  places = ranking(count, outcome)
   if places.is_empty() { return "" }
-  places.sort_by(place => not place.is_seat)
-  places.sort_with((a, b) => a.quotient.beats(b.quotient))
 
   var rows: List<List<Text>> = [["Seat", "List", "Division", "Exactly"]]
   for at, place in places {
     rows.push([
       if place.is_seat { "{at + 1}" } else { "-" },
-      words.list_name(election, place.list),
+      words.list_name(count.election, place.list),
       "{place.quotient.votes} / {place.quotient.divisor}",
       mixed_number(place.quotient),
     ])

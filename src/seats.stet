@@ -17,6 +17,10 @@ pub fn Quotient.beats(self, other: Quotient) -> Bool {
   @votes * other.divisor > other.votes * @divisor
 }
 
+pub spec fn Quotient.is_at_least(self, other: Quotient) -> Bool {
+  @votes * other.divisor >= other.votes * @divisor
+}
+
 // One list's part of the result. `seats` are those that it has won outright. If it `is_tied`, it
 // competes for one more.
 pub data Share { votes: Votes, seats: Size = 0, is_tied: Bool = false }

@@ -1,0 +1,10 @@
+// The steps that prove `ranking`.
+part of record
+
+proof fn seats_rank_first(count: Count, outcome: Outcome, won: Place, lost: Place) {
+  require count.has_outcome(outcome) and won.is_right_for(outcome) and lost.is_right_for(outcome)
+
+  claim if won.is_seat and not lost.is_seat { won.quotient.is_at_least(lost.quotient) }
+
+  seats_follow_the_votes(count, outcome, won.list, lost.list)
+}
