@@ -38,3 +38,14 @@ pub fn small_votes(most: Int) -> List<List<Int>> {
   base = most + 1
   List.filled_by(base.pow(3), n => [n % base, n / base % base, n / base / base])
 }
+
+// Tries every way of giving some of the unsettled ballots to the three lists.
+pub fn verdict(votes: [Int], seats: Int, unsettled: Int) -> Str {
+  now = holdings(votes, seats)
+  moves = small_votes(unsettled).any(gains => {
+    gains.sum() <= unsettled
+      and holdings(List.filled_by(3, list => votes[list] + gains[list]), seats) != now
+  })
+
+  if moves { "COULD move a seat." } else { "can't move a seat." }
+}

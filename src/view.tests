@@ -3,6 +3,8 @@ import io
 import system { FakeDisk }
 import ./count { BoxSize }
 import ./journal
+import ./model
+import ./record
 import ./samples { election, new_journal }
 import ./seats { Seats }
 
@@ -25,7 +27,11 @@ fn Desk.new(box: BoxSize, seats: Seats) -> Desk {
 // Returns the screen after these keys.
 fn Desk.press(edit self, keys: Str) -> Text {
   @session.send_keys(keys, uses_alt: false)
-  @session.render((edit provider) => with ui.View = edit provider { show(edit @app) }).text()
+  @frame().text()
+}
+
+fn Desk.frame(edit self) -> tui.Frame {
+  @session.render((edit provider) => with ui.View = edit provider { show(edit @app) })
 }
 
 test "two passes, a recheck and a ruling settle the box" {
@@ -84,6 +90,38 @@ test "each ruling updates whether a seat could move" {
   expect desk.press("112dd\r112dd\r").contains("The 2 doubtful ballots COULD move a seat.")
   expect desk.press("1").contains("The 1 doubtful ballot can't move a seat.")
   expect desk.press("{backspace}22").contains("Every ballot is settled.")
+}
+
+// Expects the screen and the record to say what the model does of these votes and open ballots.
+fn Desk.check_verdict(edit self, votes: [Int], open: Int, kind: Str) {
+  count = copy @app.journal.count
+  verdict = model.verdict(votes, count.election.seats, open)
+  sentence = "The {open} {kind} {if open == 1 { "ballot" } else { "ballots" }} {verdict}"
+  expect record.text(count).lines()[4].starts_with(sentence)
+
+  frame = @frame()
+  shown = frame.runs().flat_map(row => row.filter(run => run.text.contains("move a seat")))
+  expect shown.size == 1 and shown[0].text.trim().starts_with(sentence)
+  expect shown[0].style.color == if verdict.starts_with("COULD") { :yellow } else { :green }
+
+  rows = frame.text().lines().map(line => line.replace("│", " ").words().list().join(" "))
+  for list, holding in model.holdings(votes, count.election.seats) {
+    seats = "{holding.won}{if holding.is_tied { "+?" } else { "" }}"
+    expect rows.any(row => row.ends_with("{count.election.lists[list]} {votes[list]} {seats}"))
+  }
+}
+
+test "the screen and the record follow the model, key by key" {
+  (marks, seats) = (each("1111121311", "1212312312", "x3323x3231"), each(1..=4))
+  rulings = each("111", "23x", "x33")
+  var desk = Desk.new(13, seats), votes = [0, 0, 0]
+  _ = desk.press("ddd{marks}\rddd")
+  for at, key in (marks + rulings).bytes {
+    if at == marks.size { _ = desk.press("\r") }
+    desk.check_verdict(votes, 13 - at, if at < marks.size { "unsettled" } else { "doubtful" })
+    _ = desk.press("{Char(key)}")
+    if key != 'x' { votes[key - '1'] += 1 }
+  }
 }
 
 test "the result can't be declared while a ballot is unsettled" {
@@ -164,6 +202,7 @@ test "whatever is pressed, the journal matches the screen's count" (choices: Lis
     _ = desk.press(moves[choice % moves.size])
     count = desk.app.journal.count
     expect journal.open("count") is some(saved) and saved.count == count
+    if desk.app.tab is :result(lines) { expect "{lines.join("\n")}\n" == record.text(count) }
 
     outcome = count.outcome()
     if count.final_at is not none and outcome.tally.votes.sum() > 0 {
