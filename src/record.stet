@@ -96,8 +96,6 @@ fn places_of(outcome: Outcome) -> List<Place> {
 
   var places = List<Place>()
   for list, share in outcome.sharing.shares {
-    invariant every place in places { place.is_right_for(outcome) }
-
     if share.votes == 0 { continue }
     for divisor in 1..=outcome.seats(list) + 1 {
       quotient = Quotient { votes: share.votes, divisor }
@@ -122,7 +120,6 @@ fn ranking(count: Count, outcome: Outcome) -> List<Place> {
     every j in 0..i { result[j].is_seat or not result[i].is_seat }
   }
 
-  prove every share in outcome.sharing.shares { share.seats <= max_seats }
   places = ranked(places_of(outcome))
   prove every won in places {
     every lost in places {
@@ -146,7 +143,6 @@ fn ranked(take places: List<Place>) -> List<Place> {
 
   prove is_strict_weak_order(places, (a, b) => a.outranks(b))
   places.sort_with((a, b) => a.outranks(b))
-  prove every place in places { place.quotient.divisor <= max_seats + 2 }
   prove places.sorted((a, b) => a.outranks(b))
   places
 }

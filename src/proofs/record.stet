@@ -6,5 +6,6 @@ proof fn seats_rank_first(count: Count, outcome: Outcome, won: Place, lost: Plac
 
   claim if won.is_seat and not lost.is_seat { won.quotient.is_at_least(lost.quotient) }
 
+  // The winner is at least its list's last seat, and the loser is its list's next quotient.
   seats_follow_the_votes(count, outcome, won.list, lost.list)
 }

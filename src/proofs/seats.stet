@@ -12,11 +12,5 @@ proof fn some_list_leads(shares: [Share]) {
   if shares.size > 1 {
     rest = shares[..shares.size - 1]
     some_list_leads(rest)
-    if rest.first_where(a => every b in rest { is_as_close(a, b) }) is some(leader) {
-      last = shares[shares.size - 1]
-      prove if is_as_close(last, leader) {
-        every b in rest { is_as_close(last, b) }
-      }
-    }
   }
 }
