@@ -39,27 +39,54 @@ correction, and `record.txt`, the count record to print and sign.
 In the Seats column, `+?` marks a list that's tied for one more.
 
 ## What's proved
+The proofs suppose that memory doesn't run out, and that the disk keeps what it has synced.
+
+**Ballots**
 - Valid, invalid and unsettled ballots add up to the number in the box, and each list's votes are
   just the ballots that were settled for it.
-- A ballot is settled only by two passes that agree, by a recheck after they differed, or by a
-  ruling. An entry changes no other entry, and nor does correcting the box or the seats.
+- A ballot is settled exactly when both passes agree on a list or on "invalid", when a recheck says
+  so after they differed, or when the committee rules on one that was found doubtful.
+- Until the result is final, an entry is accepted exactly when its ballot and list exist, the earlier
+  entries call for its step, the ballot has no later entry, and it isn't a doubt given as a ruling.
+  So the step that a ballot awaits can always be keyed. An entry changes no other entry.
+- Until then too, the seats can always be corrected, and so can the box unless that would drop an
+  entry. The new number is the one that was asked for, and no entry, name or other number changes.
+
+**Seats**
 - If any ballot is valid, every seat is either won or tied. A seat that's won has an exact quotient
-  above all those that didn't win, and the tied lists are just those with the highest one left. A
-  list with more votes never gets fewer seats.
-- A decision on a tie gives out just the tied seats, to different tied lists, once every ballot is
-  settled. Any later entry or correction withdraws it.
-- When the program finds that no seat can move, none does and no tie arises, however many of the
-  unsettled ballots each list gains.
+  above all those that didn't win, and the tied lists are just those with the highest one left.
+- A decision on a tie is accepted exactly when every ballot is settled, the result isn't final, and
+  it gives out just the tied seats, to different tied lists. Any later entry or correction withdraws
+  it.
+- A final result with a valid ballot gives out exactly the council's seats, the committee's tied
+  seats included. However a tie is decided, no quotient with a seat is below one without, a list
+  with more votes never has fewer seats, and a list with no votes has none.
 - A result can be declared final exactly when no ballot is unsettled and no tie is undecided. After
   that, the count never changes.
-- An action counts only after the journal has been synced, and one that fails changes no count.
+
+**What users read**
+- While a ballot is unsettled, the sentence for the screen and the record opens with how many are,
+  and says either "COULD move a seat" or "can't move a seat". If it says "can't", no list's seats
+  change and no tie arises, whatever becomes of those ballots. That holds while the settled ballots,
+  the box and the number of seats aren't corrected.
+- The quotients that are chosen for the record's table are those that got a seat, and the best that
+  didn't for each list with a vote. They're in order from the highest, with all the seats first.
+
+**Saving**
+- An action counts only after its own line has been added to the folder's journal and then synced.
+  One that's refused isn't written, and one that fails changes no count. Only the rules above or a
+  file error can make it fail.
 
 ## What's only tested
-- That "COULD move a seat" is never a false alarm, and how many votes the closest list needs. Both
-  are compared with trying the rulings out.
-- That the journal reads back, after a kill, a power cut or a full disk too.
-- The form, the keys, the screen and the record's text, which includes adding a tied seat to its
-  winner's total.
+- That "COULD move a seat" is never a false alarm, and the rest of that sentence, about the closest
+  list. Both are compared with trying the votes out, in small counts of three lists.
+- That the sentence, its color, and each list's votes and seats reach the screen.
+- The record's text. That includes writing out its seats and quotients, each just once, numbered and
+  as an exact fraction. Those two tables are compared with a model, in small counts with each
+  decision on a tie, and in a count of the largest size.
+- That the journal reads back as the same count, after a kill, a power cut, a failed sync or a full
+  disk too.
+- The form, the keys, which action each key asks for, and the reason that's given for a refusal.
 
 A journal is checked against the rules each time it's opened, but it isn't signed, so an edit that
 keeps to them goes unnoticed. The program can't tell who is at the keyboard.
