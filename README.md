@@ -46,9 +46,9 @@ The proofs suppose that memory doesn't run out, and that the disk keeps what it 
   just the ballots that were settled for it.
 - A ballot is settled exactly when both passes agree on a list or on "invalid", when a recheck says
   so after they differed, or when the committee rules on one that was found doubtful.
-- Until the result is final, an entry is accepted exactly when its ballot and list exist, the earlier
-  entries call for its step, the ballot has no later entry, and it isn't a doubt given as a ruling.
-  So the step that a ballot awaits can always be keyed. An entry changes no other entry.
+- Until the result is final, an entry is accepted exactly when its ballot and list exist, the
+  earlier entries call for its step, the ballot has no later entry, and it isn't a doubt given as a
+  ruling. So the step that a ballot awaits can always be keyed. An entry changes no other entry.
 - Until then too, the seats can always be corrected, and so can the box unless that would drop an
   entry. The new number is the one that was asked for, and no entry, name or other number changes.
 
