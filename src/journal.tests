@@ -94,6 +94,13 @@ test "a journal that's replaced during the count isn't written to" {
   expect io.read_text(file) == "something else\n"
 }
 
+test "a later copy that's put back during the count keeps its entries" {
+  var journal = started(), elsewhere = reopened()
+  elsewhere.enter(key(2, :first_pass, :vote(3)))
+  expect journal.enter(key(2, :first_pass, :invalid)) fails io.Error { reason: :changed, .. }
+  expect reopened().count == elsewhere.count
+}
+
 test "what was accepted survives a failing disk and a power cut" with Log = FakeLog.new() {
   _ = started()
   simulate(() => sim.with_crashes(() => {
