@@ -101,6 +101,47 @@ test "a later copy that's put back during the count keeps its entries" {
   expect reopened().count == elsewhere.count
 }
 
+type Window = one | other
+type Faults = Int where 0 <= it <= 3
+
+// With `faults`, that many changes to the disk fail in a row, once `working` have been made.
+type Move = enter(Window) | stumble(Window, working: Faults, faults: Faults) | reopen(Window)
+type Moves = List<Move> where it.size <= 9
+
+// The folder's lock doesn't keep out a file that's copied in, or another machine.
+test "whoever else adds to the journal, nothing that was accepted is lost" (moves: Moves) {
+  _ = started()
+  var windows = [reopened(), reopened()], accepted = List<Size>(), is_current = [true, true]
+  for at, move in moves {
+    if move is :reopen(window) {
+      windows[Int(window)] = reopened()
+      is_current = [window == :one, window == :other]
+      continue
+    }
+
+    :enter(window) | :stumble(window, _, _) = move else continue
+    if move is :stumble(_, working, faults) {
+      Fs.failing_changes = List.filled_by(faults, fault => if fault == 0 { working } else { 0 })
+    }
+
+    is_accepted = {
+      windows[Int(window)].enter(key(at + 1, :first_pass, :invalid))
+      accepted.push(at)
+      true
+    } catch _ {
+      false
+    }
+
+    // A window that has had the file to itself can always go on, even after a failure.
+    if move is :enter(_) and is_current[Int(window)] { expect is_accepted }
+    is_current[1 - Int(window)] = false
+    Fs.failing_changes.clear()
+  }
+
+  ballots = reopened().count.ballots
+  expect accepted.all(at => ballots[at].first_pass == :invalid)
+}
+
 test "what was accepted survives a failing disk and a power cut" with Log = FakeLog.new() {
   _ = started()
   simulate(() => sim.with_crashes(() => {
