@@ -39,7 +39,8 @@
 - The box can't be made smaller than the highest ballot that has an entry.
 - The record is also saved when the result is declared, and whenever the program ends. Until the
   declaration it's marked PROVISIONAL. Its time is in UTC.
-- A count can be open in only one window.
+- A count can be open in only one window. If its journal is replaced or added to from elsewhere, no
+  more keys are saved until the count is opened again.
 - If the journal's last line was cut short, it's dropped, with an alert. Any other damage stops the
   program from opening the count, and the file is left alone.
 - The exit code is 0 after `q`, 130 after Ctrl-C, and 1 if the count can't be opened or its record

@@ -11,6 +11,8 @@ pub type Journal {
   pub readonly was_torn: Bool = false,
   // What the file should hold.
   contents: List<u8>,
+  // A line whose write failed. Some or all of it may still follow `contents` in the file.
+  leftover: List<u8> = [],
   bookmark: io.Bookmark? = none,
 }
 
@@ -75,11 +77,15 @@ pub fn Journal.enter(edit self, action: Action) {
     }
   }
 
-  // No earlier line is ever cut off, and nothing touches the file once it's synced.
+  // Nothing but the leftover is ever cut off, not even a line that was added from elsewhere.
   claim before io.Appender.cut_to(_, size) {
-    size == (old @contents).size and io.Appender.sync never called
+    size == (old @contents).size and any io.File.read_all returned found {
+      found.size >= size and (old @leftover).starts_with(found[size..])
+    }
   }
 
+  // Nothing touches the file once it's synced.
+  claim before io.Appender.cut_to(_, _) { io.Appender.sync never called }
   claim before io.Appender.add(_, _) { io.Appender.sync never called }
   claim never uses files except [
     files.read,
@@ -110,12 +116,18 @@ pub fn Journal.enter(edit self, action: Action) {
   line = concat([json.encode(action), "\n"])
   var log = io.open_appender(journal_path(@folder), @bookmark.take())
   if log.change is not :same {
-    if not log.file.read_all().starts_with(@contents) { fail log.file.error(:changed) }
-    log.cut_to(@contents.size)  // A write that failed may have left part of a line.
+    found = log.file.read_all()
+    if not (found.starts_with(@contents) and @leftover.starts_with(found[@contents.size..])) {
+      fail log.file.error(:changed)
+    }
+
+    log.cut_to(@contents.size)
   }
 
+  @leftover = line
   log.add(line)
   log.sync()
+  @leftover.clear()
   @bookmark = log.into_bookmark()
   @contents.extend(line)
   @count.apply(action)
