@@ -87,6 +87,15 @@ test "a line that's damaged or breaks a rule is reported, and left alone" {
   expect io.read(file) == before
 }
 
+test "a damaged end isn't taken for a line that was cut short" {
+  _ = started()
+  tail = each(`{"declare_final":"2027-03-01T18:00:00Z"]` + "\n", "\0".repeat(4096))
+  Fs.files[file].extend(tail)
+  before = io.read(file)
+  expect open("count") fails Damaged { line_number: 3 }
+  expect io.read(file) == before
+}
+
 test "a journal that's replaced during the count isn't written to" {
   var journal = started()
   io.save(file, "something else\n")
