@@ -96,6 +96,55 @@ test "a damaged end isn't taken for a line that was cut short" {
   expect io.read(file) == before
 }
 
+test "whatever stretch is overwritten, only a last line with a crash's marks is ever dropped" {
+  var journal = started()
+  journal.enter(key(2, :first_pass, :invalid))
+  (earlier, last_line) = (copy journal.count, journal.contents.size)
+  journal.enter(key(3, :first_pass, :doubtful))
+  whole = copy journal.contents
+
+  (filler, size) = (each(u8(0), '?'), each(1, 2, 30, 70, 4096))
+  for start in 0..whole.size {
+    end = min(start + size, whole.size)
+    damaged = concat([whole[..start], List.filled(end - start, filler), whole[end..]])
+    Fs.files[file] = damaged
+    again = reopened() catch Damaged(_) {
+      expect io.read(file) == damaged
+      continue
+    }
+
+    // A name with a question mark in it is still a name.
+    if again.count.election != journal.count.election { continue }
+    expect start >= last_line and (filler == 0 or end == whole.size)
+    expect again.was_torn and again.count == earlier
+  }
+}
+
+test "wherever a crash tears any kind of line, the count opens" {
+  lists = List.filled_by(each(3, 120), at => count.Name("List {at + 1}"))
+  io.make_folders("count")
+  journal = create("count", Election { ..election(9, 1), lists })
+  action: Action = each(
+    key(999_999, :second_pass, :vote(lists.size)),
+    key(999_999, :second_pass, :doubtful),
+    :correct_box(999_999),
+    :correct_seats(999),
+    :decide_tie(List.filled_by(lists.size - 1, at => at + 2)),
+    :declare_final(Clock.now()),
+  )
+
+  line = concat([json.encode(action), "\n"])
+  for at in 1..line.size - 1 {
+    zeros = List.filled(line.size, u8(0))
+    tails = [copy line[..at], concat([line[..at], zeros[at..]]), concat([zeros[..at], line[at..]])]
+    for tail in tails {
+      Fs.files[file] = concat([journal.contents, tail])
+      again = reopened()
+      expect again.was_torn and again.count == journal.count
+    }
+  }
+}
+
 test "a journal that's replaced during the count isn't written to" {
   var journal = started()
   io.save(file, "something else\n")
