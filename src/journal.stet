@@ -2,7 +2,8 @@
 // is an action, in JSON. So a key costs one short write, and a correction leaves a trace.
 import io
 import json
-import ./count { Action, Count, Election }
+import ./count { Action, Count, Election, Entry }
+import ./seats { max_ballots }
 
 pub type Journal {
   pub readonly folder: Path,
@@ -44,10 +45,10 @@ pub fn create(folder: Path, election: Election) -> Journal {
 pub fn open(folder: Path) -> Journal? {
   saved = io.read(journal_path(folder)) catch io.Error { reason: :missing, .. } { return none }
   var lines = (saved.strip_suffix("\n") else saved).split('\n').list()
-  was_torn = lines.size > 1 and not is_json(lines[lines.size - 1])
+  election = json.decode_saved<Election>(lines[0]) catch _ { fail Damaged { line_number: 1 } }
+  was_torn = lines.size > 1 and is_torn(lines[lines.size - 1], saved.ends_with("\n"), election)
   if was_torn { lines.truncate(lines.size - 1) }
 
-  election = json.decode_saved<Election>(lines[0]) catch _ { fail Damaged { line_number: 1 } }
   var count = Count.new(election), contents = concat([lines[0], "\n"])
   for at in 1..lines.size {
     count.apply(json.decode_saved<Action>(lines[at])) catch _ {
@@ -63,8 +64,20 @@ pub fn open(folder: Path) -> Journal? {
   Journal { folder, count, was_torn, contents }
 }
 
-fn is_json(line: [u8]) -> Bool {
-  line.utf8() is some(text) and json.try_decode<json.RawJson>(text) is not none
+// Whether a crash could have left this of one action's line. It then lacks its ending, or has zeros
+// or garbage where a part never reached the disk.
+fn is_torn(line: [u8], has_ending: Bool, election: Election) -> Bool {
+  if line.size > longest_line(election) { return false }
+  text = line.utf8() else return true
+  text.has('\0') or (not has_ending and json.try_decode<json.RawJson>(text) is none)
+}
+
+// No action in this election takes more bytes, with its line's ending.
+fn longest_line(election: Election) -> Size {
+  lists = election.lists.size
+  key: Action = :key(Entry { ballot: max_ballots, step: :second_pass, mark: :vote(lists) })
+  tie: Action = :decide_tie(List.filled_by(lists, at => at + 1))
+  max(json.encode(key).size, json.encode(tie).size) + 1
 }
 
 // Saves the action, and then applies it.
