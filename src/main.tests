@@ -67,6 +67,18 @@ test "it says so if there's no terminal" with scenarios {
   })
 }
 
+test "a start that fails doesn't use up the alert for a journal that was cut short" with scenarios {
+  scenarios.run(main, autostart: false, () => {
+    election = `{"title":"Harbor Works","box":5,"seats":2,"lists":["Office"]}`
+    write_file("count/journal.jsonl", election + "\n" + `{"key":{"bal`)
+    expect run_command("count").stderr.contains("can't use the terminal")
+
+    program = launch("cut short")
+    program.type_text("\x03")
+    expect program.wait_for_exit(1s) == 130
+  })
+}
+
 test "however it's stopped, the record is saved and the terminal is put back" with scenarios {
   scenarios.run(main, autostart: false, () => {
     program = new_count()
