@@ -43,6 +43,10 @@ pub fn create(folder: Path, election: Election) -> Journal {
 // Returns none if no count has been started in the folder. The actions are applied afresh, so an
 // edited file can't break the count's rules.
 pub fn open(folder: Path) -> Journal? {
+  // Opening a count removes nothing from its journal.
+  claim before io.save(_, written) { any io.read returned found { written.starts_with(found) } }
+  claim never uses files except [files.read, io.save]
+
   saved = io.read(journal_path(folder)) catch io.Error { reason: :missing, .. } { return none }
   var lines = (saved.strip_suffix("\n") else saved).split('\n').list()
   election = json.decode_saved<Election>(lines[0]) catch _ { fail Damaged { line_number: 1 } }
