@@ -41,9 +41,9 @@
   declaration it's marked PROVISIONAL. Its time is in UTC.
 - A count can be open in only one window. If its journal is replaced or added to from elsewhere, no
   more keys are saved until the count is opened again.
-- If the journal's last line was cut short, it's dropped, with an alert. That means that it's no
-  longer than one entry, and lacks its end or holds zeros or garbage, as after a crash. Any other
-  line that can't be read, or breaks a rule, stops the program from opening the count, and the file
-  is left alone.
+- A last line of the journal that was cut short isn't counted, and each start gives an alert until
+  the next entry replaces it. Such a line is no longer than one entry, and lacks its end or holds
+  zeros or garbage, as after a crash. Any other line that can't be read, or breaks a rule, stops the
+  program from opening the count, and the file is left alone.
 - The exit code is 0 after `q`, 130 after Ctrl-C, and 1 if the count can't be opened or its record
   can't be saved.

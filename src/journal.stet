@@ -8,11 +8,12 @@ import ./seats { max_ballots }
 pub type Journal {
   pub readonly folder: Path,
   pub readonly count: Count,
-  // Whether opening it dropped a last line that a crash had cut short.
+  // Whether opening it found a last line that a crash had cut short.
   pub readonly was_torn: Bool = false,
   // What the file should hold.
   contents: List<u8>,
-  // A line whose write failed. Some or all of it may still follow `contents` in the file.
+  // A line that was torn, or whose write failed. Some or all of it may still follow `contents` in
+  // the file, until the next action takes its place.
   leftover: List<u8> = [],
   bookmark: io.Bookmark? = none,
 }
@@ -44,7 +45,10 @@ pub fn create(folder: Path, election: Election) -> Journal {
 // edited file can't break the count's rules.
 pub fn open(folder: Path) -> Journal? {
   // Opening a count removes nothing from its journal.
-  claim before io.save(_, written) { any io.read returned found { written.starts_with(found) } }
+  claim before io.save(_, written) {
+    any io.read returned found { written.starts_with(found) }
+  }
+
   claim never uses files except [files.read, io.save]
 
   saved = io.read(journal_path(folder)) catch io.Error { reason: :missing, .. } { return none }
@@ -53,19 +57,21 @@ pub fn open(folder: Path) -> Journal? {
   was_torn = lines.size > 1 and is_torn(lines[lines.size - 1], saved.ends_with("\n"), election)
   if was_torn { lines.truncate(lines.size - 1) }
 
-  var count = Count.new(election), contents = concat([lines[0], "\n"])
+  var count = Count.new(election)
   for at in 1..lines.size {
     count.apply(json.decode_saved<Action>(lines[at])) catch _ {
       fail Damaged { line_number: at + 1 }
     }
-
-    contents.extend(lines[at])
-    contents.push('\n')
   }
+
+  counted_size = lines.sum(line => line.size + 1)
+  var contents = copy saved
+  if contents.size < counted_size { contents.push('\n') }  // The last line lacked only its ending.
 
   // A run that was killed may have left lines that read back but aren't on the disk yet.
   io.save(journal_path(folder), contents)
-  Journal { folder, count, was_torn, contents }
+  leftover = contents.split_off(counted_size)
+  Journal { folder, count, was_torn, contents, leftover }
 }
 
 // Whether a crash could have left this of one action's line. It then lacks its ending, or has zeros

@@ -73,9 +73,40 @@ test "a last line that was cut short is dropped" {
   journal = started()
   tail = each(`{"key":{"bal`, "\0\0\0\0}}\n")
   Fs.files[file].extend(tail)
-  again = reopened()
+  var again = reopened()
   expect again.was_torn and again.count == journal.count
-  expect not reopened().was_torn
+  expect reopened().was_torn
+
+  again.enter(key(2, :first_pass, :invalid))
+  expect not reopened().was_torn and reopened().count == again.count
+}
+
+test "a last line that lacks only its ending counts, and the next one starts afresh" {
+  journal = started()
+  _ = Fs.files[file].pop()
+  var again = reopened()
+  expect not again.was_torn and again.count == journal.count
+
+  again.enter(key(2, :first_pass, :invalid))
+  expect reopened().count == again.count
+}
+
+test "a power cut while a torn line is being replaced loses nothing" {
+  _ = started()
+  tail = each(`{"key":{"ballot":2,"step":"first_pa`, "{"\0".repeat(40)}invalid\"}}\n")
+  Fs.files[file].extend(tail)
+  var journal = reopened()
+  Disk.power_loss_after = each(0..5)
+  is_accepted = {
+    journal.enter(:correct_seats(2))
+    true
+  } catch _ {
+    false
+  }
+
+  Disk.restart(each(0..40))
+  count = reopened().count
+  expect count.ballots == journal.count.ballots and (count.election.seats == 2 or not is_accepted)
 }
 
 test "a line that's damaged or breaks a rule is reported, and left alone" {
