@@ -109,6 +109,19 @@ test "a power cut while a torn line is being replaced loses nothing" {
   expect count.ballots == journal.count.ballots and (count.election.seats == 2 or not is_accepted)
 }
 
+test "a power cut in the write after a failed one leaves a count that opens" {
+  var journal = started()
+  (working, is_removal_failing) = (each(0, 1), each(false, true))
+  Fs.failing_changes = if is_removal_failing { [working, 0] } else { [working] }
+  expect journal.enter(key(3, :first_pass, :invalid)) fails io.Error { .. }
+  Fs.failing_changes.clear()
+
+  Disk.power_loss_after = each(0..5)
+  journal.enter(:correct_seats(2)) catch _ {}  // Its line is the shorter.
+  Disk.restart(each(0..40))
+  expect reopened().count.ballots[0] == journal.count.ballots[0]
+}
+
 test "a line that's damaged or breaks a rule is reported, and left alone" {
   _ = started()
   tail = each("oops\n\{}\n", `{"declare_final":"2027-03-01T18:00:00Z"}`)
