@@ -107,6 +107,11 @@ pub fn Journal.enter(edit self, action: Action) {
     }
   }
 
+  // A cut is on the disk before a line is added, so a power cut can't mix that with an older one.
+  claim before io.Appender.add(_, _) {
+    after io.Appender.cut_to(_, _) returned _ { io.Appender.sync returned _ }
+  }
+
   // Nothing touches the file once it's synced.
   claim before io.Appender.cut_to(_, _) { io.Appender.sync never called }
   claim before io.Appender.add(_, _) { io.Appender.sync never called }
