@@ -112,9 +112,9 @@ pub fn Journal.enter(edit self, action: Action) {
     after io.Appender.cut_to(_, _) returned _ { io.Appender.sync returned _ }
   }
 
-  // Nothing touches the file once it's synced.
-  claim before io.Appender.cut_to(_, _) { io.Appender.sync never called }
-  claim before io.Appender.add(_, _) { io.Appender.sync never called }
+  // Nothing changes the file once the line has been added.
+  claim before io.Appender.cut_to(_, _) { io.Appender.add never called }
+  claim before io.Appender.add(_, _) { io.Appender.add never called }
   claim never uses files except [
     files.read,
     io.open_appender,
@@ -150,6 +150,7 @@ pub fn Journal.enter(edit self, action: Action) {
     }
 
     log.cut_to(@contents.size)
+    log.sync()
   }
 
   @leftover = line
