@@ -1,7 +1,7 @@
 // A Session runs the view with no terminal.
 import io
 import system { FakeDisk }
-import ./count { BoxSize }
+import ./count { BoxSize, Name }
 import ./journal
 import ./model
 import ./record
@@ -20,8 +20,10 @@ const escape = "\x1b"
 
 type Desk { app: App, session: ui.Session }
 
-fn Desk.new(box: BoxSize, seats: Seats) -> Desk {
-  Desk { app: App.new(new_journal(election(box, seats))), session: ui.Session.new((80, 24)) }
+fn Desk.new(box: BoxSize, seats: Seats, lists: Size = 3) -> Desk {
+  var chosen = election(box, seats)
+  for list in chosen.lists.size..lists { chosen.lists.push(Name("List {list + 1}")) }
+  Desk { app: App.new(new_journal(chosen)), session: ui.Session.new((80, 24)) }
 }
 
 // Returns the screen after these keys.
@@ -60,6 +62,19 @@ test "after a wrong key, nothing counts until Esc" {
   expect desk.press("1{wrong}2\r2q{backspace}{delete}").contains("ballot 2.")
   expect desk.app.journal.count.awaiting(:first_pass) == 4 and not desk.session.has_quit()
   expect desk.press("{escape}3").contains("2  3 Drivers")
+}
+
+test "F2 in place of 2 doesn't shift the later ballots" {
+  var desk = Desk.new(5, 1)
+  expect desk.press("1\x1bOQ3").contains("carry on from ballot 2.")
+  expect desk.app.journal.count.ballots[1].first_pass is none
+}
+
+test "with twelve lists, 1 and 2 with Enter after each aren't a vote for list 12" {
+  var desk = Desk.new(5, 1, lists: 12)
+  expect desk.press("1\r2\r").contains("carry on from ballot 1.")
+  _ = desk.press("{escape}01")
+  expect desk.app.journal.count.ballots[0].first_pass == :vote(1)
 }
 
 test "a full disk stops the keying" {
