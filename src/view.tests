@@ -77,6 +77,35 @@ test "with twelve lists, 1 and 2 with Enter after each aren't a vote for list 12
   expect desk.app.journal.count.ballots[0].first_pass == :vote(1)
 }
 
+// The keys that README.md gives for the middle of a pile of three lists, and the terminal's own.
+fn has_a_use(event: tui.Event) -> Bool {
+  match event {
+    :key(:char(char), :plain) => "123xXdDgq".chars.has(char)
+    :key(:char('c' | 'l' | 'z'), :ctrl) | :key(:tab, :shift) => true
+    :key(key, :plain) => key is not :enter | :insert | :function(_)
+    else => false
+  }
+}
+
+test "every key that has no use stops the keying, and no other does" {
+  var keys: List<tui.Key> = [:enter, :tab, :backspace, :escape, :insert, :delete, :home, :end]
+  keys.extend([:up, :down, :left, :right, :page_up, :page_down])
+  for number in 1..=12 { keys.push(:function(number)) }
+  for code in u8(32)..127 { keys.push(:char(Char(code))) }
+
+  mods = each(tui.Mods.all)
+  for event in keys.map(key => tui.Event.key(key, mods)) + [tui.Event.paste("12")] {
+    Fs.files.clear()
+    var desk = Desk.new(5, 1)
+    _ = desk.press("1")
+    before = copy desk.app.journal.count
+    desk.session.send_event(event)
+    is_stopped = desk.frame().text().contains("carry on from ballot 2.")
+    expect (event, is_stopped) == (event, not has_a_use(event))
+    if is_stopped { expect desk.app.journal.count == before }
+  }
+}
+
 test "a full disk stops the keying" {
   var desk = Desk.new(5, 1)
   Fs.free_bytes = 0
