@@ -28,7 +28,8 @@
 - Each ballot goes through the steps in order, but a step needn't wait for the rest of the box.
 - An entry can't change while its ballot has a later one. That has to be erased first.
 - A wrong key, or one that can't be saved, stops the keying until Esc is pressed, so that later
-  keys don't land on the wrong ballots.
+  keys don't land on the wrong ballots. A paste is a wrong key, and so is Enter before the end of
+  the pile.
 - After a key, the cursor goes to the next ballot that has no entry for that step. Backspace
   reaches back only to when the step was opened.
 - The committee has to give a doubtful ballot to a list, or rule it invalid.

@@ -3,7 +3,7 @@ import io
 import ./ballot { Number, Step }
 import ./count { Action, Count, Refusal }
 import ./journal { Journal }
-import ./pile { NothingToUndo, Pile, PileEnded, UnknownKey }
+import ./pile { NothingToUndo, Pile, PileEnded, StrayKey, UnknownKey }
 import ./record
 import ./setup
 import ./words
@@ -69,7 +69,7 @@ pub fn App.change_tab(edit self, places: Int) {
 
 pub fn App.go_on(edit self) { @tab = new_tab(@journal.count, next_step(@journal.count)) }
 
-pub type Keystroke = char(Char) | erase | undo
+pub type Keystroke = char(Char) | erase | undo | stray
 
 pub fn App.key(edit self, keystroke: Keystroke) {
   if edit @tab is :keying(pile) {
@@ -78,12 +78,14 @@ pub fn App.key(edit self, keystroke: Keystroke) {
         :char(char) => pile.type_char(edit @journal, char)
         :erase => pile.erase(edit @journal)
         :undo => pile.undo(edit @journal)
+        :stray => pile.refuse_stray_key()
       }
     } catch e {
       @alert = match e {
         Refusal(refusal) => words.reason(refusal)
         io.Error(problem) => not_saved(problem)
         UnknownKey(key) => "\"{key.typed}\" isn't a list's number, x for invalid or d for doubtful."
+        StrayKey(_) => "That key has no use here. Key a list's number, x or d, with no Enter."
         PileEnded(_) => "There are no more ballots in this pile."
         NothingToUndo(_) => "There's no key to take back. Use Up and Delete for an older entry."
       }

@@ -59,6 +59,14 @@ pub fn Pile.type_char(edit self, edit journal: Journal, char: Char) {
   @enter(edit journal, :vote(Number.of(list) else fail UnknownKey { typed }))
 }
 
+pub data StrayKey {}
+
+// Like any wrong key, it takes with it the start of a list's number.
+pub fn Pile.refuse_stray_key(edit self) {
+  @digits.clear()
+  fail StrayKey {}
+}
+
 // The cursor stays, since the next key is likely to be this ballot's right entry.
 pub fn Pile.erase(edit self, edit journal: Journal) {
   @replace_entry(edit journal, none)

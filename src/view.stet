@@ -42,8 +42,14 @@ fn keying_keys(edit app: App) {
   if ui.is_pressed(:delete) { app.key(:erase) }
   if app.current_ballot() is none and ui.is_pressed(:enter) { app.go_on() }
   ui.on_event(event => {
-    :key(:char(char), :plain) = event else return false
-    app.key(:char(char))
+    match event {
+      :key(:char(char), :plain) => app.key(:char(char))
+      // A second Esc after an alert mustn't raise another, and the library handles the rest.
+      :key(:escape, :plain) | :key(:char('c' | 'l' | 'z'), :ctrl) => return false
+      :key(_, _) | :paste(_) => app.key(:stray)
+      else => return false
+    }
+
     true
   })
 }
