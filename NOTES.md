@@ -6,6 +6,20 @@
 - **What if no ballot is valid?** Every list would tie at zero. Here no seat is given.
 - **Do local election rules apply,** such as a quota for the minority gender, or a list with fewer
   candidates than seats? SPEC.md has none, so seats are shared among lists, and nobody is named.
+- **Should the second pass hide whether it agrees?** Here the Recheck number and the votes change
+  with each key, so a volunteer can press Backspace and try others until the passes match. The
+  journal shows that, but the record doesn't. They could be hidden until the pass is over.
+- **Should leaving a pile need a confirmation?** Here it doesn't, though Tab and `q` are next to
+  `1`. After a slip onto Tab, the next keys go into the next step with no alert. A keypad with Num
+  Lock off moves the cursor instead of voting, and its 5 is ignored.
+- **Should a final result be sealed?** Here, changing one digit of a ruling in the journal gives a
+  FINAL record with other seats and the same time. A fingerprint of the journal, printed on the
+  signed record, would show that.
+- **May `record.txt` always be replaced?** Here it is, even a FINAL one: by a new count in a folder
+  whose journal is gone, or by a window whose journal has been replaced. The old one could be kept.
+- **Is it enough to say "isn't counted" when the disk fails?** If it also refuses to remove the
+  line, and the program ends before another key is saved, that entry counts at the next start. The
+  alert could ask for it to be checked then.
 
 ## Rules that must always hold
 1. **Every ballot is accounted for.** Valid, invalid and unsettled ballots add up to the number in
@@ -33,7 +47,8 @@
 - After a key, the cursor goes to the next ballot that has no entry for that step. Backspace
   reaches back only to when the step was opened.
 - The committee has to give a doubtful ballot to a list, or rule it invalid.
-- "Could move a seat" takes in every unsettled ballot, and making or breaking a tie counts as a move.
+- "Could move a seat" takes in every unsettled ballot, and making or breaking a tie counts as a
+  move.
 - That sentence goes on to name a list that needs the fewest votes to reach a seat. If several lists
   are equally close to losing that seat, it names them all.
 - A list with no votes gets no seat, and is in no tie.

@@ -74,8 +74,9 @@ The proofs suppose that memory doesn't run out, and that the disk keeps what it 
 
 **Saving**
 - An action counts only after its own line has been added to the folder's journal and then synced.
-  One that's refused isn't written, and one that fails changes no count. Only the rules above or a
-  file error can make it fail.
+  One that's refused isn't written, and one that fails doesn't change the open count. Only the rules
+  above or a file error can make it fail.
+- Opening a count writes back all that it read from the journal, and so removes nothing.
 
 ## What's only tested
 - That "COULD move a seat" is never a false alarm, and the rest of that sentence, about the closest
@@ -85,8 +86,11 @@ The proofs suppose that memory doesn't run out, and that the disk keeps what it 
   as an exact fraction. Those two tables are compared with a model, in small counts with each
   decision on a tie, and in a count of the largest size.
 - That the journal reads back as the same count, after a kill, a power cut, a failed sync or a full
-  disk too.
+  disk too. That includes telling a torn last line from other damage, and never cutting off an entry
+  that was added from elsewhere.
 - The form, the keys, which action each key asks for, and the reason that's given for a refusal.
 
 A journal is checked against the rules each time it's opened, but it isn't signed, so an edit that
-keeps to them goes unnoticed. The program can't tell who is at the keyboard.
+keeps to them goes unnoticed, and so does the loss of whole lines from its end. If the disk fails a
+write and also its removal, a key that was shown as not counted can be there when the count is next
+opened. The program can't tell who is at the keyboard.
