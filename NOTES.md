@@ -1,25 +1,10 @@
 # Notes
 
 ## Open questions
-- **Does one volunteer's doubt send a ballot to the committee?** Here it doesn't, since it may be a
-  slip of the finger. It's a disagreement like any other, and the recheck can mark it doubtful.
-- **What if no ballot is valid?** Every list would tie at zero. Here no seat is given.
-- **Do local election rules apply,** such as a quota for the minority gender, or a list with fewer
-  candidates than seats? SPEC.md has none, so seats are shared among lists, and nobody is named.
-- **Should the second pass hide whether it agrees?** Here the Recheck number and the votes change
-  with each key, so a volunteer can press Backspace and try others until the passes match. The
-  journal shows that, but the record doesn't. They could be hidden until the pass is over.
-- **Should leaving a pile need a confirmation?** Here it doesn't, though Tab and `q` are next to
-  `1`. After a slip onto Tab, the next keys go into the next step with no alert. A keypad with Num
-  Lock off moves the cursor instead of voting, and its 5 is ignored.
-- **Should a final result be sealed?** Here, changing one digit of a ruling in the journal gives a
-  FINAL record with other seats and the same time. A fingerprint of the journal, printed on the
-  signed record, would show that.
-- **May `record.txt` always be replaced?** Here it is, even a FINAL one: by a new count in a folder
-  whose journal is gone, or by a window whose journal has been replaced. The old one could be kept.
-- **Is it enough to say "isn't counted" when the disk fails?** If it also refuses to remove the
-  line, and the program ends before another key is saved, that entry counts at the next start. The
-  alert could ask for it to be checked then.
+- **May a refusal in the second pass name a later step?** Keying a ballot again after its recheck or
+  ruling is refused with "Erase it first, under Recheck", or "Committee". That shows that its passes
+  differed, or that it was doubtful, which bends rule 8. It stays, since the owner asked for refusals
+  as before, and by then that ballot's second pass can't be changed.
 
 ## Rules that must always hold
 1. **Every ballot is accounted for.** Valid, invalid and unsettled ballots add up to the number in
@@ -32,18 +17,27 @@
 6. **No result is final while a ballot is unsettled** or a tie is undecided, and a final result
    never changes.
 7. **What the screen has accepted is saved,** even if the power fails.
+8. **The second pass is blind.** While it's keyed, nothing on the screen tells what the first pass
+   keyed, or whether the two agree.
+9. **The program never destroys a FINAL record,** even if the power fails while it's saving.
+10. **A FINAL record's fingerprint is that of the very journal that gave its result.**
 
 ## Other rules
 - A count has 1 to 999,999 ballots, numbered from 1, and 1 to 999 seats. SPEC.md gives no limits.
   These keep a mistyped number from filling the memory.
 - Lists need names that differ by more than case. They and the title can't change once the count
   has started.
-- The second pass doesn't show the first pass's entries.
+- While the Second pass step is open, the screen has no votes, seats, invalid or doubtful totals,
+  balance line, sentence on the seats, or numbers for Recheck and Committee. The end of its pile says
+  only that Enter goes on.
+- One volunteer's doubt is a disagreement like any other. The recheck can mark the ballot doubtful.
 - Each ballot goes through the steps in order, but a step needn't wait for the rest of the box.
 - An entry can't change while its ballot has a later one. That has to be erased first.
 - A wrong key, or one that can't be saved, stops the keying until Esc is pressed, so that later
   keys don't land on the wrong ballots. A paste is a wrong key, and so is Enter before the end of
   the pile.
+- The alert for an entry that can't be saved asks for it to be checked at the next start, if the
+  program ends before another key is saved. It all fits at 80 by 24.
 - After a key, the cursor goes to the next ballot that has no entry for that step. Backspace
   reaches back only to when the step was opened.
 - The committee has to give a doubtful ballot to a list, or rule it invalid.
@@ -51,10 +45,13 @@
   move.
 - That sentence goes on to name a list that needs the fewest votes to reach a seat. If several lists
   are equally close to losing that seat, it names them all.
-- A list with no votes gets no seat, and is in no tie.
+- Seats go to lists, with no candidates or quota.
+- A list with no votes gets no seat, and is in no tie. So with no valid ballot, no seat is given.
 - The box can't be made smaller than the highest ballot that has an entry.
 - The record is also saved when the result is declared, and whenever the program ends. Until the
   declaration it's marked PROVISIONAL. Its time is in UTC.
+- A FINAL record ends with the SHA-256 of the journal, up to and including the declaration's line
+  ending, whichever version declared it. A PROVISIONAL record has none.
 - A count can be open in only one window. If its journal is replaced or added to from elsewhere, no
   more keys are saved until the count is opened again.
 - A last line of the journal that was cut short isn't counted, and each start gives an alert until
