@@ -1,7 +1,7 @@
 // A Session runs the view with no terminal.
 import io
 import system { FakeDisk }
-import ./count { BoxSize, Name }
+import ./count { BoxSize, Election, ListNames, Name }
 import ./journal
 import ./model
 import ./record
@@ -13,6 +13,8 @@ with Fs, Disk, FileInfo, FileControl = FakeDisk.new()
 const up = "\x1b[A"
 const down = "\x1b[B"
 const left = "\x1b[D"
+const right = "\x1b[C"
+const shift_tab = "\x1b[Z"
 const end = "\x1b[F"
 const delete = "\x1b[3~"
 const backspace = "\x7f"
@@ -23,6 +25,15 @@ type Desk { app: App, session: ui.Session }
 fn Desk.new(box: BoxSize, seats: Seats, lists: Size = 3) -> Desk {
   var chosen = election(box, seats)
   for list in chosen.lists.size..lists { chosen.lists.push(Name("List {list + 1}")) }
+  Desk.start(chosen)
+}
+
+// The election in README.md.
+fn Desk.harbor(lists: ListNames = ["Shop Floor", "Office"]) -> Desk {
+  Desk.start(Election { title: "Harbor Works", box: 6, seats: 2, lists })
+}
+
+fn Desk.start(chosen: Election) -> Desk {
   Desk { app: App.new(new_journal(chosen)), session: ui.Session.new((80, 24)) }
 }
 
@@ -75,6 +86,32 @@ test "with twelve lists, 1 and 2 with Enter after each aren't a vote for list 12
   expect desk.press("1\r2\r").contains("carry on from ballot 1.")
   _ = desk.press("{escape}01")
   expect desk.app.journal.count.ballots[0].first_pass == :vote(1)
+}
+
+test "a slip onto Tab doesn't settle another ballot" {
+  var desk = Desk.harbor()
+  expect desk.press("111222\r1x1{each("\t", shift_tab)}2").contains("That key has no use here.")
+  expect desk.press(escape).contains("Ballot 4  (4 of 6)") and desk.app.step() == :second_pass
+
+  recheck = desk.press(right)
+  expect recheck.contains("Ballot 2  (1 of 1)") and recheck.contains("2  _")
+  expect recheck.contains("2 valid + 0 invalid + 4 unsettled = 6 in the box")
+}
+
+test "on a ballot, q asks first" {
+  var desk = Desk.harbor()
+  asking = desk.press("12q21x")
+  expect not desk.session.has_quit() and asking.contains("Quit?")
+  expect desk.press(escape).contains("Ballot 3  (3 of 6)")
+  expect desk.app.journal.count.awaiting(:first_pass) == 4
+  _ = desk.press("qy")
+  expect desk.session.has_quit()
+}
+
+test "q drops a half-typed list number" {
+  var desk = Desk.new(5, 1, lists: 12)
+  _ = desk.press("1q{escape}02")
+  expect desk.app.journal.count.ballots[0].first_pass == :vote(2)
 }
 
 // The keys that README.md gives for the middle of a pile of three lists, and the terminal's own.
