@@ -118,20 +118,23 @@ test "q drops a half-typed list number" {
 fn has_a_use(event: tui.Event) -> Bool {
   match event {
     :key(:char(char), :plain) => "123xXdDgq".chars.has(char)
-    :key(:char('c' | 'l' | 'z'), :ctrl) | :key(:tab, :shift) => true
-    :key(key, :plain) => key is not :enter | :insert | :function(_)
+    :key(:char('c' | 'l' | 'z'), :ctrl) => true
+    :key(key, :plain) => key is not :enter | :tab | :insert | :function(_)
     else => false
   }
 }
 
-test "every key that has no use stops the keying, and no other does" {
+// Every key with these modifiers, and a paste.
+fn all_events(mods: tui.Mods) -> List<tui.Event> {
   var keys: List<tui.Key> = [:enter, :tab, :backspace, :escape, :insert, :delete, :home, :end]
   keys.extend([:up, :down, :left, :right, :page_up, :page_down])
   for number in 1..=12 { keys.push(:function(number)) }
   for code in u8(32)..127 { keys.push(:char(Char(code))) }
+  keys.map(key => tui.Event.key(key, mods)) + [tui.Event.paste("12")]
+}
 
-  mods = each(tui.Mods.all)
-  for event in keys.map(key => tui.Event.key(key, mods)) + [tui.Event.paste("12")] {
+test "every key that has no use stops the keying, and no other does" {
+  for event in all_events(each(tui.Mods.all)) {
     Fs.files.clear()
     var desk = Desk.new(5, 1)
     _ = desk.press("1")
@@ -140,6 +143,48 @@ test "every key that has no use stops the keying, and no other does" {
     is_stopped = desk.frame().text().contains("carry on from ballot 2.")
     expect (event, is_stopped) == (event, not has_a_use(event))
     if is_stopped { expect desk.app.journal.count == before }
+  }
+}
+
+// In a box of two, these reach a ballot of each step.
+const to_a_ballot: List<Text> = ["1", "1d\r2", "1d\r2d\r", "1d\r2d\r1\r"]
+const to_the_end_of_a_pile = "1d\r2d"
+const to_the_result = "1d\r2d\r1\r1\r"
+
+test "wherever it's pressed, one key changes the step or quits only if it's meant to" {
+  keys = each(to_a_ballot + [Text(to_the_end_of_a_pile), Text(to_the_result)])
+  for event in all_events(each(tui.Mods.plain, :shift, :ctrl)) {
+    Fs.files.clear()
+    var desk = Desk.new(2, 1)
+    _ = desk.press(keys)
+    step = desk.app.step()
+    desk.session.send_event(event)
+    _ = desk.frame()
+
+    changes_step = event is :key(:left | :right, :plain)
+      or (event == :key(:enter, :plain) and keys == to_the_end_of_a_pile)
+    quits = event == :key(:char('c'), :ctrl)
+      or (event == :key(:char('q'), :plain) and not to_a_ballot.has(keys))
+    expect (event, desk.app.step() != step, desk.session.has_quit()) == (event, changes_step, quits)
+  }
+}
+
+test "while it asks about quitting, only y, Esc and Ctrl-C do anything" {
+  keys = each(to_a_ballot)
+  for event in all_events(each(tui.Mods.plain, :shift, :ctrl)) {
+    Fs.files.clear()
+    var desk = Desk.new(2, 1)
+    keying = desk.press(keys)
+    before = copy desk.app.journal.count
+    asking = desk.press("q")
+    desk.session.send_event(event)
+    shown = desk.frame().text()
+
+    quits = event is :key(:char('y'), :plain) | :key(:char('c'), :ctrl)
+    expect (event, desk.session.has_quit()) == (event, quits) and desk.app.journal.count == before
+    if not quits {
+      expect shown == if event == :key(:escape, :plain) { keying } else { asking }
+    }
   }
 }
 
