@@ -34,8 +34,10 @@
 - Each ballot goes through the steps in order, but a step needn't wait for the rest of the box.
 - An entry can't change while its ballot has a later one. That has to be erased first.
 - A wrong key, or one that can't be saved, stops the keying until Esc is pressed, so that later
-  keys don't land on the wrong ballots. A paste is a wrong key, and so is Enter before the end of
-  the pile.
+  keys don't land on the wrong ballots. A paste, Tab and Shift-Tab are wrong keys, and so is Enter
+  before the end of the pile.
+- While `q` asks whether to quit, other keys count nothing, and a half-typed list number is dropped.
+  At the end of a pile and on the result it quits at once, as Ctrl-C does anywhere.
 - The alert for an entry that can't be saved asks for it to be checked at the next start, if the
   program ends before another key is saved. It all fits at 80 by 24.
 - After a key, the cursor goes to the next ballot that has no entry for that step. Backspace

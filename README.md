@@ -30,11 +30,11 @@ correction, and `record.txt`, the count record to print and sign.
 | ↑ ↓ Home End, `g` | Moves to another ballot, to key it again. `g` asks for its number |
 | Delete | Erases this step's entry for the ballot |
 | Enter | At the end of a pile, goes to the next work |
-| ← → Tab | Opens another step, or the result |
+| ← → | Opens another step, or the result |
 | Page Up, Page Down | Scrolls the lists, if they don't all fit |
 | `t`, `f`, `s` | On the result: decides a tie, declares it final, or saves the record |
 | `b`, `n` | On the result: corrects the number in the box, or the number of seats |
-| `q` | Quits |
+| `q` | Quits. On a ballot it asks first: `y` quits, and Esc goes back |
 
 In the Seats column, `+?` marks a list that's tied for one more.
 

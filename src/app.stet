@@ -23,6 +23,7 @@ pub type Dialog =
   | ask_number(Question, typed: Text)
   | decide_tie(List<Candidate>)
   | confirm_final
+  | confirm_quit
   | record_saved
 
 pub data App {
@@ -132,6 +133,12 @@ fn App.go_to(edit self, typed: Str) {
   } else {
     @alert = "No ballot in this pile has that number."
   }
+}
+
+// q is next to 1, so it may be a slip. Like a wrong key, it drops the start of a list's number.
+pub fn App.ask_about_quitting(edit self) {
+  if edit @tab is :keying(pile) { pile.drop_digits() }
+  @dialog = :confirm_quit
 }
 
 pub fn App.ask_about_tie(edit self) {

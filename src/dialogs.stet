@@ -11,6 +11,7 @@ pub fn show(edit app: App) {
       :ask_number(question, typed) => number_dialog(edit app, question, typed)
       :decide_tie(candidates) => tie_dialog(edit app, candidates)
       :confirm_final => final_dialog(edit app)
+      :confirm_quit => quit_dialog(edit app)
       :record_saved => saved_dialog(edit app)
     }
   }
@@ -50,6 +51,15 @@ fn final_dialog(edit app: App) {
     ui.text("After this, nothing in the count can be changed.")
     if ui.is_pressed(:char('y'), help: "declare it final") { app.declare_final(Clock.now()) }
     if ui.is_pressed(:escape, help: "not yet") { app.dialog = none }
+    ui.key_help()
+  })
+}
+
+fn quit_dialog(edit app: App) {
+  ui.dialog("quit", "Quit?", gap: 1, () => {
+    ui.text("Keys aren't being counted. The count is saved.")
+    if ui.is_pressed(:char('y'), help: "quit") { ui.quit() }
+    if ui.is_pressed(:escape, help: "back to the ballot") { app.dialog = none }
     ui.key_help()
   })
 }

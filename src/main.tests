@@ -32,7 +32,7 @@ fn new_count() -> HostProcess {
 test "a count is set up once, and then carries on" with scenarios {
   scenarios.run(main, autostart: false, () => {
     first = new_count()
-    first.type_text("q")
+    first.type_text("qy")
     expect first.wait_for_exit(1s) == 0
 
     second = launch("5 in the box")
@@ -41,12 +41,26 @@ test "a count is set up once, and then carries on" with scenarios {
   })
 }
 
+test "a slip onto q doesn't end the program, and y then does" with scenarios {
+  scenarios.run(main, autostart: false, () => {
+    program = new_count()
+    press(program, "12q21x", "Quit?")
+    press(program, "\x1b", "Ballot 3")
+    program.type_text("qy")
+    expect program.wait_for_exit(1s) == 0
+    expect read_file("count/journal.jsonl") is some(entries) and entries.lines().size == 3
+    expect read_file("count/record.txt") is some(saved)
+      and saved.contains("PROVISIONAL")
+      and not saved.contains("fingerprint")
+  })
+}
+
 test "a count can't be open twice" with scenarios {
   scenarios.run(main, autostart: false, () => {
     first = new_count()
     second = start_command("count", has_terminal: true)
     expect second.wait_for_exit(1s) == 1 and screen(second).contains("open in another window")
-    first.type_text("q")
+    first.type_text("qy")
     expect first.wait_for_exit(1s) == 0
   })
 }
@@ -84,7 +98,7 @@ test "however it's stopped, the record is saved and the terminal is put back" wi
     program = new_count()
     press(program, "11211\r1", "1 valid")
     match each(0..3) {
-      0 => program.type_text("q")
+      0 => program.type_text("qy")
       1 => program.type_text("\x03")
       else => program.signal(:term)
     }

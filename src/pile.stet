@@ -59,6 +59,8 @@ pub fn Pile.type_char(edit self, edit journal: Journal, char: Char) {
   @enter(edit journal, :vote(Number.of(list) else fail UnknownKey { typed }))
 }
 
+pub fn Pile.drop_digits(edit self) { @digits.clear() }
+
 pub data StrayKey {}
 
 // Like any wrong key, it takes with it the start of a list's number.

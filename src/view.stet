@@ -21,9 +21,12 @@ pub fn show(edit app: App) {
     :result(lines) => result_tab(lines)
   }
 
-  if ui.is_pressed(:tab) or ui.is_pressed(:right) { app.change_tab(1) }
-  if ui.is_pressed(:tab, mods: :shift) or ui.is_pressed(:left) { app.change_tab(-1) }
-  if ui.is_pressed(:char('q')) { ui.quit() }
+  if ui.is_pressed(:right) { app.change_tab(1) }
+  if ui.is_pressed(:left) { app.change_tab(-1) }
+  if ui.is_pressed(:char('q')) {
+    if app.current_ballot() is none { ui.quit() } else { app.ask_about_quitting() }
+  }
+
   if app.tab is :keying(_) { keying_keys(edit app) } else { result_keys(edit app) }
   dialogs.show(edit app)
 }

@@ -252,7 +252,7 @@ test "the screen and the record follow the model, key by key" {
 
 test "the result can't be declared while a ballot is unsettled" {
   var desk = Desk.new(2, 1)
-  expect desk.press("1d\r1d\r\t").contains("PROVISIONAL")
+  expect desk.press("1d\r1d\r{right}").contains("PROVISIONAL")
   expect desk.press(each("fy", "t")).contains("still unsettled")
   expect desk.app.journal.count.final_at is none
 }
@@ -312,6 +312,7 @@ const moves: List<Text> = [
   up,
   down,
   left,
+  right,
   delete,
   backspace,
   escape,
