@@ -1,7 +1,7 @@
 // These tests run the real main on a simulated machine.
 import extra/tui
 import server/scenarios {
-  HostProcess, becomes_true, read_file, run_command, start_command, write_file,
+  HostProcess, becomes_true, read_file, remove_file, run_command, start_command, write_file,
 }
 
 fn screen(program: HostProcess) -> Text {
@@ -120,5 +120,29 @@ test "a count carries on after a kill or a power cut, to its final record" with 
     press(second, "x\rfy", "The count record is in")
     second.signal(:kill)
     expect read_file("count/record.txt") is some(saved) and saved.contains("FINAL")
+  })
+}
+
+fn file_text(name: Str) -> Text { read_file("count/{name}") else panic("the file is missing") }
+
+fn finish(program: HostProcess, keys: Str) {
+  program.type_text(keys)
+  expect program.wait_for_exit(1s) == 0
+}
+
+// Runs "A count in a minute" from README.md, and returns its record.
+fn readme_count() -> Text {
+  form = "Harbor Works\r6\r2\rShop Floor\rOffice\t\r"
+  finish(launch("New count"), "{form}1121xd\r1122xd\r1\r2\rfy\rq")
+  file_text("record.txt")
+}
+
+test "a new count keeps the final record that's in its folder" with scenarios {
+  scenarios.run(main, autostart: false, () => {
+    declared = readme_count()
+    remove_file("count/journal.jsonl")
+    finish(new_count(), "qy")
+    expect read_file("count/record-1.txt") == declared
+    expect file_text("record.txt").contains("PROVISIONAL")
   })
 }
