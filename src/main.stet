@@ -17,6 +17,16 @@ import ./view
 // A count changes only by an action that has just been saved, or is being read back.
 claim never uses count.Count.apply except [journal.Journal.enter, journal.open]
 
+// Nothing else writes a file, so nothing gets round the claims of the journal and the record.
+claim never uses files except [
+  io.make_folders,
+  io.lock,
+  journal.create,
+  journal.open,
+  journal.Journal.enter,
+  record.save,
+]
+
 // Counts a works council election, and keeps the count in FOLDER.
 data Options { folder: cli.File }
 

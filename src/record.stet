@@ -11,7 +11,29 @@ import ./words
 
 pub const file_name = "record.txt"
 
-pub fn save(folder: Path, count: Count) { io.save("{folder}/{file_name}", text(count)) }
+spec fn says_provisional_on_line_two(record: [u8]) -> Bool {
+  any end in 0..record.size {
+    record[end] == '\n'
+      and (every at in 0..end { record[at] != '\n' })
+      and "PROVISIONAL".is_prefix_of(record[end + 1..])
+  }
+}
+
+pub fn save(folder: Path, count: Count) {
+  // A file is replaced only if it's provisional, or once all of it has been saved under a new name.
+  claim before io.save(path, _) {
+    (any io.read(from, _) failed problem { from == path and problem.reason == :missing })
+      or any io.read(from, _) returned found {
+        from == path
+          and (says_provisional_on_line_two(found)
+            or any io.save_new(_, kept) returned _ { kept == found })
+      }
+  }
+
+  claim never uses files except [files.read, io.save, io.save_new, io.sync, io.sync_parent]
+
+  io.save("{folder}/{file_name}", text(count))
+}
 
 pub fn text(count: Count) -> Text {
   outcome = count.outcome()

@@ -1,7 +1,10 @@
+import system { FakeDisk }
 import ./ballot { Number }
 import ./model
 import ./samples { counted, key, with_votes }
 import ./seats { Seats, Votes }
+
+with Fs, Disk, FileInfo, FileControl = FakeDisk.new()
 
 test "a final record shows how the result was reached" {
   var count = counted("1111112xd3", 4)
@@ -145,4 +148,60 @@ test "the tables match the model in larger counts" (votes: [SomeVotes; 3], seats
 
 test "a quotient is written exactly, in lowest terms" (votes: Votes, divisor: Seats) {
   expect mixed_number(Quotient { votes, divisor }) == model_fraction(votes, divisor)
+}
+
+const file = "count/record.txt"
+
+type Sample = provisional | final | other_final
+
+fn sample(kind: Sample) -> Count {
+  io.make_folders("count")
+  var count = counted(if kind == :other_final { "2" } else { "1" }, 1)
+  if kind != :provisional {
+    count.apply(:declare_final(Moment.from_seconds(1_803_924_000)))
+  }
+
+  count
+}
+
+// The contents of record-1.txt and those after it.
+fn kept() -> List<List<u8>> {
+  number = io.list_names("count").count(name => name.starts_with("record-"))
+  List.filled_by(number, at => io.read("count/record-{at + 1}.txt"))
+}
+
+type Samples = List<Sample> where it.size <= 12
+
+test "just the final records that were replaced are kept, in order" (kinds: Samples) {
+  var expected = List<List<u8>>()
+  for at, kind in kinds {
+    if at > 0 and kinds[at - 1] != :provisional and kinds[at - 1] != kind {
+      expected.push(io.read(file))
+    }
+
+    save("count", sample(kind))
+    expect io.read_text(file) == text(sample(kind)) and kept() == expected
+  }
+}
+
+test "wherever the disk or the power fails in a save, the final record survives" {
+  save("count", sample(:final))
+  (declared, next) = (io.read(file), sample(each(Sample.all)))
+  if each(true, false) {
+    Disk.power_loss_after = each(0..20)
+  } else {
+    Fs.failing_calls = [each(0..50)]
+  }
+
+  is_saved = {
+    save("count", next)
+    true
+  } catch _ {
+    false
+  }
+
+  Fs.failing_calls.clear()
+  Disk.restart(each(0..10))
+  expect io.read(file) == declared or (io.read_text(file) == text(next) and kept() == [declared])
+  if is_saved { expect io.read_text(file) == text(next) }
 }
