@@ -52,6 +52,9 @@
 - The box can't be made smaller than the highest ballot that has an entry.
 - The record is also saved when the result is declared, and whenever the program ends. Until the
   declaration it's marked PROVISIONAL. Its time is in UTC.
+- Before `record.txt` is replaced by different text, it's kept as `record-N.txt`, with the lowest
+  unused N from 1, unless its second line starts with PROVISIONAL. So a file that isn't recognized is
+  kept too. If it can't be read or kept, it's left alone and the save fails.
 - A FINAL record ends with the SHA-256 of the journal, up to and including the declaration's line
   ending, whichever version declared it. A PROVISIONAL record has none.
 - A count can be open in only one window. If its journal is replaced or added to from elsewhere, no

@@ -21,10 +21,10 @@ spec fn says_provisional_on_line_two(record: [u8]) -> Bool {
 
 pub fn save(folder: Path, count: Count) {
   // A file is replaced only if it's provisional, or once all of it has been saved under a new name.
-  claim before io.save(path, _) {
-    (any io.read(from, _) failed problem { from == path and problem.reason == :missing })
+  claim before io.save(to, _) {
+    (any io.read(from, _) failed problem { from == to and problem.reason == :missing })
       or any io.read(from, _) returned found {
-        from == path
+        from == to
           and (says_provisional_on_line_two(found)
             or any io.save_new(_, kept) returned _ { kept == found })
       }
@@ -32,8 +32,33 @@ pub fn save(folder: Path, count: Count) {
 
   claim never uses files except [files.read, io.save, io.save_new, io.sync, io.sync_parent]
 
-  io.save("{folder}/{file_name}", text(count))
+  path: Path = "{folder}/{file_name}"
+  record = text(count)
+  earlier = io.read(path) catch io.Error { reason: :missing, .. } { return io.save(path, record) }
+  if earlier == record.bytes {
+    // The save that wrote it may have been cut short before it reached the disk.
+    io.sync(path)
+    return io.sync_parent(path)
+  }
+
+  if not is_provisional(earlier) { keep(folder, earlier) }
+  io.save(path, record)
 }
+
+// Anything else may be a final record that an editor has changed, so it's treated as one.
+fn is_provisional(record: [u8]) -> Bool {
+  end = record.find('\n') else return false
+  record[end + 1..].starts_with("PROVISIONAL")
+}
+
+// Saves the record under the lowest unused number.
+fn keep(folder: Path, record: [u8]) {
+  var number = 1
+  while io.exists(kept_path(folder, number)) { number += 1 }
+  io.save_new(kept_path(folder, number), record)
+}
+
+fn kept_path(folder: Path, number: Int) -> Path { "{folder}/record-{number}.txt" }
 
 pub fn text(count: Count) -> Text {
   outcome = count.outcome()

@@ -205,3 +205,35 @@ test "wherever the disk or the power fails in a save, the final record survives"
   expect io.read(file) == declared or (io.read_text(file) == text(next) and kept() == [declared])
   if is_saved { expect io.read_text(file) == text(next) }
 }
+
+test "a final record takes the lowest number that nothing has" {
+  save("count", sample(:final))
+  io.make_folders("count/record-1.txt")
+  io.save("count/record-3.txt", "third")
+  save("count", sample(:provisional))
+  expect io.read_text("count/record-2.txt") == text(sample(:final))
+  expect io.read_text("count/record-3.txt") == "third"
+}
+
+test "a final record is kept byte for byte, whatever its title, and after an editor has had it" {
+  declared = text(sample(:final))
+  earlier = each(
+    declared.replace("Harbor Works 2027", "PROVISIONAL, not a final result").into_bytes(),
+    declared.replace("\n", "\r\n").into_bytes(),
+    concat(["Signed by the committee\n", declared]),
+    concat([declared, [u8(0xfc)]]),
+  )
+
+  io.save(file, earlier)
+  save("count", sample(:provisional))
+  expect kept() == [earlier]
+}
+
+test "a final record that can't be read or kept is left alone" {
+  save("count", sample(:final))
+  next = sample(:provisional)
+  Fs.denied = [each(file, "count/record-1.txt")]
+  expect save("count", next) fails io.Error { reason: :denied, .. }
+  Fs.denied.clear()
+  expect io.read_text(file) == text(sample(:final)) and kept().is_empty()
+}
