@@ -16,6 +16,7 @@ const left = "\x1b[D"
 const right = "\x1b[C"
 const shift_tab = "\x1b[Z"
 const end = "\x1b[F"
+const page_down = "\x1b[6~"
 const delete = "\x1b[3~"
 const backspace = "\x7f"
 const escape = "\x1b"
@@ -288,6 +289,35 @@ test "a box that was miscounted, and the seats, can be corrected" {
   expect desk.press("12{left}b0\r").contains("The box holds 1 to")
   expect desk.press("{escape}{backspace}2\r").contains("2 unsettled = 2 in the box")
   expect desk.press("n5\r").contains("Seats (5)")
+}
+
+// The rows of the panel on the right, without its border.
+fn Desk.lists_panel(edit self) -> List<Text> {
+  @frame().text().lines().filter_map(line => {
+    row = try line.cut_text("││ ").1
+    Text(row.cut_text("│").0.cut_text("┃").0)
+  })
+}
+
+// All that can be read beside a list's key, leaving out spaces and the numbers of votes and seats.
+fn Desk.name_by_key(edit self, key: Str) -> Text {
+  var name = "", is_its_row = false
+  for row in @lists_panel() {
+    if not row.starts_with(" ") { is_its_row = row.starts_with("{key} ") }
+    for char in row.chars {
+      if is_its_row and char != ' ' and not char.is_digit() { name.push_char(char) }
+    }
+  }
+
+  name
+}
+
+test "two long names that start alike can be read in all four steps" {
+  var desk = Desk.harbor(["Independent List Warehouse", "Independent List Office"])
+  _ = desk.press(right.repeat(each(0..4)))
+  expect desk.name_by_key("1") == "IndependentListWarehouse"
+  expect desk.name_by_key("2") == "IndependentListOffice"
+  expect desk.frame().text().contains("Warehouse")
 }
 
 // Whole counts are among these, since single keys would seldom reach a tie or a final result.
