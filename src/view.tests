@@ -320,6 +320,31 @@ test "two long names that start alike can be read in all four steps" {
   expect desk.frame().text().contains("Warehouse")
 }
 
+test "scrolling shows the last list's name whole" {
+  name =
+    each("Independent List Warehouse", "Schwerbehindertenvertretung", "独立候选人名单仓库和办公室")
+  lists = each(1, 5, 12, 40)
+  var desk = Desk.harbor(List.filled_by(lists, at => Name("{name} {at + 1}")))
+  _ = desk.press(right.repeat(each(0..4)) + page_down.repeat(lists))
+  expect desk.name_by_key("{lists}") == name.replace(" ", "")
+}
+
+test "scrolling passes every word of every name, even one that's taller than the screen" {
+  (lists, length) = (each(1, 12), each(1, 3, 8, 60))
+  names = List.filled_by(lists, list => List.filled_by(length, word => "<{list}.{word}>"))
+  var desk = Desk.harbor(names.map(name => Name(name.join(" "))))
+  var seen = desk.press(right.repeat(each(0..2)))
+  for _ in 0..40 { seen.add(desk.press(page_down)) }
+  for name in names { expect name.filter(word => not seen.contains(word)) == [] }
+}
+
+test "a recheck shows the ends of the names that the passes keyed" {
+  var desk = Desk.harbor(["Independent List Warehouse North", "Independent List Warehouse South"])
+  screen = desk.press("1{right}2{right}")
+  pile = screen.lines().map(line => line.cut_text("││").0).join("\n")
+  expect pile.contains("North") and pile.contains("South")
+}
+
 // Whole counts are among these, since single keys would seldom reach a tie or a final result.
 const moves: List<Text> = [
   "1",
