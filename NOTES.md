@@ -27,6 +27,8 @@
   These keep a mistyped number from filling the memory.
 - Lists need names that differ by more than case. They and the title can't change once the count
   has started.
+- A list's name is shown whole beside its key, over more lines if need be. Elsewhere a long one may
+  be cut, but not its number.
 - While the Second pass step is open, the screen has no votes, seats, invalid or doubtful totals,
   balance line, sentence on the seats, or numbers for Recheck and Committee. The end of its pile says
   only that Enter goes on.

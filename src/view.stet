@@ -160,7 +160,12 @@ fn what_is_next(count: Count) -> Text {
 fn earlier_entries(count: Count, number: Size, current: Step) {
   for step in Step.all[..Int(current)] {
     mark = count.ballots[number - 1].entry(step) else continue
-    ui.label("  {words.step_title(step).pad_end(13)}{words.mark_name(count.election, mark)}")
+
+    // However long the names are, the ballots below keep some room.
+    ui.row(height: :at_most(3), () => {
+      ui.label("  {words.step_title(step)}", width: :fixed(15))
+      ui.text(words.mark_name(count.election, mark), width: :fill)
+    })
   }
 }
 
@@ -197,7 +202,7 @@ fn lists_panel(count: Count, outcome: Outcome) {
 fn list_row(key: Str, name: Str, votes: Str, seats: Str, style: Style = Style {}) {
   ui.row(gap: 1, style: style, () => {
     ui.label(key, style: bold, width: :fixed(3))
-    ui.label(name, width: :fill)
+    ui.text(name, width: :fill)
     ui.label(votes, align: :right, width: :fixed(6))
     ui.label(seats, align: :right, width: :fixed(5))
   })
