@@ -16,7 +16,7 @@ correction, and `record.txt`, the count record to print and sign.
 1. Fill in the form: `Harbor Works`, `6` ballots, `2` seats, and the lists `Shop Floor` and
    `Office`, on a line each. Press Tab and Enter.
 2. **First pass:** type `1121xd`, and Enter.
-3. **Second pass:** type `1122xd`, and Enter.
+3. **Second pass:** type `1122xd`, and Enter. Until then, the screen hides whether you agree.
 4. **Recheck:** the passes differ on ballot 4. Type `1`, and Enter.
 5. **Committee:** ballot 6 is doubtful, and could move a seat. Type `2`, and Enter.
 6. **Result:** each list has one seat. Type `f` and `y` to declare that final, then Enter and `q`.

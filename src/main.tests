@@ -96,7 +96,7 @@ test "a start that fails doesn't use up the alert for a journal that was cut sho
 test "however it's stopped, the record is saved and the terminal is put back" with scenarios {
   scenarios.run(main, autostart: false, () => {
     program = new_count()
-    press(program, "11211\r1", "1 valid")
+    press(program, "11211\r1", "Second pass (4)")
     match each(0..3) {
       0 => program.type_text("qy")
       1 => program.type_text("\x03")

@@ -3,7 +3,7 @@ import extra/term_ui as ui
 import extra/tui { Style }
 import ./app { App, next_step }
 import ./ballot { Step }
-import ./count { Count, Outcome }
+import ./count { Count, Election, Outcome }
 import ./dialogs
 import ./outlook { could_move }
 import ./pile { Pile, list_key }
@@ -17,6 +17,7 @@ pub fn show(edit app: App) {
   heading(app.journal.count)
   tab_bar(app)
   match app.tab {
+    :keying(pile) if pile.step == :second_pass => blind_tab(app.journal.count, pile)
     :keying(pile) => keying_tab(app.journal.count, pile)
     :result(lines) => result_tab(lines)
   }
@@ -88,6 +89,14 @@ fn keying_tab(count: Count, pile: Pile) {
   standing(count, outcome)
 }
 
+// Any total would tell a volunteer whether a key agreed with the first pass.
+fn blind_tab(count: Count, pile: Pile) {
+  ui.row(height: :fill, () => {
+    pile_panel(count, pile)
+    keys_panel(count.election)
+  })
+}
+
 fn result_tab(lines: [Text]) {
   ui.panel("Result", padding: (1, 0), () => {
     ui.scroll_list("record", lines.size, at => ui.text(lines[at]))
@@ -109,12 +118,13 @@ fn standing(count: Count, outcome: Outcome) {
   })
 }
 
-// Each tab says how many ballots await its step.
+// Each tab says how many ballots await its step, unless that would give away the first pass.
 fn tab_bar(app: App) {
   ui.row(gap: 1, () => {
     for step in Step.all {
       waiting = app.journal.count.awaiting(step)
-      badge: Text = if waiting > 0 { " ({waiting})" } else { "" }
+      is_hidden = app.step() == :second_pass and step is :recheck | :committee
+      badge: Text = if waiting > 0 and not is_hidden { " ({waiting})" } else { "" }
       ui.label(" {words.step_title(step)}{badge} ", style: Style { reverse: app.step() == step })
     }
 
@@ -141,7 +151,7 @@ fn pile_panel(count: Count, pile: Pile) {
         if pile.numbers.is_empty() { "No ballots here" } else { "End of the pile" },
         style: bold,
       )
-      ui.text(what_is_next(count))
+      ui.text(what_is_next(count, pile.step))
     }
 
     ui.separator()
@@ -152,7 +162,8 @@ fn pile_panel(count: Count, pile: Pile) {
   })
 }
 
-fn what_is_next(count: Count) -> Text {
+fn what_is_next(count: Count, current: Step) -> Text {
+  if current == :second_pass { return "Enter goes on." }
   step = next_step(count) else return "Enter: the result."
   "Enter: {words.step_title(step)}, {count.awaiting(step).with_noun("ballot", "ballots")} to do."
 }
@@ -184,9 +195,24 @@ fn ballot_row(count: Count, pile: Pile, at: Size) {
   ui.label("{"{number}".pad_start(6)}  {entry}", style: style)
 }
 
+const lists_width: ui.Length = :percent(45)
+
+fn keys_panel(election: Election) {
+  lists = election.lists
+  ui.panel("Lists", width: lists_width, padding: (1, 0), () => {
+    list_row("Key", "", style: dim)
+    ui.scroll_list("lists", lists.size, takes_focus: false, at => {
+      list_row(list_key(at + 1, lists.size), lists[at])
+    })
+
+    list_row("x", "invalid")
+    list_row("d", "doubtful")
+  })
+}
+
 fn lists_panel(count: Count, outcome: Outcome) {
   lists = count.election.lists
-  ui.panel("Settled so far", width: :percent(45), padding: (1, 0), () => {
+  ui.panel("Settled so far", width: lists_width, padding: (1, 0), () => {
     list_row("Key", "", "Votes", "Seats", style: dim)
     ui.scroll_list("lists", lists.size, takes_focus: false, at => {
       share = outcome.sharing.shares[at]
@@ -199,7 +225,7 @@ fn lists_panel(count: Count, outcome: Outcome) {
   })
 }
 
-fn list_row(key: Str, name: Str, votes: Str, seats: Str, style: Style = Style {}) {
+fn list_row(key: Str, name: Str, votes: Str = "", seats: Str = "", style: Style = Style {}) {
   ui.row(gap: 1, style: style, () => {
     ui.label(key, style: bold, width: :fixed(3))
     ui.text(name, width: :fill)

@@ -51,9 +51,9 @@ fn Desk.frame(edit self) -> tui.Frame {
 test "two passes, a recheck and a ruling settle the box" {
   var desk = Desk.new(4, 1)
   expect desk.press("12xd").contains("Enter: Second pass, 4 ballots to do.")
-  expect desk.press("\r13xd").contains("1 valid + 1 invalid + 2 unsettled = 4 in the box")
 
-  recheck = desk.press("\r")
+  recheck = desk.press("\r13xd\r")
+  expect recheck.contains("1 valid + 1 invalid + 2 unsettled = 4 in the box")
   expect recheck.contains("Ballot 2  (1 of 1)")
   expect recheck.contains("First pass   2 Office") and recheck.contains("Second pass  3 Drivers")
   expect desk.press("3\r").contains("Ballot 4  (1 of 1)")
@@ -66,6 +66,80 @@ test "the second pass doesn't show the first" {
   Fs.files.clear()
   var other = Desk.new(2, 1)
   expect other.press("dx\r") == after_one_pass
+}
+
+// Returns the screen, with its colors, before the first of these keys and after each.
+fn Desk.screens(edit self, keys: [Text]) -> List<List<List<tui.Run>>> {
+  var screens: List<List<List<tui.Run>>> = [@frame().runs()]
+  for key in keys {
+    _ = @press(key)
+    screens.push(@frame().runs())
+  }
+
+  screens
+}
+
+test "the second pass doesn't show whether it agrees, until Enter" {
+  keys: List<Text> = ["1", "1", "2", "2", "x", "d"]
+  var desk = Desk.harbor()
+  _ = desk.press("1121xd\r")
+  screens = desk.screens(keys)
+  after = desk.press("\r")
+  expect after.contains("Recheck (1)")
+  expect after.contains("3 valid + 1 invalid + 2 unsettled = 6 in the box")
+
+  Fs.files.clear()
+  var other = Desk.harbor()
+  _ = other.press("222222\r")
+  expect other.screens(keys) == screens
+  other_after = other.press("\r")
+  expect other_after.contains("Recheck (4)")
+  expect other_after.contains("2 valid + 0 invalid + 4 unsettled = 6 in the box")
+}
+
+test "the second pass shows the keys, its own entries and the numbers for both passes" {
+  var desk = Desk.harbor()
+  screen = desk.press("1xd21{right}1xd1")
+  expect screen.lines()[1].words().list().join(" ")
+    == "First pass (1) Second pass (1) Recheck Committee Result"
+  expect desk.lists_panel().map(row => Text(row.trim())).filter(row => row != "")
+    == ["Key", "1   Shop Floor", "2   Office", "x   invalid", "d   doubtful"]
+  expect screen.contains("3  doubtful") and screen.contains("4  1 Shop Floor")
+  expect not screen.contains("in the box") and not screen.contains("seat")
+  expect desk.press(end).contains("Enter goes on.")
+}
+
+type MarkKey = Int where 0 <= it < 4
+
+test "whatever the first pass keyed, the second looks the same" (
+  first_passes: [[MarkKey; 6]; 2],
+  choices: List<u8>,
+) {
+  in_a_pile: List<Text> = [
+    "1",
+    "2",
+    "x",
+    "d",
+    "12xd",
+    "7",
+    "g2\r{escape}{escape}",
+    up,
+    down,
+    end,
+    delete,
+    backspace,
+    escape,
+    escape,
+  ]
+  keys = choices.first_items(30).map(choice => in_a_pile[choice % in_a_pile.size])
+  seen = first_passes.map(marks => {
+    Fs.files.clear()
+    var desk = Desk.harbor()
+    _ = desk.press(marks.map(mark => "{Char("12xd"[mark])}").join("") + "\r")
+    desk.screens(keys)
+  })
+
+  expect seen[0] == seen[1]
 }
 
 test "after a wrong key, nothing counts until Esc" {
@@ -245,7 +319,14 @@ test "the screen and the record follow the model, key by key" {
   _ = desk.press("ddd{marks}\rddd")
   for at, key in (marks + rulings).bytes {
     if at == marks.size { _ = desk.press("\r") }
-    desk.check_verdict(votes, 13 - at, if at < marks.size { "unsettled" } else { "doubtful" })
+    if at < marks.size {
+      _ = desk.press(right)  // The second pass shows no totals.
+      desk.check_verdict(votes, 13 - at, "unsettled")
+      _ = desk.press(left)
+    } else {
+      desk.check_verdict(votes, 13 - at, "doubtful")
+    }
+
     _ = desk.press("{Char(key)}")
     if key != 'x' { votes[key - '1'] += 1 }
   }
