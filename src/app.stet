@@ -36,7 +36,7 @@ pub data App {
 }
 
 pub fn App.new(take journal: Journal) -> App {
-  tab = new_tab(journal.count, next_step(journal.count))
+  tab = new_tab(journal, next_step(journal.count))
   var app = App { journal, tab }
   if app.journal.was_torn {
     app.alert = "The last entry was cut short, and has been dropped."
@@ -49,9 +49,9 @@ pub fn App.new(take journal: Journal) -> App {
 pub fn next_step(count: Count) -> Step? { Step.all.first_where(step => count.awaiting(step) > 0) }
 
 // With no step, it's the result.
-fn new_tab(count: Count, step: Step?) -> Tab {
-  if step is some(chosen) { return :keying(Pile.new(count, chosen)) }
-  :result(record.text(count).lines().map(line => Text(line)))
+fn new_tab(journal: Journal, step: Step?) -> Tab {
+  if step is some(chosen) { return :keying(Pile.new(journal.count, chosen)) }
+  :result(record.text(journal).lines().map(line => Text(line)))
 }
 
 pub fn App.step(self) -> Step? {
@@ -65,10 +65,10 @@ pub fn App.current_ballot(self) -> Number? {
 // Opens the tab that's this many places to the right, going round at the ends.
 pub fn App.change_tab(edit self, places: Int) {
   position = if @step() is some(step) { Int(step) } else { Step.all.size }
-  @tab = new_tab(@journal.count, Step.all.get((position + places).floor_mod(Step.all.size + 1)))
+  @tab = new_tab(@journal, Step.all.get((position + places).floor_mod(Step.all.size + 1)))
 }
 
-pub fn App.go_on(edit self) { @tab = new_tab(@journal.count, next_step(@journal.count)) }
+pub fn App.go_on(edit self) { @tab = new_tab(@journal, next_step(@journal.count)) }
 
 pub type Keystroke = char(Char) | erase | undo | stray
 
@@ -108,7 +108,7 @@ fn App.confirm(edit self, action: Action) -> Bool {
   }
 
   @dialog = none
-  @tab = new_tab(@journal.count, @step())
+  @tab = new_tab(@journal, @step())
   true
 }
 
@@ -175,7 +175,7 @@ pub fn App.declare_final(edit self, now: Moment) {
 }
 
 pub fn App.save_record(edit self) {
-  record.save(@journal.folder, @journal.count) catch e {
+  record.save(@journal) catch e {
     @alert = "The count is saved, but not its record: {e}"
     return
   }

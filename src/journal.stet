@@ -1,7 +1,9 @@
 // Keeps a count in its folder. The journal's first line is the election, and each line after that
 // is an action, in JSON. So a key costs one short write, and a correction leaves a trace.
+import codec
 import io
 import json
+import sha256
 import ./count { Action, Count, Election, Entry }
 import ./seats { max_ballots }
 
@@ -89,6 +91,11 @@ fn longest_line(election: Election) -> Size {
   tie: Action = :decide_tie(List.filled_by(lists, at => at + 1))
   max(json.encode(key).size, json.encode(tie).size) + 1
 }
+
+// The SHA-256 of just the lines that gave the count, in hex. It doesn't read the file, which may
+// have been replaced since. Nothing is accepted after a declaration, so a final count's lines end
+// with it.
+pub fn Journal.fingerprint(self) -> Text { codec.hex(sha256.sha256(@contents)) }
 
 // Saves the action, and then applies it.
 pub fn Journal.enter(edit self, action: Action) {

@@ -93,7 +93,7 @@ fn run(folder: Path) -> ui.Ending {
   var current = load(folder)
   ending = run_on_screen(folder, edit current)
   if current is some(counted) {
-    record.save(folder, counted.journal.count) catch e {
+    record.save(counted.journal) catch e {
       fail Failure { message: "the count is saved, but not its record: {e}" }
     }
   }

@@ -1,4 +1,6 @@
 // These tests run the real main on a simulated machine.
+import codec
+import sha256
 import extra/tui
 import server/scenarios {
   HostProcess, becomes_true, read_file, remove_file, run_command, start_command, write_file,
@@ -144,5 +146,49 @@ test "a new count keeps the final record that's in its folder" with scenarios {
     finish(new_count(), "qy")
     expect read_file("count/record-1.txt") == declared
     expect file_text("record.txt").contains("PROVISIONAL")
+  })
+}
+
+fn journal_digest() -> Text { codec.hex(sha256.sha256(file_text("journal.jsonl"))) }
+
+test "a final record that's saved again stays as it was" with scenarios {
+  scenarios.run(main, autostart: false, () => {
+    declared = readme_count()
+    expect declared.ends_with("\n{journal_digest()}\n")
+    finish(launch("FINAL"), "s\rq")
+    expect file_text("record.txt") == declared and read_file("count/record-1.txt") is none
+  })
+}
+
+test "an edited journal has another fingerprint, and each final record is kept" with scenarios {
+  scenarios.run(main, autostart: false, () => {
+    declared = readme_count()
+    ruling = `"step":"committee","mark":{"vote":`
+    write_file("count/journal.jsonl", file_text("journal.jsonl").replace("{ruling}2", "{ruling}1"))
+    finish(launch("FINAL"), "q")
+    edited = file_text("record.txt")
+    expect edited.contains("1 Shop Floor      4      2")
+      and edited.ends_with("\n{journal_digest()}\n")
+    expect declared.contains("1 Shop Floor      3      1")
+      and not declared.contains(journal_digest())
+    expect file_text("record-1.txt") == declared
+
+    remove_file("count/journal.jsonl")
+    finish(new_count(), "qy")
+    expect file_text("record-1.txt") == declared and file_text("record-2.txt") == edited
+    expect file_text("record.txt").contains("PROVISIONAL")
+
+    finish(launch("Ballot 1"), "1qy")
+    expect read_file("count/record-3.txt") is none
+  })
+}
+
+test "a count that was declared before there were fingerprints gets one" with scenarios {
+  scenarios.run(main, autostart: false, () => {
+    declared = readme_count()
+    unsealed = declared.cut_text("\nJournal fingerprint").0
+    write_file("count/record.txt", unsealed)
+    finish(launch("FINAL"), "q")
+    expect file_text("record.txt") == declared and file_text("record-1.txt") == unsealed
   })
 }

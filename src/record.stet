@@ -6,6 +6,7 @@ import time
 import unicode
 import ./ballot { Step }
 import ./count { Count, Election, Outcome, seats_follow_the_votes }
+import ./journal { Journal }
 import ./seats { Quotient, max_seats }
 import ./words
 
@@ -19,7 +20,7 @@ spec fn says_provisional_on_line_two(record: [u8]) -> Bool {
   }
 }
 
-pub fn save(folder: Path, count: Count) {
+pub fn save(journal: Journal) {
   // A file is replaced only if it's provisional, or once all of it has been saved under a new name.
   claim before io.save(to, _) {
     (any io.read(from, _) failed problem { from == to and problem.reason == :missing })
@@ -32,8 +33,8 @@ pub fn save(folder: Path, count: Count) {
 
   claim never uses files except [files.read, io.save, io.save_new, io.sync, io.sync_parent]
 
-  path: Path = "{folder}/{file_name}"
-  record = text(count)
+  path: Path = "{journal.folder}/{file_name}"
+  record = text(journal)
   earlier = io.read(path) catch io.Error { reason: :missing, .. } { return io.save(path, record) }
   if earlier == record.bytes {
     // The save that wrote it may have been cut short before it reached the disk.
@@ -41,7 +42,7 @@ pub fn save(folder: Path, count: Count) {
     return io.sync_parent(path)
   }
 
-  if not is_provisional(earlier) { keep(folder, earlier) }
+  if not is_provisional(earlier) { keep(journal.folder, earlier) }
   io.save(path, record)
 }
 
@@ -60,7 +61,13 @@ fn keep(folder: Path, record: [u8]) {
 
 fn kept_path(folder: Path, number: Int) -> Path { "{folder}/record-{number}.txt" }
 
-pub fn text(count: Count) -> Text {
+pub fn text(journal: Journal) -> Text {
+  if journal.count.final_at is none { return findings(journal.count) }
+  seal = section("Journal fingerprint (SHA-256)", "{journal.fingerprint()}\n")
+  "{findings(journal.count)}\n{seal}"
+}
+
+fn findings(count: Count) -> Text {
   outcome = count.outcome()
   election = count.election
   status = if count.final_at is some(at) {

@@ -1,7 +1,9 @@
+import codec
+import sha256
 import system { FakeDisk }
-import ./ballot { Number }
+import ./ballot { Mark, Number }
 import ./model
-import ./samples { counted, key, with_votes }
+import ./samples { counted, election, key, new_journal, with_votes }
 import ./seats { Seats, Votes }
 
 with Fs, Disk, FileInfo, FileControl = FakeDisk.new()
@@ -12,7 +14,7 @@ test "a final record shows how the result was reached" {
   count.apply(key(10, :recheck, :vote(3)))
   count.apply(key(9, :committee, :vote(2)))
   count.apply(:declare_final(Moment.from_seconds(1_803_924_000)))
-  expect text(count) == """
+  expect findings(count) == """
     Count record: Harbor Works 2027
     FINAL, declared 2027-03-01 18:00 UTC
 
@@ -55,22 +57,22 @@ test "a final record shows how the result was reached" {
 }
 
 test "until it's declared, a record is provisional" {
-  expect text(counted(each("1", "1d"), 1)).lines()[1] == "PROVISIONAL, not a final result"
-  expect text(counted("1d", 1)).contains("2  doubtful    doubtful              unsettled")
+  expect findings(counted(each("1", "1d"), 1)).lines()[1] == "PROVISIONAL, not a final result"
+  expect findings(counted("1d", 1)).contains("2  doubtful    doubtful              unsettled")
 }
 
 test "a tie is recorded, and so is the committee's decision" {
   var count = counted("12", 1)
-  expect text(count).contains("2 Office          1      0  and tied for one more")
+  expect findings(count).contains("2 Office          1      0  and tied for one more")
   count.apply(:decide_tie([2]))
-  decided = text(count)
+  decided = findings(count)
   expect decided.contains("tie for the last seat.\nThe committee decided for Office.")
   expect decided.contains("1  2 Office      1 / 1     1\n   -  1 Shop Floor  1 / 1     1")
 }
 
 // Returns the rows of the record's table with this title, without its heading, split into cells.
 fn rows(count: Count, title: Str) -> List<List<Text>> {
-  record = text(count)
+  record = findings(count)
   lines = record.lines()
   start = lines.find_where(line => line.starts_with(title)) else panic("no such section")
   var found = List<List<Text>>()
@@ -151,17 +153,20 @@ test "a quotient is written exactly, in lowest terms" (votes: Votes, divisor: Se
 }
 
 const file = "count/record.txt"
+const journal_file = "count/journal.jsonl"
+const declaration: count.Action = :declare_final(Moment.from_seconds(1_803_924_000))
 
 type Sample = provisional | final | other_final
 
-fn sample(kind: Sample) -> Count {
-  io.make_folders("count")
-  var count = counted(if kind == :other_final { "2" } else { "1" }, 1)
-  if kind != :provisional {
-    count.apply(:declare_final(Moment.from_seconds(1_803_924_000)))
-  }
-
-  count
+// Starts a new count in the same folder.
+fn sample(kind: Sample) -> Journal {
+  io.remove(journal_file)
+  var started = new_journal(election(1, 1))
+  mark: Mark = :vote(if kind == :other_final { 2 } else { 1 })
+  started.enter(key(1, :first_pass, mark))
+  started.enter(key(1, :second_pass, mark))
+  if kind != :provisional { started.enter(declaration) }
+  started
 }
 
 // The contents of record-1.txt and those after it.
@@ -179,13 +184,13 @@ test "just the final records that were replaced are kept, in order" (kinds: Samp
       expected.push(io.read(file))
     }
 
-    save("count", sample(kind))
+    save(sample(kind))
     expect io.read_text(file) == text(sample(kind)) and kept() == expected
   }
 }
 
 test "wherever the disk or the power fails in a save, the final record survives" {
-  save("count", sample(:final))
+  save(sample(:final))
   (declared, next) = (io.read(file), sample(each(Sample.all)))
   if each(true, false) {
     Disk.power_loss_after = each(0..20)
@@ -194,7 +199,7 @@ test "wherever the disk or the power fails in a save, the final record survives"
   }
 
   is_saved = {
-    save("count", next)
+    save(next)
     true
   } catch _ {
     false
@@ -207,10 +212,10 @@ test "wherever the disk or the power fails in a save, the final record survives"
 }
 
 test "a final record takes the lowest number that nothing has" {
-  save("count", sample(:final))
+  save(sample(:final))
   io.make_folders("count/record-1.txt")
   io.save("count/record-3.txt", "third")
-  save("count", sample(:provisional))
+  save(sample(:provisional))
   expect io.read_text("count/record-2.txt") == text(sample(:final))
   expect io.read_text("count/record-3.txt") == "third"
 }
@@ -225,15 +230,61 @@ test "a final record is kept byte for byte, whatever its title, and after an edi
   )
 
   io.save(file, earlier)
-  save("count", sample(:provisional))
+  save(sample(:provisional))
   expect kept() == [earlier]
 }
 
 test "a final record that can't be read or kept is left alone" {
-  save("count", sample(:final))
+  save(sample(:final))
   next = sample(:provisional)
   Fs.denied = [each(file, "count/record-1.txt")]
-  expect save("count", next) fails io.Error { reason: :denied, .. }
+  expect save(next) fails io.Error { reason: :denied, .. }
   Fs.denied.clear()
   expect io.read_text(file) == text(sample(:final)) and kept().is_empty()
+}
+
+fn reopened() -> Journal { journal.open("count") else panic("the journal is missing") }
+
+fn seal_for(bytes: [u8]) -> Text {
+  "\nJournal fingerprint (SHA-256)\n{"-".repeat(29)}\n{codec.hex(sha256.sha256(bytes))}\n"
+}
+
+test "a final record ends with its journal's fingerprint, and a provisional one has none" {
+  expect not text(sample(:provisional)).contains("fingerprint")
+  declared = sample(:final)
+  expect text(declared) == findings(declared.count) + seal_for(io.read(journal_file))
+}
+
+test "the fingerprint is of the bytes up to the declaration's line ending, however they're spelled" {
+  _ = sample(:final)
+  written = io.read_text(journal_file)
+  lines = each(written, written.replace("\n", "\r\n"), written.replace(",", ", "))
+  io.save(
+    journal_file,
+    each(lines, Text(lines.trim_suffix("\n")), lines + `{"key":{"bal`, lines + "\0\0\n"),
+  )
+  expect text(reopened()).ends_with(seal_for(lines)) and io.read(journal_file).starts_with(lines)
+}
+
+test "a window whose journal has been replaced keeps its own fingerprint, and the other's record" {
+  window = sample(:final)
+  own = io.read(journal_file)
+  other = sample(:other_final)
+  save(other)
+  save(window)
+  expect io.read_text(file) == findings(window.count) + seal_for(own)
+  expect kept() == [text(other).into_bytes()]
+}
+
+test "a line whose write failed isn't in the fingerprint" {
+  var window = sample(:provisional)
+  (working, is_removal_failing) = (each(0, 1), each(false, true))
+  Fs.failing_changes = if is_removal_failing { [working, 0] } else { [working] }
+  expect window.enter(each(declaration, :correct_seats(2))) fails io.Error { .. }
+  Fs.failing_changes.clear()
+
+  window.enter(declaration)
+  Disk.restart(each(0..4))
+  expect text(window).ends_with(seal_for(io.read(journal_file)))
+    and text(reopened()) == text(window)
 }

@@ -298,7 +298,7 @@ fn Desk.check_verdict(edit self, votes: [Int], open: Int, kind: Str) {
   count = copy @app.journal.count
   verdict = model.verdict(votes, count.election.seats, open)
   sentence = "The {open} {kind} {if open == 1 { "ballot" } else { "ballots" }} {verdict}"
-  expect record.text(count).lines()[4].starts_with(sentence)
+  expect record.text(@app.journal).lines()[4].starts_with(sentence)
 
   frame = @frame()
   shown = frame.runs().flat_map(row => row.filter(run => run.text.contains("move a seat")))
@@ -348,6 +348,16 @@ test "the committee decides a tie, and the result is declared and saved" {
   expect desk.press("fy").contains("count/record.txt")
   expect io.read_text("count/record.txt").contains("FINAL")
   expect desk.press("\r{left}{left}{left}{up}1").contains("The result is final")
+}
+
+test "a final result on the screen ends with the fingerprint" {
+  var desk = Desk.harbor()
+  expect not desk.press("1121xd\r1122xd\r1\r2\r{end}").contains("fingerprint")
+  screen = desk.press("fy\r{end}")
+  expect screen.contains("Journal fingerprint (SHA-256)")
+  expect io.read_text("count/record.txt").lines().last() is some(digest)
+    and digest.size == 64
+    and screen.contains(digest)
 }
 
 test "a record that can't be saved is reported, and can be saved later" {
@@ -465,7 +475,9 @@ test "whatever is pressed, the journal matches the screen's count" (choices: Lis
     _ = desk.press(moves[choice % moves.size])
     count = desk.app.journal.count
     expect journal.open("count") is some(saved) and saved.count == count
-    if desk.app.tab is :result(lines) { expect "{lines.join("\n")}\n" == record.text(count) }
+    if desk.app.tab is :result(lines) {
+      expect "{lines.join("\n")}\n" == record.text(desk.app.journal)
+    }
 
     outcome = count.outcome()
     if count.final_at is not none and outcome.tally.votes.sum() > 0 {

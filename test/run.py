@@ -1,6 +1,7 @@
 #!/usr/bin/env python3
 """Types into the built program, $PROGRAM, on a pseudo-terminal, and checks the record it saves."""
 import fcntl
+import hashlib
 import os
 import pty
 import select
@@ -47,6 +48,11 @@ def run(folder, first_screen, keys):
         return [" ".join(line.split()) for line in file]
 
 
+def fingerprint(folder):
+    with open(f"{folder}/journal.jsonl", "rb") as file:
+        return hashlib.sha256(file.read()).hexdigest()
+
+
 def small_count():
     """The example in README.md."""
     setup = "Harbor Works\r6\r2\rShop Floor\rOffice\t\r"
@@ -54,6 +60,15 @@ def small_count():
     assert record[1].startswith("FINAL"), record
     assert "5 valid + 1 invalid + 0 unsettled = 6 in the box" in record, record
     assert "1 Shop Floor 3 1" in record and "2 Office 2 1" in record, record
+    assert record[-1] == fingerprint("harbor"), record
+
+    # A new count in that folder keeps the final record.
+    with open("harbor/record.txt", "rb") as file:
+        declared = file.read()
+    os.remove("harbor/journal.jsonl")
+    assert run("harbor", "New count", setup + "qy")[1].startswith("PROVISIONAL")
+    with open("harbor/record-1.txt", "rb") as file:
+        assert file.read() == declared
 
 
 def largest_count():
@@ -78,6 +93,7 @@ def largest_count():
     quotients = [(Fraction(votes[at], by), at) for at in range(lists) for by in range(1, 1000)]
     winners = [at for _, at in sorted(quotients, reverse=True)[:999]]
     assert record[1].startswith("FINAL"), record[:20]
+    assert record[-1] == fingerprint("largest"), record[-3:]
     for at in range(lists):
         assert f"{at + 1} List {at + 1} {votes[at]} {winners.count(at)}" in record, record[:20]
 
