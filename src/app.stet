@@ -26,20 +26,22 @@ pub type Dialog =
   | confirm_quit
   | record_saved
 
+pub type Alert = message(Text) | not_saved(io.Error)
+
 pub data App {
   journal: Journal,
   tab: Tab,
   dialog: Dialog? = none,
   // A volunteer looks at the paper and not the screen, so after a key that wasn't counted, each
   // later one would land on the wrong ballot. An alert stops all keys until it's been read.
-  alert: Text? = none,
+  alert: Alert? = none,
 }
 
 pub fn App.new(take journal: Journal) -> App {
   tab = new_tab(journal, next_step(journal.count))
   var app = App { journal, tab }
   if app.journal.was_torn {
-    app.alert = "The last entry was cut short, and has been dropped."
+    app.alert = :message("The last entry was cut short, and has been dropped.")
   }
 
   app
@@ -83,25 +85,26 @@ pub fn App.key(edit self, keystroke: Keystroke) {
       }
     } catch e {
       @alert = match e {
-        Refusal(refusal) => words.reason(refusal)
-        io.Error(problem) => not_saved(problem)
-        UnknownKey(key) => "\"{key.typed}\" isn't a list's number, x for invalid or d for doubtful."
-        StrayKey(_) => "That key has no use here. Key a list's number, x or d, with no Enter."
-        PileEnded(_) => "There are no more ballots in this pile."
-        NothingToUndo(_) => "There's no key to take back. Use Up and Delete for an older entry."
+        Refusal(refusal) => :message(words.reason(refusal))
+        io.Error(problem) => :not_saved(problem)
+        UnknownKey(key) =>
+          :message("\"{key.typed}\" isn't a list's number, x for invalid or d for doubtful.")
+        StrayKey(_) =>
+          :message("That key has no use here. Key a list's number, x or d, with no Enter.")
+        PileEnded(_) => :message("There are no more ballots in this pile.")
+        NothingToUndo(_) =>
+          :message("There's no key to take back. Use Up and Delete for an older entry.")
       }
     }
   }
 }
 
-fn not_saved(problem: io.Error) -> Text { "That couldn't be saved, so it isn't counted: {problem}" }
-
 // Carries out what a dialog asked for, and closes it. Returns false after an alert.
 fn App.confirm(edit self, action: Action) -> Bool {
   @journal.enter(action) catch e {
     @alert = match e {
-      Refusal(refusal) => words.reason(refusal)
-      io.Error(problem) => not_saved(problem)
+      Refusal(refusal) => :message(words.reason(refusal))
+      io.Error(problem) => :not_saved(problem)
     }
 
     return false
@@ -120,7 +123,7 @@ pub fn App.answer(edit self, question: Question, typed: Str) {
       :seats => _ = @confirm(:correct_seats(setup.parse_seats(typed)))
     }
   } catch mistake {
-    @alert = mistake.message
+    @alert = :message(mistake.message)
   }
 }
 
@@ -131,7 +134,7 @@ fn App.go_to(edit self, typed: Str) {
     pile.move_to(position)
     @dialog = none
   } else {
-    @alert = "No ballot in this pile has that number."
+    @alert = :message("No ballot in this pile has that number.")
   }
 }
 
@@ -144,7 +147,7 @@ pub fn App.ask_about_quitting(edit self) {
 pub fn App.ask_about_tie(edit self) {
   // Nobody has been chosen yet, so only the other refusals apply.
   if @journal.count.refusal(:decide_tie([])) is some(refusal) and refusal != :wrong_winners {
-    @alert = words.reason(refusal)
+    @alert = :message(words.reason(refusal))
     return
   }
 
@@ -164,7 +167,7 @@ pub fn App.decide_tie(edit self, candidates: [Candidate]) {
 
 pub fn App.ask_about_final(edit self, now: Moment) {
   if @journal.count.refusal(:declare_final(now)) is some(refusal) {
-    @alert = words.reason(refusal)
+    @alert = :message(words.reason(refusal))
   } else {
     @dialog = :confirm_final
   }
@@ -176,7 +179,7 @@ pub fn App.declare_final(edit self, now: Moment) {
 
 pub fn App.save_record(edit self) {
   record.save(@journal) catch e {
-    @alert = "The count is saved, but not its record: {e}"
+    @alert = :message("The count is saved, but not its record: {e}")
     return
   }
 

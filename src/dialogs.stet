@@ -1,7 +1,8 @@
 // The boxes that open over the screen, and take every key.
+import io
 import extra/term_ui as ui
 import extra/tui { Style }
-import ./app { App, Candidate, Question }
+import ./app { Alert, App, Candidate, Question }
 import ./record
 import ./words
 
@@ -16,7 +17,7 @@ pub fn show(edit app: App) {
     }
   }
 
-  if app.alert is some(message) { alert_dialog(edit app, copy message) }
+  if app.alert is some(alert) { alert_dialog(edit app, copy alert) }
 }
 
 fn number_dialog(edit app: App, question: Question, take typed: Text) {
@@ -72,16 +73,35 @@ fn saved_dialog(edit app: App) {
   })
 }
 
+const warning = Style { color: :red, bold: true }
+
 // Enter doesn't dismiss it, since that may be pressed without looking.
-fn alert_dialog(edit app: App, message: Str) {
+fn alert_dialog(edit app: App, alert: Alert) {
+  ballot = if app.dialog is none { app.current_ballot() } else { none }
   ui.dialog("alert", "Stop", gap: 1, () => {
-    ui.text(message, style: Style { color: :red, bold: true })
-    if app.dialog is none and app.current_ballot() is some(number) {
-      ui.text("Keys aren't being counted. Press Esc, and carry on from ballot {number}.")
-    } else {
-      ui.text("Press Esc.")
+    match alert {
+      :message(message) => message_alert(message, ballot)
+      :not_saved(problem) => not_saved_alert(problem, ballot)
     }
 
     if ui.is_pressed(:escape) { app.alert = none }
   })
+}
+
+fn message_alert(message: Str, ballot: Size?) {
+  ui.text(message, style: warning)
+  number = ballot else return ui.text("Press Esc.")
+  ui.text("Keys aren't being counted. Press Esc, and carry on from ballot {number}.")
+}
+
+// A longer path loses its start, so that the whole alert fits at 80 by 24.
+const max_path_bytes = 120
+
+fn not_saved_alert(problem: io.Error, ballot: Size?) {
+  ellipsis = if problem.path.size > max_path_bytes { "…" } else { "" }
+  shown = io.Error { ..problem, path: "{ellipsis}{problem.path.last_bytes(max_path_bytes)}" }
+  ui.text("That couldn't be saved, so it isn't counted: {shown}", style: warning)
+  ui.text("If the program ends before another key is saved, check this entry at the next start.")
+  number = ballot else return ui.text("Press Esc.")
+  ui.text("Keys aren't being counted. Press Esc. Then carry on from ballot {number}.")
 }

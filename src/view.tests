@@ -269,6 +269,35 @@ test "a full disk stops the keying" {
   expect desk.press("1").contains("couldn't be saved") and desk.app.current_ballot() == 1
 }
 
+// The words in the alert's box, which is 50 columns wide, in the middle of the screen.
+fn Desk.alert_text(edit self) -> Text {
+  rows = @frame()
+    .text()
+    .lines()
+    .map(line => line.pad_end(80).char_list()[16..64].map(char => "{char}").join(""))
+  rows.join(" ").words().list().join(" ")
+}
+
+test "the alert for an entry that isn't saved fits, however long the folder's path is" {
+  var folder: Path = "count"
+  for _ in 0..each(0, 1, 30) { folder = "{folder}/{"a".repeat(100)}" }
+  io.make_folders(folder)
+  app = App.new(journal.create(folder, election(1, 1)))
+  var desk = Desk { app, session: ui.Session.new((80, 24)) }
+  (saved, unsaved) = each(("", "1"), ("1", backspace), ("1\r1\r", "n2\r"), ("1\r1\r", "fy"))
+  _ = desk.press(saved)
+  Fs.free_bytes = 0
+  _ = desk.press(unsaved)
+
+  alert = desk.alert_text()
+  expect alert.contains("That couldn't be saved, so it isn't counted:")
+  expect alert.contains(
+    "If the program ends before another key is saved, check this entry at the next start."
+  )
+  expect alert.contains("Press Esc.")
+  expect alert.contains("carry on from ballot 1.") == saved.is_empty()
+}
+
 test "a key too many doesn't spill into the second pass" {
   var desk = Desk.new(2, 1)
   expect desk.press("111").contains("no more ballots")
