@@ -3,8 +3,8 @@
 ## Open questions
 - **May a refusal in the second pass name a later step?** Keying a ballot again after its recheck or
   ruling is refused with "Erase it first, under Recheck", or "Committee". That shows that its passes
-  differed, or that it was doubtful, which bends rule 8. It stays, since the owner asked for refusals
-  as before, and by then that ballot's second pass can't be changed.
+  differed, or that it was doubtful, which bends rule 8. It stays, since the owner asked for
+  refusals as before, and by then that ballot's second pass can't be changed.
 
 ## Rules that must always hold
 1. **Every ballot is accounted for.** Valid, invalid and unsettled ballots add up to the number in
@@ -30,8 +30,8 @@
 - A list's name is shown whole beside its key, over more lines if need be. Elsewhere a long one may
   be cut, but not its number.
 - While the Second pass step is open, the screen has no votes, seats, invalid or doubtful totals,
-  balance line, sentence on the seats, or numbers for Recheck and Committee. The end of its pile says
-  only that Enter goes on.
+  balance line, sentence on the seats, or numbers for Recheck and Committee. The end of its pile
+  says only that Enter goes on.
 - One volunteer's doubt is a disagreement like any other. The recheck can mark the ballot doubtful.
 - Each ballot goes through the steps in order, but a step needn't wait for the rest of the box.
 - An entry can't change while its ballot has a later one. That has to be erased first.
@@ -55,8 +55,8 @@
 - The record is also saved when the result is declared, and whenever the program ends. Until the
   declaration it's marked PROVISIONAL. Its time is in UTC.
 - Before `record.txt` is replaced by different text, it's kept as `record-N.txt`, with the lowest
-  unused N from 1, unless its second line starts with PROVISIONAL. So a file that isn't recognized is
-  kept too. If it can't be read or kept, it's left alone and the save fails.
+  unused N from 1, unless its second line starts with PROVISIONAL. So a file that isn't recognized
+  is kept too. If it can't be read or kept, it's left alone and the save fails.
 - A FINAL record ends with the SHA-256 of the journal, up to and including the declaration's line
   ending, whichever version declared it. A PROVISIONAL record has none.
 - A count can be open in only one window. If its journal is replaced or added to from elsewhere, no

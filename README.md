@@ -10,7 +10,8 @@ Build it with `stet release`, and name a folder for the count:
 
 A new folder starts with a form. Each key is saved before it counts, so you can stop at any time,
 and the same command carries on. The folder holds `journal.jsonl`, which has every entry and
-correction, and `record.txt`, the count record to print and sign.
+correction, and `record.txt`, the count record to print and sign. Before a FINAL record is replaced
+by different text, it's kept as `record-1.txt`, or `record-2.txt` and so on.
 
 ## A count in a minute
 1. Fill in the form: `Harbor Works`, `6` ballots, `2` seats, and the lists `Shop Floor` and
@@ -37,6 +38,21 @@ correction, and `record.txt`, the count record to print and sign.
 | `q` | Quits. On a ballot it asks first: `y` quits, and Esc goes back |
 
 In the Seats column, `+?` marks a list that's tied for one more.
+
+A keypad needs Num Lock on. Without it, its keys move the cursor or change the step, with no alert.
+The second pass shows no totals, but nothing stops a volunteer from opening another step to look.
+
+## Checking the fingerprint
+A FINAL record ends with the SHA-256 of the journal that gave its result. To check a journal against
+the signed paper, run this in the count's folder, and compare all 64 digits:
+
+    sha256sum journal.jsonl
+
+Go by the paper, since `record.txt` is written afresh from whatever journal is opened. The
+fingerprint covers the journal up to and including the declaration's line ending. If a line that was
+cut short follows that, leave it out:
+
+    sed '/"declare_final":/q' journal.jsonl | sha256sum
 
 ## What's proved
 The proofs suppose that memory doesn't run out, and that the disk keeps what it has synced.
@@ -77,6 +93,9 @@ The proofs suppose that memory doesn't run out, and that the disk keeps what it 
   One that's refused isn't written, and one that fails doesn't change the open count. Only the rules
   above or a file error can make it fail.
 - Opening a count writes back all that it read from the journal, and so removes nothing.
+- `record.txt` is written only after it was found missing, was read and had PROVISIONAL at the start
+  of its second line, or had all its bytes saved in a new file. Only the journal's and the record's
+  code writes a file. This doesn't cover another program that changes the record during the save.
 
 ## What's only tested
 - That "COULD move a seat" is never a false alarm, and the rest of that sentence, about the closest
@@ -88,9 +107,18 @@ The proofs suppose that memory doesn't run out, and that the disk keeps what it 
 - That the journal reads back as the same count, after a kill, a power cut, a failed sync or a full
   disk too. That includes telling a torn last line from other damage, and never cutting off an entry
   that was added from elsewhere.
+- That a FINAL record survives a power cut or a disk error at each point of a save, which number
+  it's kept under, and that a provisional or unchanged record isn't kept.
+- That the fingerprint is that of the journal that gave the result, even after a failed write or
+  when the file has been replaced.
+- That the second pass looks the same, whatever the first keyed. The exception is keying a ballot
+  again after its recheck or ruling, where the refusal names that step.
+- That each list's name can be read whole by its key, and that the alert for an entry that isn't
+  saved fits at 80 by 24.
 - The form, the keys, which action each key asks for, and the reason that's given for a refusal.
 
-A journal is checked against the rules each time it's opened, but it isn't signed, so an edit that
-keeps to them goes unnoticed, and so does the loss of whole lines from its end. If the disk fails a
-write and also its removal, a key that was shown as not counted can be there when the count is next
-opened. The program can't tell who is at the keyboard.
+A journal is checked against the rules each time it's opened. The program doesn't notice an edit
+that keeps to them, or the loss of whole lines from its end. Checking the fingerprint shows either,
+but only if it came after the declaration. If the disk fails a write and also its removal, a key
+that was shown as not counted can be there when the count is next opened, as the alert warns. The
+program can't tell who is at the keyboard.
