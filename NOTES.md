@@ -1,26 +1,29 @@
 # Notes
 
 ## Open questions
-- **May a refusal in the second pass name a later step?** Keying a ballot again after its recheck or
-  ruling is refused with "Erase it first, under Recheck", or "Committee". That shows that its passes
-  differed, or that it was doubtful, which bends rule 8. It stays, since the owner asked for
-  refusals as before, and by then that ballot's second pass can't be changed.
+None.
 
 ## Rules that must always hold
 1. **Every ballot is accounted for.** Valid, invalid and unsettled ballots add up to the number in
    the box.
 2. **Nobody settles a ballot alone.** It counts only when two passes agree, a disagreement has been
    rechecked, or the committee has ruled. Only the committee settles a doubtful ballot.
-3. **The seats go to the highest quotients,** compared as exact fractions.
-4. **The program never breaks a tie.** A tie for the last seat goes to the committee.
-5. **"No seat can move" is true,** however the unsettled ballots are settled.
+3. **The seats go to the highest quotients,** compared as exact fractions. Once every list has
+   candidates, a list has one quotient for each, and only the minimum moves a seat after that.
+4. **The program never breaks a tie.** A tie for a seat, for stepping back or for a freed seat goes
+   to the committee.
+5. **"No seat can move" is true.** The same people are elected, however the unsettled ballots are
+   settled.
 6. **No result is final while a ballot is unsettled** or a tie is undecided, and a final result
    never changes.
 7. **What the screen has accepted is saved,** even if the power fails.
 8. **The second pass is blind.** While it's keyed, nothing on the screen tells what the first pass
-   keyed, or whether the two agree.
+   keyed, or whether the two agree. The owner allows one exception: a refusal may name a later step.
 9. **The program never destroys a FINAL record,** even if the power fails while it's saving.
 10. **A FINAL record's fingerprint is that of the very journal that gave its result.**
+11. **Nobody is elected twice,** and elected people plus vacant seats equal the council's seats.
+12. **The minimum is met** whenever lists with votes have enough marked candidates, and nobody steps
+    back needlessly.
 
 ## Other rules
 - A count has 1 to 999,999 ballots, numbered from 1, and 1 to 999 seats. SPEC.md gives no limits.
@@ -49,7 +52,17 @@
   move.
 - That sentence goes on to name a list that needs the fewest votes to reach a seat. If several lists
   are equally close to losing that seat, it names them all.
-- Seats go to lists, with no candidates or quota.
+- If a seat is vacant, that sentence offers it to the first list with no votes, for one vote. With a
+  minimum in effect no list is named, but "As it stands, there's a tie" is still said.
+- Every `*` at the end of a candidate's line is part of the mark. One elsewhere stays in the name,
+  but is ignored when names are compared. Accents count, however they were typed.
+- Saving a list with no names takes its candidates away. Saving candidates or a minimum withdraws
+  the decisions on ties even if nothing has changed, as `b` and `n` do.
+- `n` can't go below the minimum even while that isn't in effect.
+- A seat that's filled from its own list uses up no quotient.
+- In a tie for stepping back, the committee chooses the lists whose candidates step back.
+- While a tie is open, "Minimum" names nobody either. With ballots unsettled and no tie, the record
+  names people as the count stands.
 - A list with no votes gets no seat, and is in no tie. So with no valid ballot, no seat is given.
 - The box can't be made smaller than the highest ballot that has an entry.
 - The record is also saved when the result is declared, and whenever the program ends. Until the
@@ -65,5 +78,7 @@
   the next entry replaces it. Such a line is no longer than one entry, and lacks its end or holds
   zeros or garbage, as after a crash. Any other line that can't be read, or breaks a rule, stops the
   program from opening the count, and the file is left alone.
+- A list's candidates can be of any length, so the journal announces a long line's size in a line
+  before it. Only that much can then be taken for a line that was cut short.
 - The exit code is 0 after `q`, 130 after Ctrl-C, and 1 if the count can't be opened or its record
   can't be saved.
