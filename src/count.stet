@@ -3,7 +3,7 @@ part proofs/count
 
 import json { Json }
 import ./ballot { Ballot, Mark, Number, Step, is_on_the_paper }
-import ./seats { Seats, Share, Sharing, Votes, max_ballots, share_seats }
+import ./seats { Divisors, Seats, Share, Sharing, Votes, max_ballots, share_seats }
 
 pub type BoxSize = Int where 1 <= it <= max_ballots
 pub type Name = Text where not it.is_blank() and not it.chars.any(char => char.is_unsafe_to_print())
@@ -130,7 +130,7 @@ pub fn Count.outcome(self) -> Outcome {
   claim terminates
   claim result.tally == tally_of(@ballots, @election.lists.size)
     and result.tie_winners == @tie_winners
-  claim result.sharing == share_seats(result.tally.votes, @election.seats)
+  claim result.sharing == share_seats(result.tally.votes, divisors_for(@election), @election.seats)
   claim result.tally.votes.sum() + result.tally.invalid + result.tally.unsettled == @election.box
 
   outcome_of(@election, @ballots, @tie_winners)
@@ -149,7 +149,16 @@ fn outcome_of(election: Election, ballots: [Ballot], tie_winners: [Number]) -> O
   claim terminates
 
   tally = tally_of(ballots, election.lists.size)
-  Outcome { tally, sharing: share_seats(tally.votes, election.seats), tie_winners }
+  Outcome {
+    tally,
+    sharing: share_seats(tally.votes, divisors_for(election), election.seats),
+    tie_winners,
+  }
+}
+
+// Even a list that wins every seat has a quotient left.
+pub fn divisors_for(election: Election) -> List<Divisors> {
+  List.filled(election.lists.size, Divisors.after(0, election.seats + 1))
 }
 
 // The seats that users read, with the committee's tied seats included, are all of the council's.

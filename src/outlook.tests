@@ -1,22 +1,25 @@
+import ./samples { share_freely }
+import ./seats { Seats }
+
 test "a seat can move once the unsettled ballots close the gap" {
-  sharing = share_seats([50, 23], 2)
+  sharing = share_freely([50, 23], 2)
   expect challenge(sharing.shares, 1) == Challenge { holders: [0], votes: 2, only_ties: true }
   expect challenge(sharing.shares, 0) is none
   expect not could_move(sharing, 1)
   expect could_move(sharing, 2)
 }
 
-expect could_move(share_seats([5, 5], 1), 1)
-expect could_move(share_seats([0, 0], 1), 1)
-expect not could_move(share_seats([5, 5], 1), 0)
-expect not could_move(share_seats([1], 3), 1000)
+expect could_move(share_freely([5, 5], 1), 1)
+expect could_move(share_freely([0, 0], 1), 1)
+expect not could_move(share_freely([5, 5], 1), 0)
+expect not could_move(share_freely([1], 3), 1000)
 
 type FewVotes = Int where 0 <= it <= 20
 type FewSeats = Int where 1 <= it <= 7
 type FewUnsettled = Int where 0 <= it <= 5
 
 fn outcome(votes: [Int], seats: Seats) -> List<(Size, Bool)> {
-  sharing = share_seats(votes.map(count => Votes(count)), seats)
+  sharing = share_freely(votes.map(count => Votes(count)), seats)
   sharing.shares.map(share => (share.seats, share.is_tied))
 }
 
@@ -31,11 +34,11 @@ test "it matches trying every ruling" (few: [FewVotes; 3], seats: FewSeats, open
     }
   }
 
-  expect could_move(share_seats(few.map(count => Votes(count)), seats), open) == moves
+  expect could_move(share_freely(few.map(count => Votes(count)), seats), open) == moves
 }
 
 test "a challenge has the fewest votes that reach a seat" (few: [FewVotes; 3], seats: FewSeats) {
-  sharing = share_seats(few.map(count => Votes(count)), seats)
+  sharing = share_freely(few.map(count => Votes(count)), seats)
   if sharing.tied_seats > 0 { return }
   found = challenge(sharing.shares, 0) else return
 

@@ -3,7 +3,7 @@ import io
 import ./ballot { Mark, Number, Step }
 import ./count { Action, BoxSize, Count, Election, Entry }
 import ./journal { Journal }
-import ./seats { Seats }
+import ./seats { Divisors, Seats, Sharing, Votes, share_seats }
 
 pub fn election(box: BoxSize, seats: Seats) -> Election {
   Election { title: "Harbor Works 2027", box, seats, lists: ["Shop Floor", "Office", "Drivers"] }
@@ -41,4 +41,9 @@ pub fn with_votes(votes: [Int], seats: Seats, doubtful: Size = 0) -> Count {
 pub fn new_journal(chosen: Election) -> Journal {
   io.make_folders("count")
   journal.create("count", chosen)
+}
+
+// Shares the seats among lists that never run out of quotients.
+pub fn share_freely(votes: [Votes], seats: Seats) -> Sharing {
+  share_seats(votes, List.filled(votes.size, Divisors.after(0, seats + 1)), seats)
 }

@@ -1,6 +1,5 @@
 // Shares seats by the highest quotients (D'Hondt's method): each list's votes are divided by one,
 // two, three and so on, and the highest results win.
-part proofs/seats
 
 // SPEC.md gives no limits. These are far above any workplace's, and keep a slip of the finger from
 // filling the memory.
@@ -9,89 +8,149 @@ pub const max_seats = 999
 
 pub type Votes = Int where 0 <= it <= max_ballots
 pub type Seats = Int where 1 <= it <= max_seats
+pub type Divisor = Size where it >= 1
 
 // A list's votes divided by a whole number. The division is never carried out.
-pub data Quotient { votes: Votes, divisor: Size } where divisor >= 1
+pub data Quotient { votes: Votes, divisor: Divisor }
 
 pub fn Quotient.beats(self, other: Quotient) -> Bool {
-  @votes * other.divisor > other.votes * @divisor
+  i128(@votes) * other.divisor > i128(other.votes) * @divisor
 }
 
 pub spec fn Quotient.is_at_least(self, other: Quotient) -> Bool {
   @votes * other.divisor >= other.votes * @divisor
 }
 
+// The numbers that one list's votes are divided by. They rise, so its quotients fall.
+pub type Divisors { pub readonly numbers: Frozen<List<Divisor>> }
+  claim is_rising(@numbers.value)
+
+pub spec fn is_rising(numbers: [Divisor]) -> Bool {
+  every i in 0..numbers.size {
+    every j in 0..i { numbers[j] < numbers[i] }
+  }
+}
+
+// This many whole numbers in a row, of which the first is `used + 1`.
+pub fn Divisors.after(used: Size, size: Size) -> Divisors {
+  proved require used + size <= 1 << 48
+
+  claim never panics
+  claim result.size() == size
+  claim every at in 0..size { result.numbers.value[at] == used + at + 1 }
+
+  Divisors { numbers: Frozen.of(List.filled_by(size, at => Divisor(used + at + 1))) }
+}
+
+pub fn Divisors.size(self) -> Size { @numbers.value.size }
+
 // One list's part of the result. `seats` are those that it has won outright. If it `is_tied`, it
 // competes for one more.
-pub data Share { votes: Votes, seats: Size = 0, is_tied: Bool = false }
+pub data Share { votes: Votes, divisors: Divisors, seats: Size = 0, is_tied: Bool = false }
+
+// Its highest quotient is at 0.
+pub fn Share.quotient(self, at: Size) -> Quotient {
+  require at < @divisors.size()
+
+  Quotient { votes: @votes, divisor: @divisors.numbers.value[at] }
+}
+
+pub fn Share.has_next(self) -> Bool { @seats < @divisors.size() }
 
 // The quotient that would win this list one more seat.
-pub fn Share.next(self) -> Quotient { Quotient { votes: @votes, divisor: @seats + 1 } }
+pub fn Share.next(self) -> Quotient {
+  require @has_next()
+
+  @quotient(@seats)
+}
 
 // The quotient that won this list its last seat.
 pub fn Share.last(self) -> Quotient {
-  require @seats > 0
+  require 0 < @seats <= @divisors.size()
 
-  Quotient { votes: @votes, divisor: @seats }
+  @quotient(@seats - 1)
 }
 
-// `shares` are in the order of the lists. The tied lists compete for `tied_seats`.
-pub data Sharing { shares: List<Share>, tied_seats: Size = 0 }
+// `shares` are in the order of the lists. The tied lists compete for `tied_seats`, and no list with
+// votes has a quotient left for `vacant_seats`.
+pub data Sharing { shares: List<Share>, tied_seats: Size = 0, vacant_seats: Size = 0 }
 
-// a.votes / a.seats > b.votes / (b.seats + 1), if a has a seat.
+// The divisor that wins a list this seat, counting from 1.
+pub spec fn Share.divisor_of(self, seat: Int) -> Int {
+  @divisors.numbers.value.get(seat - 1) else 0
+}
+
+pub spec fn Share.is_used_up(self) -> Bool { @seats >= @divisors.size() }
+
+// The last quotient with which `a` won is above the best that `b` has left, if there are both.
 pub spec fn holds_off(a: Share, b: Share) -> Bool {
-  a.seats == 0 or a.votes * (b.seats + 1) > b.votes * a.seats
+  a.seats == 0
+    or b.is_used_up()
+    or a.votes * b.divisor_of(b.seats + 1) > b.votes * a.divisor_of(a.seats)
 }
 
-// a.votes / (a.seats + 1) >= b.votes / (b.seats + 1)
+// The best quotient that `a` has left is at least any that `b` has left.
 pub spec fn is_as_close(a: Share, b: Share) -> Bool {
-  a.votes * (b.seats + 1) >= b.votes * (a.seats + 1)
+  b.is_used_up() or a.votes * b.divisor_of(b.seats + 1) >= b.votes * a.divisor_of(a.seats + 1)
 }
 
-// What SPEC.md asks of the seats, given that some list has a vote.
+pub spec fn leads(a: Share, shares: [Share]) -> Bool {
+  a.votes > 0 and not a.is_used_up() and every b in shares { is_as_close(a, b) }
+}
+
+// What SPEC.md asks of the seats.
 pub spec fn is_fair(sharing: Sharing, seats: Int) -> Bool {
   shares = sharing.shares
 
-  // Each seat is either won or tied.
-  shares.sum(share => share.seats) + sharing.tied_seats == seats
+  // Each seat is won, tied or vacant.
+  shares.sum(share => share.seats) + sharing.tied_seats + sharing.vacant_seats == seats
+    // Each takes a quotient of its own, and a list that nobody voted for gets none.
+    and (every a in shares {
+      a.seats <= a.divisors.size() and (a.votes > 0 or a.seats == 0)
+    })
     // A quotient that won a seat is strictly above all that didn't, so no tie has been broken.
     and (every a in shares {
       every b in shares { holds_off(a, b) }
     })
     // The tied lists are just those with the highest quotient that's left.
-    and (every a in shares {
-      a.is_tied == (sharing.tied_seats > 0 and every b in shares { is_as_close(a, b) })
-    })
+    and (every a in shares { a.is_tied == (sharing.tied_seats > 0 and leads(a, shares)) })
     // It's a tie only if there aren't enough seats for them all.
     and (sharing.tied_seats == 0 or shares.count(share => share.is_tied) > sharing.tied_seats)
+    // A seat is vacant only if no list could take it.
+    and (sharing.vacant_seats == 0 or every a in shares { a.votes == 0 or a.is_used_up() })
 }
 
-pub fn share_seats(votes: [Votes], seats: Seats) -> Sharing {
+pub fn share_seats(votes: [Votes], divisors: [Divisors], seats: Size) -> Sharing {
+  proved require divisors.size == votes.size
+
   claim never panics
   claim terminates
   claim result.shares.size == votes.size
-  claim every list in 0..votes.size { result.shares[list].votes == votes[list] }
-  claim if votes.any(count => count > 0) { is_fair(result, seats) } else { result.tied_seats == 0 }
+  claim every list in 0..votes.size {
+    result.shares[list].votes == votes[list] and result.shares[list].divisors == divisors[list]
+  }
+
+  claim is_fair(result, seats)
 
   // A list that nobody voted for gets nothing, not even a place in a tie.
   claim every share in result.shares { share.votes > 0 or (share.seats == 0 and not share.is_tied) }
 
-  var shares = votes.map(count => Share { votes: count }), left: Size = seats
-  if not votes.any(count => count > 0) { return Sharing { shares } }
+  var shares = List.filled_by(votes.size, at => Share { votes: votes[at], divisors: divisors[at] })
+  var left = seats
 
   // Lists whose quotients are equal take their seats together, so their order can't matter.
   while left > 0 {
     decreases left
     invariant shares.size == votes.size
-    invariant every list in 0..votes.size { shares[list].votes == votes[list] }
-    invariant shares.sum(share => share.seats) + left == seats
-    invariant every a in shares {
-      every b in shares { holds_off(a, b) }
+    invariant every list in 0..votes.size {
+      shares[list].votes == votes[list] and shares[list].divisors == divisors[list]
     }
 
+    invariant shares.sum(share => share.seats) + left == seats
+    invariant is_under_way(shares)
     invariant every share in shares { not share.is_tied }
 
-    marked = mark_leaders(shares)
+    marked = mark_leaders(shares) else return Sharing { shares, vacant_seats: left }
     leaders = marked.count(share => share.is_tied)
     if leaders > left { return Sharing { shares: marked, tied_seats: left } }
     shares = seat_leaders(marked)
@@ -101,59 +160,73 @@ pub fn share_seats(votes: [Votes], seats: Seats) -> Sharing {
   Sharing { shares }
 }
 
-// A list with more votes never has fewer seats, even if the committee gives its rival a tied one.
+// The seats that have been given so far are right.
+spec fn is_under_way(shares: [Share]) -> Bool {
+  every a in shares {
+    a.seats <= a.divisors.size()
+      and (a.votes > 0 or a.seats == 0)
+      and every b in shares { holds_off(a, b) }
+  }
+}
+
+// Where both divide by the same numbers, a list with more votes never has fewer seats until it runs
+// out of quotients, even if the committee gives its rival a tied one.
 pub proof fn more_votes_never_lose(sharing: Sharing, seats: Seats, more: Share, fewer: Share) {
   require is_fair(sharing, seats) and sharing.shares.has(more) and sharing.shares.has(fewer)
   require more.votes > fewer.votes
+  require every seat in 1..=min(more.divisors.size(), fewer.divisors.size()) {
+    more.divisor_of(seat) == fewer.divisor_of(seat)
+  }
 
-  claim more.seats >= fewer.seats + Int(fewer.is_tied)
+  claim more.is_used_up() or more.seats >= fewer.seats + Int(fewer.is_tied)
 }
 
-// Marks as tied the lists whose next quotient is the highest, even if that's just one.
-fn mark_leaders(shares: [Share]) -> List<Share> {
-  proved require shares.size > 0 and every share in shares { share.seats <= max_seats }
-
+// Marks as tied the lists whose next quotient is the highest, even if that's just one. Returns none
+// if no list with votes has a quotient left.
+fn mark_leaders(shares: [Share]) -> List<Share>? {
   claim never panics
-  claim result.any(share => share.is_tied)
-  claim result.size == shares.size
-  claim every list in 0..shares.size {
-    result[list].votes == shares[list].votes and result[list].seats == shares[list].seats
+  claim if result is some(marked) {
+    marked.any(share => share.is_tied)
+      and marked.size == shares.size
+      and (every list in 0..shares.size {
+        marked[list] == Share { ..shares[list], is_tied: marked[list].is_tied }
+      })
+      and marked.sum(share => share.seats) == shares.sum(share => share.seats)
+      and every a in marked { a.is_tied == leads(a, marked) }
+  } else {
+    every share in shares { share.votes == 0 or share.is_used_up() }
   }
 
-  claim result.sum(share => share.seats) == shares.sum(share => share.seats)
-  claim every a in result {
-    a.is_tied == every b in result { is_as_close(a, b) }
-  }
-
-  proof some_list_leads(shares)
+  highest = try highest_left(shares)
   shares.map(share => Share {
     ..share,
-    is_tied: not shares.any(other => other.next().beats(share.next())),
+    is_tied: share.has_next() and not highest.beats(share.next()),
   })
 }
 
+fn highest_left(shares: [Share]) -> Quotient? {
+  var highest = Quotient { votes: 0, divisor: 1 }
+  for share in shares {
+    if share.has_next() and share.next().beats(highest) { highest = share.next() }
+  }
+
+  if highest.votes > 0 { highest } else { none }
+}
+
 fn seat_leaders(marked: [Share]) -> List<Share> {
-  proved require every a in marked {
-    a.is_tied == every b in marked { is_as_close(a, b) }
-  }
-
-  proved require every a in marked {
-    every b in marked { holds_off(a, b) }
-  }
-
-  proved require marked.any(share => share.votes > 0)
-  proved require every share in marked { share.seats <= max_seats }
+  proved require every a in marked { a.is_tied == leads(a, marked) }
+  proved require is_under_way(marked)
 
   claim never panics
   claim result.size == marked.size
-  claim every list in 0..marked.size { result[list].votes == marked[list].votes }
-  claim result.sum(share => share.seats)
-    == marked.sum(share => share.seats) + marked.count(share => share.is_tied)
-  claim every a in result {
-    every b in result { holds_off(a, b) }
+  claim every list in 0..marked.size {
+    result[list].votes == marked[list].votes and result[list].divisors == marked[list].divisors
   }
 
+  claim result.sum(share => share.seats)
+    == marked.sum(share => share.seats) + marked.count(share => share.is_tied)
+  claim is_under_way(result)
   claim every share in result { not share.is_tied }
 
-  marked.map(share => Share { votes: share.votes, seats: share.seats + Int(share.is_tied) })
+  marked.map(share => Share { ..share, seats: share.seats + Int(share.is_tied), is_tied: false })
 }

@@ -86,7 +86,9 @@ pub proof fn cant_move_is_true(now: Count, before: Outcome, later: Count, after:
     gains_only_unsettled(now.ballots, later.ballots, list + 1)
   }
 
-  outlook.safe_seats_stay(votes, after.tally.votes, now.election.seats, unsettled)
+  if could_move(before.sharing, unsettled) returns moves and not moves {
+    outlook.safe_seats_stay(before.sharing, after.sharing, now.election.seats, unsettled)
+  }
 }
 
 fn closest_race(election: Election, outcome: Outcome) -> Text {

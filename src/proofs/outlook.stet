@@ -1,33 +1,17 @@
 // The steps that prove `safe_seats_stay`.
 part of outlook
 
-proof fn margins_hold(before: Sharing, after: Sharing, seats: Int, unsettled: Int) {
-  require before.shares.size == after.shares.size and is_fair(after, seats)
-  require before.shares.sum(share => share.seats) == seats
-  require every i in 0..before.shares.size {
-    before.shares[i].votes <= after.shares[i].votes <= before.shares[i].votes + unsettled
-  }
-
-  require every i in 0..before.shares.size {
-    every j in 0..before.shares.size {
-      holds_off(before.shares[i], before.shares[j])
-        and (i == j
-          or before.shares[i].seats == 0
-          or (before.shares[j].votes + unsettled) * before.shares[i].seats
-            < before.shares[i].votes * (before.shares[j].seats + 1))
-    }
-  }
-
-  claim after.tied_seats == 0
-  claim every i in 0..before.shares.size { after.shares[i].seats == before.shares[i].seats }
-
-  only_one_is_fair(before.shares, after, seats)
-}
-
 // If the seats in `held` still hold off every rival under the votes in `fair`, they're its seats.
 proof fn only_one_is_fair(held: [Share], fair: Sharing, seats: Int) {
   require held.size == fair.shares.size and is_fair(fair, seats)
-  require held.sum(share => share.seats) == seats
+  require every i in 0..held.size {
+    held[i].divisors == fair.shares[i].divisors
+      and held[i].seats <= held[i].divisors.size()
+      and (held[i].seats == 0 or fair.shares[i].votes > 0)
+  }
+
+  require held.sum(share => share.seats) <= seats
+  require held.sum(share => share.seats) == seats or every share in held { share.is_used_up() }
   require every i in 0..held.size {
     every j in 0..held.size {
       holds_off(
@@ -54,7 +38,8 @@ proof fn only_one_is_fair(held: [Share], fair: Sharing, seats: Int) {
 }
 
 proof fn cannot_pass(rival: Share, rival_held: Size, loser: Share, loser_held: Size) {
-  require loser.seats < loser_held
+  require loser.seats < loser_held <= loser.divisors.size()
+  require rival.seats + Int(rival.is_tied) <= rival.divisors.size()
   require holds_off(Share { ..loser, seats: loser_held }, Share { ..rival, seats: rival_held })
   require holds_off(rival, loser) and (not rival.is_tied or is_as_close(rival, loser))
 
