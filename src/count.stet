@@ -3,9 +3,11 @@ part proofs/count
 
 import json { Json }
 import ./ballot { Ballot, Mark, Number, Step, is_on_the_paper }
-import ./seats { Divisors, Seats, Share, Sharing, Votes, max_ballots, share_seats }
+import ./candidates { Slate, fits_in, repeated_name }
+import ./seats { Divisors, Seats, Share, Sharing, Votes, max_ballots, max_seats, share_seats }
 
 pub type BoxSize = Int where 1 <= it <= max_ballots
+pub type Minimum = Int where 0 <= it <= max_seats
 pub type Name = Text where not it.is_blank() and not it.chars.any(char => char.is_unsafe_to_print())
 pub type ListNames = List<Name> where it.size >= 1
 
@@ -15,6 +17,9 @@ pub data Election { title: Name, box: BoxSize, seats: Seats, lists: ListNames }
 // What was keyed for a ballot at one step. With no mark, it erases that step's entry.
 pub data Entry { ballot: Number, step: Step, mark: Mark? = none }
 
+// All of one list's candidates.
+pub data Nomination { list: Number, candidates: Slate }
+
 pub type Action =
   | key(Entry)
   | correct_box(BoxSize)
@@ -22,6 +27,8 @@ pub type Action =
   // The lists to which the committee gives the tied seats.
   | decide_tie(List<Number>)
   | declare_final(Moment)
+  | set_candidates(Nomination)
+  | set_minimum(Minimum)
 
 pub Election is Json { is_saved = true }
 pub Action is Json { is_saved = true }
@@ -33,6 +40,9 @@ pub type Refusal =
   | has_later_entry(Step)
   | doubt_is_no_ruling
   | would_drop_entries
+  | repeated_name(Name)
+  | minimum_above_seats
+  | candidates_lacking
   | ballots_unsettled
   | no_tie
   | wrong_winners
@@ -42,21 +52,30 @@ pub type Refusal =
 pub type Count {
   pub readonly election: Election,
   pub readonly ballots: List<Ballot>,
+  pub readonly slates: List<Slate>,
+  // The fewest seats that the minority gender should have.
+  pub readonly minimum: Minimum = 0,
   // This is empty until the committee has decided a tie.
   pub readonly tie_winners: List<Number> = [],
   pub readonly final_at: Moment? = none,
 }
   claim @ballots.size == @election.box
   claim every ballot in @ballots { ballot.is_in_order(@election.lists.size) }
+  claim @slates.size == @election.lists.size
+  claim @minimum <= @election.seats
+
+  // Nobody stands twice.
+  claim every list in 0..@slates.size { fits_in(@slates, list, @slates[list]) }
 
   // The committee's decision, if there is one, is about the tie as it stands now.
   claim @tie_winners.is_empty()
     or decides_tie(outcome_of(@election, @ballots, @tie_winners), @tie_winners)
 
-  // No result is final while a ballot is unsettled or a tie is undecided, and a final result never
-  // changes.
+  // No result is final while a ballot is unsettled, a tie is undecided or candidates are lacking,
+  // and a final result never changes.
   claim @final_at is none or every ballot in @ballots { ballot.standing() is :settled(_) }
   claim @final_at is none or not outcome_of(@election, @ballots, @tie_winners).has_open_tie()
+  claim @final_at is none or is_complete(@slates, @minimum)
   claim every method { old @final_at is none or identical(self, old self) }
 
 // `votes` has the valid ballots for each list.
@@ -83,8 +102,26 @@ pub spec fn Outcome.seats_of(self, list: Int) -> Int {
 pub fn Count.new(election: Election) -> Count {
   claim every ballot in result.ballots { ballot == Ballot {} }
   claim result.election == election and result.tie_winners.is_empty() and result.final_at is none
+  claim result.minimum == 0 and every slate in result.slates { slate.is_empty() }
 
-  Count { election, ballots: List.filled(election.box, Ballot {}) }
+  Count {
+    election,
+    ballots: List.filled(election.box, Ballot {}),
+    slates: List.filled(election.lists.size, Slate()),
+  }
+}
+
+// Every list has a candidate, or else there are no candidates and no minimum.
+pub spec fn is_complete(slates: [Slate], minimum: Int) -> Bool {
+  (every slate in slates { slate.size > 0 })
+    or (minimum == 0 and every slate in slates { slate.size == 0 })
+}
+
+pub fn Count.lacks_candidates(self) -> Bool {
+  claim result == not is_complete(@slates, @minimum)
+
+  is_begun = @minimum > 0 or @slates.any(slate => not slate.is_empty())
+  is_begun and @slates.any(slate => slate.is_empty())
 }
 
 // This and `outcome_of` take a Count's fields, so that its own claims can call them.
@@ -194,10 +231,14 @@ pub spec fn Count.allows(self, action: Action, outcome: Outcome) -> Bool {
   @final_at is none and match action {
     :key(entry) => @allows_entry(entry)
     :correct_box(box) => every at, ballot in @ballots { at < box or ballot == Ballot {} }
-    :correct_seats(_) => true
+    :correct_seats(seats) => seats >= @minimum
+    :set_minimum(minimum) => minimum <= @election.seats
+    :set_candidates(Nomination { list, candidates }) =>
+      list <= @election.lists.size and fits_in(@slates, list - 1, candidates)
     :decide_tie(winners) => decides_tie(outcome, winners)
     :declare_final(_) => outcome.tally.unsettled == 0
       and (outcome.sharing.tied_seats == 0 or not @tie_winners.is_empty())
+      and is_complete(@slates, @minimum)
   }
 }
 
@@ -218,10 +259,22 @@ pub fn Count.refusal(self, action: Action) -> Refusal? {
   match action {
     :key(entry) => @entry_refusal(entry)
     :correct_box(box) => @box_refusal(box)
-    :correct_seats(_) => none
+    :correct_seats(seats) => minimum_refusal(@minimum, seats)
+    :set_minimum(minimum) => minimum_refusal(minimum, @election.seats)
+    :set_candidates(nomination) => @candidates_refusal(nomination)
     :decide_tie(winners) => tie_refusal(@outcome(), winners)
+    :declare_final(_) if @lacks_candidates() => :candidates_lacking
     :declare_final(_) => final_refusal(@outcome())
   }
+}
+
+fn minimum_refusal(minimum: Minimum, seats: Seats) -> Refusal? {
+  if minimum > seats { :minimum_above_seats } else { none }
+}
+
+fn Count.candidates_refusal(self, nomination: Nomination) -> Refusal? {
+  if nomination.list > @slates.size { return :no_such_list }
+  :repeated_name(try repeated_name(@slates, nomination.list - 1, nomination.candidates))
 }
 
 // Once every ballot is settled, the committee gives out just the tied seats, one each, and only to
@@ -320,6 +373,19 @@ pub fn Count.apply(edit self, action: Action) {
     @election == Election { ..old @election, seats }
   }
 
+  // Candidates and the minimum change only by asking, and then no ballot or other number does.
+  claim @minimum
+    == if succeeds and action is :set_minimum(minimum) { minimum } else { old @minimum }
+  claim if succeeds and action is :set_candidates(nomination) {
+    @slates == (old @slates).with_item_at(nomination.list - 1, nomination.candidates)
+  } else {
+    @slates == old @slates
+  }
+
+  claim if action is :set_candidates(_) | :set_minimum(_) {
+    @election == old @election and @ballots == old @ballots
+  }
+
   // Correcting a number loses no entry, and adds none.
   claim if action is :correct_box(_) | :correct_seats(_) {
     every at in 0..max_ballots {
@@ -334,13 +400,14 @@ pub fn Count.apply(edit self, action: Action) {
     identical(self, Count { ..old self, tie_winners: winners }) and decides_tie(before, winners)
   }
 
-  // A result can be made final just when no ballot and no tie is left open, and only by asking.
+  // A result can be made final just when no ballot, tie or list is left open, and only by asking.
   claim if action is :declare_final(_)
       and old @final_at is none
       and (old self).outcome() returns before {
     succeeds
       == (before.tally.unsettled == 0
-        and (before.sharing.tied_seats == 0 or not (old @tie_winners).is_empty()))
+        and (before.sharing.tied_seats == 0 or not (old @tie_winners).is_empty())
+        and is_complete(@slates, @minimum))
   }
 
   claim if succeeds and action is :declare_final(at) {
@@ -364,6 +431,14 @@ pub fn Count.apply(edit self, action: Action) {
     }
     :correct_seats(seats) => {
       @election.seats = seats
+      @tie_winners.clear()
+    }
+    :set_candidates(nomination) => {
+      @slates[nomination.list - 1] = nomination.candidates
+      @tie_winners.clear()
+    }
+    :set_minimum(minimum) => {
+      @minimum = minimum
       @tie_winners.clear()
     }
     :decide_tie(winners) => @tie_winners = winners

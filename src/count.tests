@@ -1,4 +1,4 @@
-import ./samples { counted, election, key }
+import ./samples { counted, election, key, nominate, slate, with_people }
 
 fn Count.tally(self) -> Tally { @outcome().tally }
 
@@ -100,4 +100,42 @@ test "the seats can be corrected" {
   count.apply(:decide_tie([1]))
   count.apply(:correct_seats(3))
   expect count == counted("12", 3)
+}
+
+test "nobody can stand twice, whatever the case, the mark or the way an accent is typed" {
+  var count = with_people([1, 1, 1])
+  names = each("O1 O2 s3", "O1 D1*", "O1 o1*", "*S1", "Ren\u{e9} RENE\u{301}")
+  expect count.apply(nominate(2, names)) fails :repeated_name(_)
+  expect count.apply(nominate(4, "X")) fails :no_such_list
+  expect count == with_people([1, 1, 1])
+
+  count.apply(nominate(2, "O2* o1 Rene René"))
+  expect count.slates == [slate("S1 S2 S3* S4*"), slate("O2* o1 Rene René"), slate("D1 D2*")]
+}
+
+test "the minimum is never above the seats" {
+  var count = each(with_people([10, 7, 4]), counted("1", 3))
+  count.apply(:set_minimum(3))
+  expect count.apply(each(:set_minimum(4), :correct_seats(2))) fails :minimum_above_seats
+}
+
+test "candidates and the minimum withdraw a decision, and are refused once final" {
+  correction = each(nominate(1, "S1"), :set_minimum(0))
+  var count = with_people([1, 1, 0], 1)
+  count.apply(:decide_tie([1]))
+  count.apply(correction)
+  expect count.apply(declare) fails :tie_undecided
+
+  count.apply(:decide_tie([1]))
+  count.apply(declare)
+  expect count.apply(correction) fails :already_final
+}
+
+test "a result isn't final with only some lists' candidates, or a minimum and none" {
+  var count = counted("112", 1)
+  (begin, undo) = each((nominate(1, "S1"), nominate(1, "")), (:set_minimum(1), :set_minimum(0)))
+  count.apply(begin)
+  expect count.apply(declare) fails :candidates_lacking
+  count.apply(undo)
+  count.apply(declare)
 }

@@ -1,7 +1,8 @@
 // Counts for the other tests to start from.
 import io
 import ./ballot { Mark, Number, Step }
-import ./count { Action, BoxSize, Count, Election, Entry }
+import ./candidates { Candidate, Slate }
+import ./count { Action, BoxSize, Count, Election, Entry, Minimum, Name, Nomination }
 import ./journal { Journal }
 import ./seats { Divisors, Seats, Sharing, Votes, share_seats }
 
@@ -35,6 +36,32 @@ pub fn with_votes(votes: [Int], seats: Seats, doubtful: Size = 0) -> Count {
   var marks = "{"d".repeat(doubtful)}x"
   for at, count in votes { marks.add("{at + 1}".repeat(count)) }
   counted(marks, seats)
+}
+
+// Takes names such as "S1 S2*".
+pub fn slate(names: Str) -> Slate {
+  names.words().map(word => {
+    Candidate { name: Name(Text(word.trim_suffix("*"))), is_marked: word.ends_with("*") }
+  })
+}
+
+pub fn nominate(list: Number, names: Str) -> Action {
+  :set_candidates(Nomination { list, candidates: slate(names) })
+}
+
+pub const harbor_slates: List<Text> = ["S1 S2 S3* S4*", "O1 O2", "D1 D2*"]
+
+// The same as `with_votes`, with the candidates in README.md.
+pub fn with_people(
+  votes: [Int],
+  seats: Seats = 3,
+  minimum: Minimum = 0,
+  doubtful: Size = 0,
+) -> Count {
+  var count = with_votes(votes, seats, doubtful)
+  for at, names in harbor_slates { count.apply(nominate(at + 1, names)) }
+  count.apply(:set_minimum(minimum))
+  count
 }
 
 // Starts a count in the folder "count", on the test's disk.

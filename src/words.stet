@@ -136,6 +136,9 @@ pub fn reason(refusal: Refusal) -> Text {
       "This ballot has a later entry. Erase it first, under {step_title(step)}."
     :doubt_is_no_ruling => "The committee has to give the ballot to a list, or rule it invalid."
     :would_drop_entries => "A ballot with a higher number has been keyed. Erase its entries first."
+    :repeated_name(name) => "Two candidates are called {name}. Nobody can stand twice, on any list."
+    :minimum_above_seats => "The minimum can't be more than the number of seats."
+    :candidates_lacking => "Every list needs its candidates first. Press c to enter them."
     :ballots_unsettled => "Some ballots are still unsettled."
     :no_tie => "There's no tie to decide."
     :wrong_winners => "Choose one of the tied lists for each tied seat."
