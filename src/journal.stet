@@ -56,8 +56,8 @@ pub fn open(folder: Path) -> Journal? {
   saved = io.read(journal_path(folder)) catch io.Error { reason: :missing, .. } { return none }
   var lines = (saved.strip_suffix("\n") else saved).split('\n').list()
   election = json.decode_saved<Election>(lines[0]) catch _ { fail Damaged { line_number: 1 } }
-  was_torn = lines.size > 1 and is_torn(lines[lines.size - 1], saved.ends_with("\n"), election)
-  if was_torn { lines.truncate(lines.size - 1) }
+  torn = torn_pieces(lines[1..], saved.ends_with("\n"), election)
+  lines.truncate(lines.size - torn)
 
   var count = Count.new(election)
   for at in 1..lines.size {
@@ -73,18 +73,33 @@ pub fn open(folder: Path) -> Journal? {
   // A run that was killed may have left lines that read back but aren't on the disk yet.
   io.save(journal_path(folder), contents)
   leftover = contents.split_off(counted_size)
-  Journal { folder, count, was_torn, contents, leftover }
+  Journal { folder, count, was_torn: torn > 0, contents, leftover }
 }
+
+// Returns how many of the last lines are what a crash left of one action. There can be several,
+// since the garbage in a long line may have line endings in it.
+fn torn_pieces(lines: [[u8]], has_ending: Bool, election: Election) -> Size {
+  if lines.find_last_where(line => action_in(line) is not none) is some(at)
+      and at + 1 < lines.size
+      and action_in(lines[at]) is some(:announce_line(size))
+      and is_torn(lines[at + 1..].join("\n"), has_ending, size) {
+    return lines.size - at - 1
+  }
+
+  Int(lines.last() is some(last) and is_torn(last, has_ending, longest_line(election)))
+}
+
+fn action_in(line: [u8]) -> Action? { json.try_decode<Action>(try line.utf8()) }
 
 // Whether a crash could have left this of one action's line. It then lacks its ending, or has zeros
 // or garbage where a part never reached the disk.
-fn is_torn(line: [u8], has_ending: Bool, election: Election) -> Bool {
-  if line.size > longest_line(election) { return false }
+fn is_torn(line: [u8], has_ending: Bool, max_bytes: Size) -> Bool {
+  if line.size > max_bytes { return false }
   text = line.utf8() else return true
   text.has('\0') or (not has_ending and json.try_decode<json.RawJson>(text) is none)
 }
 
-// No action in this election takes more bytes, with its line's ending.
+// No action in this election takes more bytes, with its line's ending, unless it's announced.
 fn longest_line(election: Election) -> Size {
   lists = election.lists.size
   key: Action = :key(Entry { ballot: max_ballots, step: :second_pass, mark: :vote(lists) })
@@ -97,8 +112,36 @@ fn longest_line(election: Election) -> Size {
 // with it.
 pub fn Journal.fingerprint(self) -> Text { codec.hex(sha256.sha256(@contents)) }
 
-// Saves the action, and then applies it.
+// Saves the action, and then applies it. A list's candidates can fill a line of any length, so such
+// a line is announced first. Otherwise, what a crash left of it couldn't be told from many entries
+// that have been overwritten.
 pub fn Journal.enter(edit self, action: Action) {
+  claim never uses files except [Journal.append]
+  claim never uses Count.apply except [Journal.append]
+  claim before Journal.append(_, added) {
+    (old @count).refusal(action) is none and (added == action or added is :announce_line(_))
+  }
+
+  claim before Journal.append(_, _) {
+    action is :announce_line(_) or Journal.append(action: action) never called
+  }
+
+  claim if succeeds {
+    Journal.append(action: action) returned _
+  } else {
+    identical(@count, old @count)
+  }
+
+  claim if (old @count).refusal(action) is none { succeeds or fails io.Error }
+
+  if @count.refusal(action) is some(refusal) { fail refusal }
+  size = json.encode(action).size + 1
+  if size > longest_line(@count.election) { @append(:announce_line(size)) }
+  @append(action)
+}
+
+// Saves the action as one line, and then applies it.
+fn Journal.append(edit self, action: Action) {
   // An action counts only once its own line, and nothing else, has been added to this folder's
   // journal and then synced.
   claim before Count.apply(_, applied) {
@@ -143,6 +186,8 @@ pub fn Journal.enter(edit self, action: Action) {
   } else {
     identical(@count, old @count) and @contents == old @contents
   }
+
+  claim if action is :announce_line(_) { identical(@count, old @count) }
 
   // Only the rules or the disk can stop it.
   claim if (old @count).refusal(action) is none { succeeds or fails io.Error }

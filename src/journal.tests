@@ -1,6 +1,6 @@
 import sim
 import system { FakeDisk, FakeLog }
-import ./samples { election, key }
+import ./samples { election, key, nominate }
 
 with Fs, Disk, FileInfo, FileControl = FakeDisk.new()
 
@@ -60,6 +60,10 @@ test "each kind of action survives a power cut just after it's accepted" {
     key(2, :first_pass, :vote(2)),
     key(2, :second_pass, :vote(2)),
     :correct_seats(3),
+    nominate(1, "S1* S2"),
+    nominate(2, "O1 O2"),
+    nominate(3, "D1"),
+    :set_minimum(1),
     :decide_tie([2]),
     :declare_final(Clock.now()),
   ]
@@ -187,6 +191,57 @@ test "wherever a crash tears any kind of line, the count opens" {
       expect again.was_torn and again.count == journal.count
     }
   }
+}
+
+fn long_list() -> Action { nominate(2, List.filled_by(40, at => "Zoë{at}").join(" ")) }
+
+test "wherever a crash tears a long list of candidates, the count opens without it" {
+  var journal = started()
+  earlier = copy journal.count
+  journal.enter(long_list())
+  whole = copy journal.contents
+  start = whole.size - json.encode(long_list()).size - 1
+  filler: List<u8> = each([0], [0xff, '\n', 'x'])
+  noise = List.filled_by(whole.size, at => filler[(at - start).floor_mod(filler.size)])
+  for at in start + 1..whole.size - 3 by 7 {
+    tails = [
+      copy whole[start..at],
+      copy noise[start..at],
+      concat([whole[start..at], noise[at..]]),
+      concat([noise[start..at], whole[at..]]),
+    ]
+    for tail in tails {
+      Fs.files[file] = concat([whole[..start], tail])
+      again = reopened()
+      expect again.was_torn and again.count == earlier
+    }
+  }
+
+  var mended = reopened()
+  mended.enter(each(long_list(), key(2, :first_pass, :invalid)))
+  expect not reopened().was_torn and reopened().count == mended.count
+}
+
+test "zeros that run from a list of candidates over a later entry aren't taken for a tear" {
+  var journal = started()
+  start = journal.contents.size
+  journal.enter(long_list())
+  end = journal.contents.size
+  journal.enter(:set_minimum(1))
+  for at in start..end by 5 {
+    Fs.files[file] =
+      concat([journal.contents[..at], List.filled(journal.contents.size - at, u8(0))])
+    expect open("count") fails Damaged { .. }
+  }
+}
+
+test "a power cut while candidates are saved leaves all of them or none" {
+  var journal = started(), later = copy journal.count
+  later.apply(long_list())
+  Disk.power_loss_after = each(0..10)
+  journal.enter(long_list()) catch _ {}
+  Disk.restart(each(0..40))
+  expect reopened().count == journal.count or reopened().count == later
 }
 
 test "a journal that's replaced during the count isn't written to" {
