@@ -1,7 +1,7 @@
 // The state of the interface, and what the user can do to it.
 import io
 import ./ballot { Number, Step }
-import ./count { Action, Count, Refusal }
+import ./count { Action, Count, Nomination, Refusal }
 import ./journal { Journal }
 import ./pile { NothingToUndo, Pile, PileEnded, StrayKey, UnknownKey }
 import ./record
@@ -11,17 +11,20 @@ import ./words
 // The result tab shows the lines of the count record.
 pub type Tab = keying(Pile) | result(List<Text>)
 
-pub data Candidate { list: Number, is_chosen: Bool = false }
+pub data Choice { list: Number, is_chosen: Bool = false }
 
 pub table Question | title: Str {
   go_to            | "Go to ballot"
   box              | "Correct the number in the box"
   seats            | "Correct the number of seats"
+  minimum          | "The minority gender's minimum of seats"
+  list             | "Edit the candidates of which list?"
 }
 
 pub type Dialog =
   | ask_number(Question, typed: Text)
-  | decide_tie(List<Candidate>)
+  | edit_candidates(list: Number, typed: Text)
+  | decide_tie(List<Choice>)
   | confirm_final
   | confirm_quit
   | record_saved
@@ -121,6 +124,8 @@ pub fn App.answer(edit self, question: Question, typed: Str) {
       :go_to => @go_to(typed)
       :box => _ = @confirm(:correct_box(setup.parse_box(typed)))
       :seats => _ = @confirm(:correct_seats(setup.parse_seats(typed)))
+      :minimum => _ = @confirm(:set_minimum(setup.parse_minimum(typed)))
+      :list => @open_candidates(typed)
     }
   } catch mistake {
     @alert = :message(mistake.message)
@@ -138,6 +143,34 @@ fn App.go_to(edit self, typed: Str) {
   }
 }
 
+// Once final it's refused here, before anyone has typed a whole list.
+pub fn App.ask_about_candidates(edit self) {
+  if @journal.count.final_at is none {
+    @dialog = :ask_number(:list, "")
+  } else {
+    @alert = :message(words.reason(:already_final))
+  }
+}
+
+fn App.open_candidates(edit self, typed: Str) {
+  slates = @journal.count.slates
+  if typed.trim().to_int() is some(list) and 1 <= list <= slates.size {
+    @dialog =
+      :edit_candidates(list, slates[list - 1].map(candidate => candidate.label()).join("\n"))
+  } else {
+    @alert = :message(words.reason(:no_such_list))
+  }
+}
+
+pub fn App.save_candidates(edit self, list: Number, typed: Str) {
+  candidates = setup.parse_candidates(typed) catch mistake {
+    @alert = :message(mistake.message)
+    return
+  }
+
+  _ = @confirm(:set_candidates(Nomination { list, candidates }))
+}
+
 // q is next to 1, so it may be a slip. Like a wrong key, it drops the start of a list's number.
 pub fn App.ask_about_quitting(edit self) {
   if edit @tab is :keying(pile) { pile.drop_digits() }
@@ -151,18 +184,16 @@ pub fn App.ask_about_tie(edit self) {
     return
   }
 
-  var candidates = List<Candidate>()
+  var choices = List<Choice>()
   for at, share in @journal.count.outcome().sharing.shares {
-    if share.is_tied { candidates.push(Candidate { list: at + 1 }) }
+    if share.is_tied { choices.push(Choice { list: at + 1 }) }
   }
 
-  @dialog = :decide_tie(candidates)
+  @dialog = :decide_tie(choices)
 }
 
-pub fn App.decide_tie(edit self, candidates: [Candidate]) {
-  _ = @confirm(
-    :decide_tie(candidates.filter(candidate => candidate.is_chosen).map(chosen => chosen.list))
-  )
+pub fn App.decide_tie(edit self, choices: [Choice]) {
+  _ = @confirm(:decide_tie(choices.filter(choice => choice.is_chosen).map(chosen => chosen.list)))
 }
 
 pub fn App.ask_about_final(edit self, now: Moment) {

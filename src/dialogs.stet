@@ -2,7 +2,8 @@
 import io
 import extra/term_ui as ui
 import extra/tui { Style }
-import ./app { Alert, App, Candidate, Question }
+import ./app { Alert, App, Choice, Question }
+import ./ballot { Number }
 import ./record
 import ./words
 
@@ -10,7 +11,8 @@ pub fn show(edit app: App) {
   if app.dialog is some(dialog) {
     match copy dialog {
       :ask_number(question, typed) => number_dialog(edit app, question, typed)
-      :decide_tie(candidates) => tie_dialog(edit app, candidates)
+      :edit_candidates(list, typed) => candidates_dialog(edit app, list, typed)
+      :decide_tie(choices) => tie_dialog(edit app, choices)
       :confirm_final => final_dialog(edit app)
       :confirm_quit => quit_dialog(edit app)
       :record_saved => saved_dialog(edit app)
@@ -30,19 +32,39 @@ fn number_dialog(edit app: App, question: Question, take typed: Text) {
   })
 }
 
-fn tie_dialog(edit app: App, take candidates: List<Candidate>) {
+// As in the form, Enter starts a new line, so that a paste can't be saved halfway.
+fn candidates_dialog(edit app: App, list: Number, take typed: Text) {
+  title = "Candidates of {words.list_name(app.journal.count.election, list - 1)}"
+  ui.dialog("candidates", title, width: :fixed(76), gap: 1, () => {
+    ui.text("One name a line, in ballot order. A closing * marks the minority gender.")
+    _ = ui.text_input("names", edit typed, max_rows: 14, submits_on_enter: false)
+    app.dialog = :edit_candidates(list, typed)
+    ui.row(gap: 2, () => {
+      if ui.button("save", "Save") {
+        app.save_candidates(list, typed)
+        if app.alert is not none { ui.focus("names") }
+      }
+
+      ui.label("Tab, then Enter, saves. Esc cancels.", style: Style { dim: true })
+    })
+
+    if ui.is_pressed(:escape) { app.dialog = none }
+  })
+}
+
+fn tie_dialog(edit app: App, take choices: List<Choice>) {
   ui.dialog("tie", "The committee's decision", () => {
     election = copy app.journal.count.election
     outcome = app.journal.count.outcome()
     ui.text(words.tie(election, outcome))
     ui.text("Choose {outcome.sharing.tied_seats} with ↑↓ and Space. Esc cancels.\n")
-    for edit candidate in candidates {
-      name = words.list_name(election, candidate.list - 1)
-      ui.checkbox(name, name, edit candidate.is_chosen)
+    for edit choice in choices {
+      name = words.list_name(election, choice.list - 1)
+      ui.checkbox(name, name, edit choice.is_chosen)
     }
 
-    app.dialog = :decide_tie(candidates)
-    ui.row(() => if ui.button("decide", "Record the decision") { app.decide_tie(candidates) })
+    app.dialog = :decide_tie(choices)
+    ui.row(() => if ui.button("decide", "Record the decision") { app.decide_tie(choices) })
     if ui.is_pressed(:escape) { app.dialog = none }
   })
 }

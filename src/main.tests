@@ -192,3 +192,21 @@ test "a count that was declared before there were fingerprints gets one" with sc
     expect file_text("record.txt") == declared and file_text("record-1.txt") == unsealed
   })
 }
+
+test "candidates survive a kill, and can't change once the result is final" with scenarios {
+  scenarios.run(main, autostart: false, () => {
+    first = new_count()
+    press(first, "11122\r11122\rc1\rS1\t\rc2\rO1\rO2\r\r  O3 * \t\rm", "minimum of seats")
+    if each(true, false) { first.signal(:kill) } else { scenarios.power_loss() }
+
+    second = launch("PROVISIONAL")
+    press(second, "c2\r", "Candidates of 2 Office")
+    expect screen(second).contains("O3*")
+    press(second, "\x1bfy", "The count record is in")
+    (declared, entries) = (file_text("record.txt"), file_text("journal.jsonl"))
+    press(second, "\r{each("c2\rO4\t\r", "m1\r")}", "The result is final")
+    finish(second, "\x1b\x1bq")
+    expect file_text("journal.jsonl") == entries and file_text("record.txt") == declared
+    expect declared.ends_with("\n{journal_digest()}\n")
+  })
+}

@@ -1,8 +1,9 @@
-// The form that starts a new count.
+// The form that starts a new count, and the reading of what's typed there or in a correction.
 import unicode
 import extra/term_ui as ui
 import extra/tui { Style }
-import ./count { BoxSize, Election, ListNames, Name }
+import ./candidates { Candidate, Slate }
+import ./count { BoxSize, Election, ListNames, Minimum, Name }
 import ./seats { Seats, max_ballots, max_seats }
 
 pub data Form {
@@ -23,6 +24,26 @@ pub fn parse_box(typed: Str) -> BoxSize {
 pub fn parse_seats(typed: Str) -> Seats {
   if typed.trim().to_int() is some(number) and Seats.of(number) is some(seats) { return seats }
   fail Mistake { field: "seats", message: "The council has 1 to {max_seats} seats." }
+}
+
+pub fn parse_minimum(typed: Str) -> Minimum {
+  if typed.trim().to_int() is some(number) and Minimum.of(number) is some(minimum) {
+    return minimum
+  }
+
+  fail Mistake { field: "minimum", message: "The minimum is from 0 to the number of seats." }
+}
+
+pub fn parse_candidates(typed: Str) -> Slate {
+  var slate = Slate()
+  for line in typed.lines() {
+    entry = unicode.trim(line)
+    if entry.is_empty() { continue }
+    (name, _) = unicode.split_suffix_where(entry, char => char == '*' or char.is_space())
+    slate.push(Candidate { name: parse_name("names", name), is_marked: entry.ends_with("*") })
+  }
+
+  slate
 }
 
 fn parse_name(field: Str, typed: Str) -> Name {

@@ -59,10 +59,18 @@ fn keying_keys(edit app: App) {
 }
 
 fn result_keys(edit app: App) {
-  ui.label(" t decide a tie  f declare final  s save the record  ↑↓ scroll", style: dim)
-  ui.label(" b correct the box  n correct the number of seats  ←→ step  q quit", style: dim)
+  ui.label(
+    " c candidates  m minimum  t decide a tie  f declare final  s save the record",
+    style: dim,
+  )
+  ui.label(
+    " b correct the box  n correct the number of seats  ↑↓ scroll  ←→ step  q quit",
+    style: dim,
+  )
   if ui.is_pressed(:char('b')) { app.dialog = :ask_number(:box, "") }
   if ui.is_pressed(:char('n')) { app.dialog = :ask_number(:seats, "") }
+  if ui.is_pressed(:char('c')) { app.ask_about_candidates() }
+  if ui.is_pressed(:char('m')) { app.dialog = :ask_number(:minimum, "") }
   if ui.is_pressed(:char('t')) { app.ask_about_tie() }
   if ui.is_pressed(:char('f')) { app.ask_about_final(Clock.now()) }
   if ui.is_pressed(:char('s')) { app.save_record() }

@@ -5,7 +5,7 @@ import ./count { BoxSize, Election, ListNames, Name }
 import ./journal
 import ./model
 import ./record
-import ./samples { election, new_journal }
+import ./samples { election, harbor_slates, new_journal, slate }
 import ./seats { Seats }
 
 with Fs, Disk, FileInfo, FileControl = FakeDisk.new()
@@ -411,6 +411,69 @@ test "a box that was miscounted, and the seats, can be corrected" {
   expect desk.press("n5\r").contains("Seats (5)")
 }
 
+// Keys both passes of these votes and doubtful ballots, and opens the result.
+fn Desk.counted(votes: [Int], seats: Seats = 3, doubtful: Size = 0) -> Desk {
+  var marks = "d".repeat(doubtful)
+  for at, count in votes { marks.add("{at + 1}".repeat(count)) }
+  var desk = Desk.new(marks.size, seats)
+  _ = desk.press("{marks}\r{marks}\r{if doubtful > 0 { right } else { "" }}")
+  desk
+}
+
+// Types in the candidates in README.md, for these lists.
+fn Desk.nominate(edit self, lists: [Int]) {
+  for list in lists {
+    _ = @press("c{list}\r{harbor_slates[list - 1].replace(" ", "\r")}\t\r")
+  }
+}
+
+fn pasted(text: Str) -> Text { "\x1b[200~{text}\x1b[201~" }
+
+test "a repeated or empty name is refused, and is still there to mend or cancel" {
+  var desk = Desk.counted([10, 7, 4])
+  desk.nominate([1, 2, 3])
+  (wrong, alert) = each(("s3", "Two candidates are called s3."), ("*", "A name can't be blank"))
+  expect desk.press("c2\r\r{wrong}\t\r").contains(alert)
+  _ = desk.press(escape)
+  expect desk.app.dialog == :edit_candidates(2, "O1\nO2\n{wrong}")
+
+  mended = "{backspace.repeat(wrong.size)}\r  O3 * \t\r"
+  (keys, names) = each((Text(escape), "O1 O2"), (mended, "O1 O2 O3*"))
+  _ = desk.press(keys)
+  expect desk.app.dialog is none and desk.app.journal.count.slates[1] == slate(names)
+}
+
+test "candidates can be pasted, with any line ending" {
+  var desk = Desk.counted([1])
+  names = " A\t||\u{a0}B*\t|C **|".replace("|", each("\n", "\r", "\r\n"))
+  _ = desk.press("c3\r{pasted(names)}\t\r")
+  expect desk.app.journal.count.slates[2] == slate("A B* C*")
+}
+
+test "c needs a list's number" {
+  var desk = Desk.counted([1])
+  expect desk.press("c{each("", "0", "4", "x", "-9223372036854775808")}\r")
+    .contains("No list has that number.")
+}
+
+test "candidates that can't be saved don't count, and stay to be saved later" {
+  var desk = Desk.counted([1])
+  Fs.free_bytes = 0
+  expect desk.press("c1\rA\rB\t\r").contains("couldn't be saved")
+  expect desk.app.journal.count.slates[0].is_empty()
+  Fs.free_bytes = 1_000_000
+  _ = desk.press("{escape}\t\r")
+  expect desk.app.journal.count.slates[0] == slate("A B")
+}
+
+test "the minimum is from 0 to the seats, which can't then go below it" {
+  var desk = Desk.counted([10, 7, 4])
+  _ = desk.press("m3\r")
+  expect desk.press(each("m4\r", "m-1\r", "m\r", "n2\r")).contains("The minimum ")
+  expect desk.app.alert is not none
+  expect desk.app.journal.count.minimum == 3 and desk.app.journal.count.election.seats == 3
+}
+
 // The rows of the panel on the right, without its border.
 fn Desk.lists_panel(edit self) -> List<Text> {
   @frame().text().lines().filter_map(line => {
@@ -483,6 +546,9 @@ const moves: List<Text> = [
   "b2\r",
   "b4\r",
   "n1\r",
+  "m1\r",
+  "c2\r",
+  "c1\rA\rB*\t\rc2\rC\t\rc3\rD*\t\r",
   "g2\r",
   up,
   down,
@@ -521,6 +587,9 @@ type Cells = Int where 0 <= it <= 100
 test "a screen of any size can be drawn" (columns: Cells, rows: Cells) {
   var desk = Desk.new(3, 1)
   desk.session.resize((columns, rows))
-  for keys in ["12d", "\r13d\r", "2\r", "7", escape, "x\r", "t"] { _ = desk.press(keys) }
+  for keys in ["12d", "\r13d\r", "2\r", "7", escape, "x\r", "c1\rA\rB", escape, "t"] {
+    _ = desk.press(keys)
+  }
+
   expect desk.app.dialog is some(:decide_tie(_))
 }
