@@ -185,7 +185,7 @@ pub fn App.ask_about_tie(edit self) {
   }
 
   var choices = List<Choice>()
-  for at, share in @journal.count.outcome().sharing.shares {
+  for at, share in @journal.count.outcome().council.first.sharing.shares {
     if share.is_tied { choices.push(Choice { list: at + 1 }) }
   }
 

@@ -1,10 +1,9 @@
 // The state of a count. It changes only by `Count.apply`, one action at a time.
-part proofs/count
-
 import json { Json }
 import ./ballot { Ballot, Mark, Number, Step, is_on_the_paper }
 import ./candidates { Slate, fits_in, repeated_name }
-import ./seats { Divisors, Seats, Share, Sharing, Votes, max_ballots, max_seats, share_seats }
+import ./council { Council, are_in_effect, elect }
+import ./seats { Seats, Votes, max_ballots, max_seats }
 
 pub type BoxSize = Int where 1 <= it <= max_ballots
 pub type Minimum = Int where 0 <= it <= max_seats
@@ -71,12 +70,13 @@ pub type Count {
 
   // The committee's decision, if there is one, is about the tie as it stands now.
   claim @tie_winners.is_empty()
-    or decides_tie(outcome_of(@election, @ballots, @tie_winners), @tie_winners)
+    or decides_tie(outcome_of(@election, @ballots, @slates, @tie_winners), @tie_winners)
 
   // No result is final while a ballot is unsettled, a tie is undecided or candidates are lacking,
   // and a final result never changes.
   claim @final_at is none or every ballot in @ballots { ballot.standing() is :settled(_) }
-  claim @final_at is none or not outcome_of(@election, @ballots, @tie_winners).has_open_tie()
+  claim @final_at is none
+    or not outcome_of(@election, @ballots, @slates, @tie_winners).has_open_tie()
   claim @final_at is none or is_complete(@slates, @minimum)
   claim every method { old @final_at is none or identical(self, old self) }
 
@@ -84,22 +84,10 @@ pub type Count {
 pub data Tally { votes: List<Votes>, invalid: Size = 0, unsettled: Votes = 0 }
 
 // The result as it stands, from the ballots that are settled.
-pub data Outcome { tally: Tally, sharing: Sharing, tie_winners: List<Number> }
+pub data Outcome { tally: Tally, council: Council }
 
-pub fn Outcome.has_open_tie(self) -> Bool { @sharing.tied_seats > 0 and @tie_winners.is_empty() }
-
-// The seats of the list at this position, with any that the committee has given it.
-pub fn Outcome.seats(self, list: Size) -> Size {
-  claim result == @seats_of(list)
-
-  @sharing.shares[list].seats + Int(@tie_winners.has(list + 1))
-}
-
-// The same, for claims to add up.
-pub spec fn Outcome.seats_of(self, list: Int) -> Int {
-  share = @sharing.shares.get(list) else return 0
-  if any winner in @tie_winners { winner == list + 1 } { share.seats + 1 } else { share.seats }
-}
+pub fn Outcome.has_open_tie(self) -> Bool { @council.has_open_tie() }
+pub fn Outcome.seats(self, list: Size) -> Size { @council.seats(list) }
 
 pub fn Count.new(election: Election) -> Count {
   claim every ballot in result.ballots { ballot == Ballot {} }
@@ -168,11 +156,10 @@ pub fn Count.outcome(self) -> Outcome {
   claim never panics
   claim terminates
   claim result.tally == tally_of(@ballots, @election.lists.size)
-    and result.tie_winners == @tie_winners
-  claim result.sharing == share_seats(result.tally.votes, divisors_for(@election), @election.seats)
+  claim result.council == elect(result.tally.votes, @slates, @election.seats, @tie_winners)
   claim result.tally.votes.sum() + result.tally.invalid + result.tally.unsettled == @election.box
 
-  outcome_of(@election, @ballots, @tie_winners)
+  outcome_of(@election, @ballots, @slates, @tie_winners)
 }
 
 // Unlike `==` alone, this tells a proof that the call returned.
@@ -180,7 +167,13 @@ pub spec fn Count.has_outcome(self, outcome: Outcome) -> Bool {
   @outcome() returns _ and @outcome() == outcome
 }
 
-fn outcome_of(election: Election, ballots: [Ballot], tie_winners: [Number]) -> Outcome {
+fn outcome_of(
+  election: Election,
+  ballots: [Ballot],
+  slates: [Slate],
+  tie_winners: [Number],
+) -> Outcome {
+  proved require slates.size == election.lists.size
   proved require ballots.size <= max_ballots
   proved require every ballot in ballots { ballot.is_in_order(election.lists.size) }
 
@@ -188,44 +181,43 @@ fn outcome_of(election: Election, ballots: [Ballot], tie_winners: [Number]) -> O
   claim terminates
 
   tally = tally_of(ballots, election.lists.size)
-  Outcome {
-    tally,
-    sharing: share_seats(tally.votes, divisors_for(election), election.seats),
-    tie_winners,
-  }
+  Outcome { tally, council: elect(tally.votes, slates, election.seats, tie_winners) }
 }
 
-// Even a list that wins every seat has a quotient left.
-pub fn divisors_for(election: Election) -> List<Divisors> {
-  List.filled(election.lists.size, Divisors.after(0, election.seats + 1))
-}
-
-// The seats that users read, with the committee's tied seats included, are all of the council's.
+// The seats that users read, with the committee's tied seats and the vacant ones, are all of the
+// council's.
 pub proof fn seats_fill_the_council(count: Count, outcome: Outcome) {
   require count.has_outcome(outcome)
 
-  spec given = range_list(0, count.election.lists.size).sum(list => outcome.seats_of(list))
-  spec has_votes = outcome.tally.votes.sum() > 0
-  claim if count.final_at is not none and has_votes { given == count.election.seats }
+  spec first = outcome.council.first
+  spec given = range_list(0, count.election.lists.size).sum(list => outcome.council.seats_of(list))
+  claim if count.final_at is not none { given + first.sharing.vacant_seats == count.election.seats }
 
   // Before it's final too, only the seats in an undecided tie are held back.
-  spec held_back = if outcome.has_open_tie() { outcome.sharing.tied_seats } else { 0 }
-  claim given + held_back == if has_votes { count.election.seats } else { 0 }
+  spec held_back = if first.has_open_tie() { first.sharing.tied_seats } else { 0 }
+  claim given + held_back + first.sharing.vacant_seats == count.election.seats
 
-  winners_add_up(outcome.sharing.shares, outcome.tie_winners)
+  // With no votes every seat is vacant. With some, none is unless the candidates have run out.
+  claim if outcome.tally.votes.sum() == 0 { given + held_back == 0 }
+  claim first.sharing.vacant_seats == 0 or every list, votes in outcome.tally.votes {
+    votes == 0 or (are_in_effect(count.slates) and first.seats_of(list) == count.slates[list].size)
+  }
 }
 
-// However the committee decides a tie, no list is cheated.
+// However the committee decides a tie, no list is cheated under rule 1.
 pub proof fn seats_follow_the_votes(count: Count, outcome: Outcome, a: Size, b: Size) {
   require count.has_outcome(outcome)
   require a < count.election.lists.size and b < count.election.lists.size
 
-  // No quotient that got a seat is below one that didn't.
   spec votes = outcome.tally.votes
-  claim votes[a] * (outcome.seats_of(b) + 1) >= votes[b] * outcome.seats_of(a)
+  spec first = outcome.council.first
+  spec has_nobody_left = are_in_effect(count.slates) and first.seats_of(b) == count.slates[b].size
 
-  claim if votes[a] > votes[b] { outcome.seats_of(a) >= outcome.seats_of(b) }
-  claim if votes[a] == 0 { outcome.seats_of(a) == 0 }
+  // No quotient that got a seat is below one that didn't.
+  claim has_nobody_left or votes[a] * (first.seats_of(b) + 1) >= votes[b] * first.seats_of(a)
+
+  claim if votes[b] > votes[a] { has_nobody_left or first.seats_of(b) >= first.seats_of(a) }
+  claim if votes[a] == 0 { first.seats_of(a) == 0 and outcome.council.seats_of(a) == 0 }
 }
 
 // The actions that have to be accepted. All others have to be refused.
@@ -239,9 +231,8 @@ pub spec fn Count.allows(self, action: Action, outcome: Outcome) -> Bool {
       list <= @election.lists.size and fits_in(@slates, list - 1, candidates)
     :announce_line(_) => true
     :decide_tie(winners) => decides_tie(outcome, winners)
-    :declare_final(_) => outcome.tally.unsettled == 0
-      and (outcome.sharing.tied_seats == 0 or not @tie_winners.is_empty())
-      and is_complete(@slates, @minimum)
+    :declare_final(_) =>
+      outcome.tally.unsettled == 0 and not outcome.has_open_tie() and is_complete(@slates, @minimum)
   }
 }
 
@@ -284,32 +275,15 @@ fn Count.candidates_refusal(self, nomination: Nomination) -> Refusal? {
 // Once every ballot is settled, the committee gives out just the tied seats, one each, and only to
 // lists that are tied.
 spec fn decides_tie(outcome: Outcome, winners: [Number]) -> Bool {
-  shares = outcome.sharing.shares
-  outcome.tally.unsettled == 0
-    and 0 < winners.size == outcome.sharing.tied_seats
-    and (every list in winners { list <= shares.size and shares[list - 1].is_tied })
-    and every i in 0..winners.size {
-      every j in 0..i { winners[i] != winners[j] }
-    }
+  outcome.tally.unsettled == 0 and outcome.council.first.is_decided_by(winners)
 }
 
 fn tie_refusal(outcome: Outcome, winners: [Number]) -> Refusal? {
   claim (result is none) == decides_tie(outcome, winners)
 
-  sharing = outcome.sharing
   if outcome.tally.unsettled > 0 { return :ballots_unsettled }
-  if sharing.tied_seats == 0 { return :no_tie }
-
-  are_tied = winners.all(list => sharing.shares.get(list - 1) is some(share) and share.is_tied)
-  are_different = every i in 0..winners.size {
-    every j in 0..i { winners[i] != winners[j] }
-  }
-
-  if winners.size == sharing.tied_seats and are_tied and are_different {
-    none
-  } else {
-    :wrong_winners
-  }
+  if outcome.council.first.sharing.tied_seats == 0 { return :no_tie }
+  if outcome.council.first.accepts(winners) { none } else { :wrong_winners }
 }
 
 fn final_refusal(outcome: Outcome) -> Refusal? {
@@ -412,7 +386,7 @@ pub fn Count.apply(edit self, action: Action) {
       and (old self).outcome() returns before {
     succeeds
       == (before.tally.unsettled == 0
-        and (before.sharing.tied_seats == 0 or not (old @tie_winners).is_empty())
+        and not before.has_open_tie()
         and is_complete(@slates, @minimum))
   }
 

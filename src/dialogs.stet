@@ -57,7 +57,7 @@ fn tie_dialog(edit app: App, take choices: List<Choice>) {
     election = copy app.journal.count.election
     outcome = app.journal.count.outcome()
     ui.text(words.tie(election, outcome))
-    ui.text("Choose {outcome.sharing.tied_seats} with ↑↓ and Space. Esc cancels.\n")
+    ui.text("Choose {outcome.council.first.sharing.tied_seats} with ↑↓ and Space. Esc cancels.\n")
     for edit choice in choices {
       name = words.list_name(election, choice.list - 1)
       ui.checkbox(name, name, edit choice.is_chosen)

@@ -7,6 +7,7 @@ import unicode
 import ./ballot { Step }
 import ./count { Count, Election, Outcome, seats_follow_the_votes }
 import ./journal { Journal }
+import ./round { Round }
 import ./seats { Quotient, max_seats }
 import ./words
 
@@ -94,7 +95,7 @@ fn section(title: Str, body: Str) -> Text {
 
 fn seats_table(election: Election, outcome: Outcome) -> Text {
   var rows: List<List<Text>> = [["List", "Votes", "Seats"]]
-  for list, share in outcome.sharing.shares {
+  for list, share in outcome.council.first.sharing.shares {
     var row: List<Text> = [
       words.list_name(election, list),
       "{share.votes}",
@@ -108,8 +109,8 @@ fn seats_table(election: Election, outcome: Outcome) -> Text {
 }
 
 fn tie_decision(election: Election, outcome: Outcome) -> Text {
-  if outcome.sharing.tied_seats == 0 { return "" }
-  winners = outcome.tie_winners.map(list => Text(election.lists[list - 1]))
+  if outcome.council.first.sharing.tied_seats == 0 { return "" }
+  winners = outcome.council.first.chosen.map(list => Text(election.lists[list - 1]))
   decision: Text = if outcome.has_open_tie() {
     "It hasn't been decided."
   } else {
@@ -127,33 +128,34 @@ fn Place.outranks(self, other: Place) -> Bool {
     or (@is_seat and not other.is_seat and not other.quotient.beats(@quotient))
 }
 
-spec fn Place.is_right_for(self, outcome: Outcome) -> Bool {
-  @list < outcome.sharing.shares.size
-    and 0 < @quotient.votes == outcome.sharing.shares[@list].votes
-    and @quotient.divisor <= outcome.seats_of(@list) + 1
-    and @is_seat == (@quotient.divisor <= outcome.seats_of(@list))
+spec fn Place.is_right_for(self, round: Round) -> Bool {
+  @list < round.sharing.shares.size
+    and 0 < @quotient.votes == round.sharing.shares[@list].votes
+    and @quotient.divisor <= round.seats_of(@list) + 1
+    and @quotient.divisor <= round.sharing.shares[@list].divisors.size()
+    and @is_seat == (@quotient.divisor <= round.seats_of(@list))
 }
 
 // Whether these are just the quotients that won a seat, and each list's best that didn't.
-spec fn are_the_places(places: [Place], outcome: Outcome) -> Bool {
-  (every place in places { place.is_right_for(outcome) })
-    and every list, share in outcome.sharing.shares {
-      every divisor in 1..=outcome.seats_of(list) + 1 {
+spec fn are_the_places(places: [Place], round: Round) -> Bool {
+  (every place in places { place.is_right_for(round) })
+    and every list, share in round.sharing.shares {
+      every divisor in 1..=min(round.seats_of(list) + 1, share.divisors.size()) {
         share.votes == 0
           or any place in places { place.list == list and place.quotient.divisor == divisor }
       }
     }
 }
 
-fn places_of(outcome: Outcome) -> List<Place> {
-  claim are_the_places(result, outcome)
+fn places_of(round: Round) -> List<Place> {
+  claim are_the_places(result, round)
 
   var places = List<Place>()
-  for list, share in outcome.sharing.shares {
+  for list, share in round.sharing.shares {
     if share.votes == 0 { continue }
-    for divisor in 1..=outcome.seats(list) + 1 {
+    for divisor in 1..=min(round.seats(list) + 1, share.divisors.size()) {
       quotient = Quotient { votes: share.votes, divisor }
-      places.push(Place { list, quotient, is_seat: divisor <= outcome.seats(list) })
+      places.push(Place { list, quotient, is_seat: divisor <= round.seats(list) })
     }
   }
 
@@ -163,7 +165,7 @@ fn places_of(outcome: Outcome) -> List<Place> {
 fn ranking(count: Count, outcome: Outcome) -> List<Place> {
   proved require count.has_outcome(outcome)
 
-  claim are_the_places(result, outcome)
+  claim are_the_places(result, outcome.council.first)
 
   // The highest come first, and no seat comes after a quotient that lost.
   claim every i in 0..result.size {
@@ -174,7 +176,7 @@ fn ranking(count: Count, outcome: Outcome) -> List<Place> {
     every j in 0..i { result[j].is_seat or not result[i].is_seat }
   }
 
-  places = ranked(places_of(outcome))
+  places = ranked(places_of(outcome.council.first))
   prove every won in places {
     every lost in places {
       if won.is_seat and not lost.is_seat { won.quotient.is_at_least(lost.quotient) }

@@ -44,7 +44,7 @@ pub fn prospect(count: Count, outcome: Outcome) -> Text {
   proved require count.has_outcome(outcome)
 
   claim if outcome.tally.unsettled > 0 {
-    moves = could_move(outcome.sharing, outcome.tally.unsettled)
+    moves = could_move(outcome.council.first.sharing, outcome.tally.unsettled)
     says(result, count, "COULD move a seat.") == moves
       and says(result, count, "can't move a seat.") == not moves
   }
@@ -61,7 +61,7 @@ pub fn prospect(count: Count, outcome: Outcome) -> Text {
 
   kind = if count.awaiting(:committee) == unsettled { "doubtful" } else { "unsettled" }
   ballots = unsettled.with_noun("{kind} ballot", "{kind} ballots")
-  verb = if could_move(outcome.sharing, unsettled) { "COULD" } else { "can't" }
+  verb = if could_move(outcome.council.first.sharing, unsettled) { "COULD" } else { "can't" }
   "The {ballots} {verb} move a seat.{closest_race(count.election, outcome)}"
 }
 
@@ -75,8 +75,9 @@ pub proof fn cant_move_is_true(now: Count, before: Outcome, later: Count, after:
   }
 
   claim if prospect(now, before) returns text and says(text, now, "can't move a seat.") {
-    after.sharing.tied_seats == 0
-      and every list in 0..now.election.lists.size { after.seats_of(list) == before.seats_of(list) }
+    after.council.first.sharing.tied_seats == 0 and every list in 0..now.election.lists.size {
+      after.council.seats_of(list) == before.council.seats_of(list)
+    }
   }
 
   (votes, unsettled) = (before.tally.votes, before.tally.unsettled)
@@ -86,14 +87,21 @@ pub proof fn cant_move_is_true(now: Count, before: Outcome, later: Count, after:
     gains_only_unsettled(now.ballots, later.ballots, list + 1)
   }
 
-  if could_move(before.sharing, unsettled) returns moves and not moves {
-    outlook.safe_seats_stay(before.sharing, after.sharing, now.election.seats, unsettled)
+  if could_move(before.council.first.sharing, unsettled) returns moves and not moves {
+    outlook.safe_seats_stay(
+      before.council.first.sharing, after.council.first.sharing, now.election.seats, unsettled,
+    )
   }
 }
 
 fn closest_race(election: Election, outcome: Outcome) -> Text {
-  if outcome.sharing.tied_seats > 0 { return " As it stands, there's a tie." }
-  shares = outcome.sharing.shares
+  if outcome.council.first.sharing.tied_seats > 0 { return " As it stands, there's a tie." }
+  shares = outcome.council.first.sharing.shares
+  if outcome.council.first.sharing.vacant_seats > 0 and outcome.tally.votes.sum() > 0 {
+    waiting = shares.find_where(share => share.has_next()) else return ""
+    return " With 1 more vote, {election.lists[waiting]} would take a vacant seat."
+  }
+
   var races = List<(Size, outlook.Challenge)>()
   for list in 0..shares.size {
     if challenge(shares, list) is some(found) { races.push((list, found)) }
@@ -113,11 +121,11 @@ fn closest_race(election: Election, outcome: Outcome) -> Text {
 
 pub fn tie(election: Election, outcome: Outcome) -> Text {
   var names = List<Text>()
-  for list, share in outcome.sharing.shares {
+  for list, share in outcome.council.first.sharing.shares {
     if share.is_tied { names.push(election.lists[list]) }
   }
 
-  tied_seats = outcome.sharing.tied_seats
+  tied_seats = outcome.council.first.sharing.tied_seats
   seats: Text = if tied_seats == 1 { "seat" } else { "{tied_seats} seats" }
   "{series(names)} tie for the last {seats}."
 }

@@ -1,5 +1,5 @@
 import ./model { holdings, small_votes, verdict }
-import ./samples { counted, with_votes }
+import ./samples { counted, with_people, with_votes }
 
 fn prospect_of(count: Count) -> Text { prospect(count, count.outcome()) }
 
@@ -27,6 +27,16 @@ expect prospect_of(counted("123", 2))
 
 expect prospect_of(counted("xx", 2)) == "No ballot is valid, so no seat is given."
 expect prospect_of(counted("112", 1)) == "Every ballot is settled."
+
+// Office has nobody left, so no seat is offered to it.
+expect prospect_of(with_people([9, 40, 2], doubtful: 1))
+  == "The 1 doubtful ballot can't move a seat. With 7 more votes, Drivers would tie with Shop Floor for a seat."
+
+expect prospect_of(with_people([3, 20, 0], 7, doubtful: 1))
+  == "The 1 doubtful ballot COULD move a seat. With 1 more vote, Drivers would take a vacant seat."
+
+expect prospect_of(with_people([3, 20, 1], 9, doubtful: 1))
+  == "The 1 doubtful ballot can't move a seat."
 
 const names: List<Text> = ["Shop Floor", "Office", "Drivers"]
 

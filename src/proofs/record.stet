@@ -2,7 +2,9 @@
 part of record
 
 proof fn seats_rank_first(count: Count, outcome: Outcome, won: Place, lost: Place) {
-  require count.has_outcome(outcome) and won.is_right_for(outcome) and lost.is_right_for(outcome)
+  require count.has_outcome(outcome)
+    and won.is_right_for(outcome.council.first)
+    and lost.is_right_for(outcome.council.first)
 
   claim if won.is_seat and not lost.is_seat { won.quotient.is_at_least(lost.quotient) }
 

@@ -1,11 +1,11 @@
 // The steps that prove `seats_fill_the_council`.
-part of count
+part of round
 
 spec fn is_among(winners: [Number], position: Int) -> Bool {
   any winner in winners { winner == position + 1 }
 }
 
-proof fn winners_add_up(shares: [Share], winners: [Number]) {
+pub proof fn winners_add_up(shares: [Share], winners: [Number]) {
   require every list in winners { list <= shares.size }
   require every i in 0..winners.size {
     every j in 0..i { winners[i] != winners[j] }
