@@ -2,11 +2,11 @@
 import json { Json }
 import ./ballot { Ballot, Mark, Number, Step, is_on_the_paper }
 import ./candidates { Slate, fits_in, repeated_name }
-import ./council { Council, are_in_effect, elect }
-import ./seats { Seats, Votes, max_ballots, max_seats }
+import ./council { Council, Decisions, are_in_effect, elect }
+import ./round { Round }
+import ./seats { Minimum, Seats, Votes, max_ballots, max_seats }
 
 pub type BoxSize = Int where 1 <= it <= max_ballots
-pub type Minimum = Int where 0 <= it <= max_seats
 pub type Name = Text where not it.is_blank() and not it.chars.any(char => char.is_unsafe_to_print())
 pub type ListNames = List<Name> where it.size >= 1
 
@@ -23,7 +23,7 @@ pub type Action =
   | key(Entry)
   | correct_box(BoxSize)
   | correct_seats(Seats)
-  // The lists to which the committee gives the tied seats.
+  // The lists that the committee chooses in the next tie.
   | decide_tie(List<Number>)
   | declare_final(Moment)
   | set_candidates(Nomination)
@@ -56,8 +56,7 @@ pub type Count {
   pub readonly slates: List<Slate>,
   // The fewest seats that the minority gender should have.
   pub readonly minimum: Minimum = 0,
-  // This is empty until the committee has decided a tie.
-  pub readonly tie_winners: List<Number> = [],
+  pub readonly decisions: Decisions = Decisions {},
   pub readonly final_at: Moment? = none,
 }
   claim @ballots.size == @election.box
@@ -68,15 +67,15 @@ pub type Count {
   // Nobody stands twice.
   claim every list in 0..@slates.size { fits_in(@slates, list, @slates[list]) }
 
-  // The committee's decision, if there is one, is about the tie as it stands now.
-  claim @tie_winners.is_empty()
-    or decides_tie(outcome_of(@election, @ballots, @slates, @tie_winners), @tie_winners)
+  // The committee's decisions, if there are any, are about the ties as they stand now.
+  claim @decisions == Decisions {}
+    or are_current(@decisions, outcome_of(@election, @ballots, @slates, @minimum, @decisions))
 
   // No result is final while a ballot is unsettled, a tie is undecided or candidates are lacking,
   // and a final result never changes.
   claim @final_at is none or every ballot in @ballots { ballot.standing() is :settled(_) }
   claim @final_at is none
-    or not outcome_of(@election, @ballots, @slates, @tie_winners).has_open_tie()
+    or not outcome_of(@election, @ballots, @slates, @minimum, @decisions).has_open_tie()
   claim @final_at is none or is_complete(@slates, @minimum)
   claim every method { old @final_at is none or identical(self, old self) }
 
@@ -86,12 +85,12 @@ pub data Tally { votes: List<Votes>, invalid: Size = 0, unsettled: Votes = 0 }
 // The result as it stands, from the ballots that are settled.
 pub data Outcome { tally: Tally, council: Council }
 
-pub fn Outcome.has_open_tie(self) -> Bool { @council.has_open_tie() }
+pub fn Outcome.has_open_tie(self) -> Bool { @council.open_tie() is not none }
 pub fn Outcome.seats(self, list: Size) -> Size { @council.seats(list) }
 
 pub fn Count.new(election: Election) -> Count {
   claim every ballot in result.ballots { ballot == Ballot {} }
-  claim result.election == election and result.tie_winners.is_empty() and result.final_at is none
+  claim result.election == election and result.decisions == Decisions {} and result.final_at is none
   claim result.minimum == 0 and every slate in result.slates { slate.is_empty() }
 
   Count {
@@ -156,10 +155,10 @@ pub fn Count.outcome(self) -> Outcome {
   claim never panics
   claim terminates
   claim result.tally == tally_of(@ballots, @election.lists.size)
-  claim result.council == elect(result.tally.votes, @slates, @election.seats, @tie_winners)
+  claim result.council == elect(result.tally.votes, @slates, @election.seats, @minimum, @decisions)
   claim result.tally.votes.sum() + result.tally.invalid + result.tally.unsettled == @election.box
 
-  outcome_of(@election, @ballots, @slates, @tie_winners)
+  outcome_of(@election, @ballots, @slates, @minimum, @decisions)
 }
 
 // Unlike `==` alone, this tells a proof that the call returned.
@@ -171,9 +170,10 @@ fn outcome_of(
   election: Election,
   ballots: [Ballot],
   slates: [Slate],
-  tie_winners: [Number],
+  minimum: Minimum,
+  decisions: Decisions,
 ) -> Outcome {
-  proved require slates.size == election.lists.size
+  proved require slates.size == election.lists.size and minimum <= election.seats
   proved require ballots.size <= max_ballots
   proved require every ballot in ballots { ballot.is_in_order(election.lists.size) }
 
@@ -181,7 +181,7 @@ fn outcome_of(
   claim terminates
 
   tally = tally_of(ballots, election.lists.size)
-  Outcome { tally, council: elect(tally.votes, slates, election.seats, tie_winners) }
+  Outcome { tally, council: elect(tally.votes, slates, election.seats, minimum, decisions) }
 }
 
 // The seats that users read, with the committee's tied seats and the vacant ones, are all of the
@@ -272,18 +272,30 @@ fn Count.candidates_refusal(self, nomination: Nomination) -> Refusal? {
   :repeated_name(try repeated_name(@slates, nomination.list - 1, nomination.candidates))
 }
 
-// Once every ballot is settled, the committee gives out just the tied seats, one each, and only to
-// lists that are tied.
+// Once every ballot is settled, the committee decides one tie at a time.
 spec fn decides_tie(outcome: Outcome, winners: [Number]) -> Bool {
-  outcome.tally.unsettled == 0 and outcome.council.first.is_decided_by(winners)
+  outcome.tally.unsettled == 0
+    and outcome.council.next_tie() is some(tie)
+    and tie.is_decided_by(winners)
+}
+
+spec fn are_current(decisions: Decisions, outcome: Outcome) -> Bool {
+  outcome.tally.unsettled == 0
+    and is_about(decisions.seats, outcome.council.first)
+    and is_about(decisions.stepping_back, outcome.council.stepping_back)
+    and is_about(decisions.filling, outcome.council.filling)
+}
+
+spec fn is_about(chosen: [Number], round: Round?) -> Bool {
+  chosen.size == 0 or (round is some(held) and held.is_decided_by(chosen))
 }
 
 fn tie_refusal(outcome: Outcome, winners: [Number]) -> Refusal? {
   claim (result is none) == decides_tie(outcome, winners)
 
   if outcome.tally.unsettled > 0 { return :ballots_unsettled }
-  if outcome.council.first.sharing.tied_seats == 0 { return :no_tie }
-  if outcome.council.first.accepts(winners) { none } else { :wrong_winners }
+  tie = outcome.council.next_tie() else return :no_tie
+  if tie.accepts(winners) { none } else { :wrong_winners }
 }
 
 fn final_refusal(outcome: Outcome) -> Refusal? {
@@ -373,11 +385,14 @@ pub fn Count.apply(edit self, action: Action) {
 
   // The committee's decision stands only for the ballots and seats that it was made on.
   claim if succeeds and action is not :decide_tie(_) | :declare_final(_) | :announce_line(_) {
-    @tie_winners.is_empty()
+    @decisions == Decisions {}
   }
 
   claim if succeeds and action is :decide_tie(winners) and (old self).outcome() returns before {
-    identical(self, Count { ..old self, tie_winners: winners }) and decides_tie(before, winners)
+    decides_tie(before, winners)
+      and before.council.next_tie() is some(tie)
+      and @decisions == (old @decisions).revised(tie.rule, winners)
+      and identical(self, Count { ..old self, decisions: @decisions })
   }
 
   // A result can be made final just when no ballot, tie or list is left open, and only by asking.
@@ -401,27 +416,30 @@ pub fn Count.apply(edit self, action: Action) {
     :key(entry) => {
       at = entry.ballot - 1
       @ballots[at] = @ballots[at].with_entry(entry.step, entry.mark)
-      @tie_winners.clear()
+      @decisions = Decisions {}
     }
     :correct_box(box) => {
       @election.box = box
       @ballots.truncate(box)
       @ballots.grow_to(box, Ballot {})
-      @tie_winners.clear()
+      @decisions = Decisions {}
     }
     :correct_seats(seats) => {
       @election.seats = seats
-      @tie_winners.clear()
+      @decisions = Decisions {}
     }
     :set_candidates(nomination) => {
       @slates[nomination.list - 1] = nomination.candidates
-      @tie_winners.clear()
+      @decisions = Decisions {}
     }
     :set_minimum(minimum) => {
       @minimum = minimum
-      @tie_winners.clear()
+      @decisions = Decisions {}
     }
-    :decide_tie(winners) => @tie_winners = winners
+    :decide_tie(winners) => {
+      tie = @outcome().council.next_tie() else panic("a decision without a tie is refused")
+      @decisions = @decisions.revised(tie.rule, winners)
+    }
     :declare_final(at) => @final_at = at
     :announce_line(_) => {}
   }

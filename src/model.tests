@@ -49,3 +49,83 @@ pub fn verdict(votes: [Int], seats: Int, unsettled: Int) -> Str {
 
   if moves { "COULD move a seat." } else { "can't move a seat." }
 }
+
+// A candidate, or a quotient, by its list and its divisor.
+pub data Entrant { list: Int, place: Int, value: Int, is_marked: Bool }
+
+// Who is chosen outright under one rule, and who ties for the `open` places that are left.
+pub data Cut { chosen: List<(Int, Int)>, tied: List<(Int, Int)> = [], open: Int = 0 }
+
+// `elected` is none while the last cut has an open tie.
+pub data Paper { cuts: List<Cut> = [], ties_decided: Size = 0, elected: List<(Int, Int)>? = none }
+
+fn ids(entrants: [Entrant]) -> List<(Int, Int)> {
+  entrants.map(one => (one.list, one.place)).sorted()
+}
+
+// Takes this many from the front of the queue. Returns none at a tie that has no decision.
+fn Paper.pick(edit self, queue: [Entrant], number: Int, decisions: [List<Int>]) -> List<Entrant>? {
+  front = copy queue.first_items(number)
+  if not (0 < number < queue.size and queue[number - 1].value == queue[number].value) {
+    @cuts.push(Cut { chosen: ids(front) })
+    return front
+  }
+
+  sure = front.filter(one => one.value != queue[number].value)
+  tied = queue.filter(one => one.value == queue[number].value)
+  @cuts.push(Cut { chosen: ids(sure), tied: ids(tied), open: number - sure.size })
+  lists = try decisions.get(@ties_decided)
+  @ties_decided += 1
+  sure + tied.filter(one => lists.has(one.list))
+}
+
+// The three rules in README.md, one person at a time. `marks` says who on each list is marked, and
+// `decisions` has the positions of the lists that are chosen in each tie that comes up.
+pub fn on_paper(
+  votes: [Int],
+  marks: [List<Bool>],
+  seats: Int,
+  minimum: Int,
+  decisions: [List<Int>],
+) -> Paper {
+  var all = List<Entrant>(), paper = Paper {}
+  for list, count in votes {
+    if count == 0 { continue }
+    for at, is_marked in marks[list] {
+      all.push(Entrant {
+        list,
+        place: at + 1,
+        value: count * common_multiple / (at + 1),
+        is_marked,
+      })
+    }
+  }
+
+  all.sort_by(one => -one.value)
+  winners = paper.pick(all, seats, decisions) else return paper
+
+  var waiting = all.filter(one => one.is_marked and not winners.has(one))
+  missing = max(minimum - winners.count(one => one.is_marked), 0)
+  unmarked = winners.filter(one => not one.is_marked).sorted_by(one => one.value)
+  leaving = paper.pick(unmarked, min(missing, waiting.size), decisions) else return paper
+
+  var elected = winners.filter(one => not leaving.has(one)), free = 0
+  for leaver in leaving {
+    if waiting.find_where(one => one.list == leaver.list) is some(at) {
+      elected.push(waiting.remove(at))
+    } else {
+      free += 1
+    }
+  }
+
+  // Each unused quotient, from the highest, would elect its list's first who is still waiting.
+  var queue = List<Entrant>()
+  for quotient in all.filter(one => not winners.has(one)) {
+    at = waiting.find_where(one => one.list == quotient.list) else continue
+    queue.push(Entrant { ..waiting.remove(at), value: quotient.value })
+  }
+
+  incoming = paper.pick(queue, free, decisions) else return paper
+  paper.elected = ids(elected + incoming)
+  paper
+}

@@ -1,14 +1,21 @@
-// One sharing of seats, and the committee's decision on its tie.
+// The sharing of seats under one of the three rules, and the committee's decision on its tie.
 part proofs/round
 
 import ./ballot { Number }
 import ./seats { Share, Sharing }
 
-// `chosen` is empty until the committee has decided.
-pub data Round { sharing: Sharing, chosen: List<Number> }
+// Under `stepping_back`, the unmarked winners compete for the seats that they may keep.
+pub type Rule = seats | stepping_back | filling
 
-// How many of the tied lists the committee has to choose.
-pub fn Round.to_choose(self) -> Int { @sharing.tied_seats }
+// `chosen` is empty until the committee has decided.
+pub data Round { rule: Rule, sharing: Sharing, chosen: List<Number> }
+
+// How many of the tied lists the committee has to choose. They each get a seat, except that when
+// stepping back they're the ones that don't.
+pub fn Round.to_choose(self) -> Int {
+  if @rule != :stepping_back { return @sharing.tied_seats }
+  @sharing.shares.count(share => share.is_tied) - @sharing.tied_seats
+}
 
 // The committee chooses just that many different lists, all of them tied.
 pub spec fn Round.is_decided_by(self, chosen: [Number]) -> Bool {
@@ -38,11 +45,14 @@ pub fn Round.seats(self, list: Size) -> Size {
   claim result == @seats_of(list)
 
   share = @sharing.shares[list]
-  share.seats + Int(share.is_tied and @chosen.has(list + 1))
+  if not share.is_tied or @chosen.is_empty() { return share.seats }
+  share.seats + Int(@chosen.has(list + 1) != (@rule == :stepping_back))
 }
 
 // The same, for claims to add up.
 pub spec fn Round.seats_of(self, list: Int) -> Int {
   share = @sharing.shares.get(list) else return 0
-  share.seats + Int(share.is_tied and is_among(@chosen, list))
+  is_chosen = is_among(@chosen, list)
+  wins_tie = if @rule == :stepping_back { @chosen.size > 0 and not is_chosen } else { is_chosen }
+  share.seats + Int(share.is_tied and wins_tie)
 }

@@ -2,9 +2,10 @@
 import io
 import ./ballot { Mark, Number, Step }
 import ./candidates { Candidate, Slate }
-import ./count { Action, BoxSize, Count, Election, Entry, Minimum, Name, Nomination }
+import ./count { Action, BoxSize, Count, Election, Entry, Name, Nomination }
 import ./journal { Journal }
-import ./seats { Divisors, Seats, Sharing, Votes, share_seats }
+import ./model
+import ./seats { Divisors, Minimum, Seats, Sharing, Votes, share_seats }
 
 pub fn election(box: BoxSize, seats: Seats) -> Election {
   Election { title: "Harbor Works 2027", box, seats, lists: ["Shop Floor", "Office", "Drivers"] }
@@ -62,6 +63,29 @@ pub fn with_people(
   for at, names in harbor_slates { count.apply(nominate(at + 1, names)) }
   count.apply(:set_minimum(minimum))
   count
+}
+
+type FewMarks = List<Bool> where 1 <= it.size <= 5
+type FewSeats = Int where 1 <= it <= 7
+
+// The candidates, seats and minimum of a small election with three lists, for tests to generate.
+pub data Terms { marks: [FewMarks; 3], seats: FewSeats, minimum_seed: u8 }
+
+pub fn Terms.minimum(self) -> Minimum { @minimum_seed % (@seats + 1) }
+
+pub fn Terms.count(self, votes: [Int], doubtful: Size = 0) -> Count {
+  var count = with_votes(votes, @seats, doubtful)
+  for list, marks in @marks {
+    names = List.filled_by(marks.size, at => "{list}.{at}{if marks[at] { "*" } else { "" }}")
+    count.apply(nominate(list + 1, names.join(" ")))
+  }
+
+  count.apply(:set_minimum(@minimum()))
+  count
+}
+
+pub fn Terms.on_paper(self, votes: [Int], decisions: [List<Int>]) -> model.Paper {
+  model.on_paper(votes, @marks.map(marks => copy marks[..]), @seats, @minimum(), decisions)
 }
 
 // Starts a count in the folder "count", on the test's disk.

@@ -8,6 +8,7 @@ pub const max_seats = 999
 
 pub type Votes = Int where 0 <= it <= max_ballots
 pub type Seats = Int where 1 <= it <= max_seats
+pub type Minimum = Int where 0 <= it <= max_seats
 pub type Divisor = Size where it >= 1
 
 // A list's votes divided by a whole number. The division is never carried out.
@@ -31,6 +32,12 @@ pub spec fn is_rising(numbers: [Divisor]) -> Bool {
   }
 }
 
+pub fn Divisors.new(take numbers: List<Divisor>) -> Divisors {
+  proved require is_rising(numbers)
+
+  Divisors { numbers: Frozen.of(numbers) }
+}
+
 // This many whole numbers in a row, of which the first is `used + 1`.
 pub fn Divisors.after(used: Size, size: Size) -> Divisors {
   proved require used + size <= 1 << 48
@@ -39,7 +46,7 @@ pub fn Divisors.after(used: Size, size: Size) -> Divisors {
   claim result.size() == size
   claim every at in 0..size { result.numbers.value[at] == used + at + 1 }
 
-  Divisors { numbers: Frozen.of(List.filled_by(size, at => Divisor(used + at + 1))) }
+  Divisors.new(List.filled_by(size, at => Divisor(used + at + 1)))
 }
 
 pub fn Divisors.size(self) -> Size { @numbers.value.size }

@@ -3,8 +3,8 @@ import unicode
 import extra/term_ui as ui
 import extra/tui { Style }
 import ./candidates { Candidate, Slate }
-import ./count { BoxSize, Election, ListNames, Minimum, Name }
-import ./seats { Seats, max_ballots, max_seats }
+import ./count { BoxSize, Election, ListNames, Name }
+import ./seats { Minimum, Seats, max_ballots, max_seats }
 
 pub data Form {
   title: Text = "",
