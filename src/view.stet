@@ -5,7 +5,7 @@ import ./app { App, next_step }
 import ./ballot { Step }
 import ./count { Count, Election, Outcome }
 import ./dialogs
-import ./outlook { could_move }
+import ./outlook { could_change }
 import ./pile { Pile, list_key }
 import ./words
 
@@ -114,8 +114,7 @@ fn result_tab(lines: [Text]) {
 fn standing(count: Count, outcome: Outcome) {
   proved require count.has_outcome(outcome)
 
-  is_open =
-    could_move(outcome.council.first.sharing, outcome.tally.unsettled) or outcome.has_open_tie()
+  is_open = could_change(outcome.council, outcome.tally.unsettled) or outcome.has_open_tie()
   ui.column(padding: (1, 0), () => {
     ui.label(words.balance(outcome.tally, count.election.box))
 
@@ -225,7 +224,7 @@ fn lists_panel(count: Count, outcome: Outcome) {
     list_row("Key", "", "Votes", "Seats", style: dim)
     ui.scroll_list("lists", lists.size, takes_focus: false, at => {
       share = outcome.council.first.sharing.shares[at]
-      tie = if share.is_tied and outcome.has_open_tie() { "+?" } else { "" }
+      tie = if share.is_tied and outcome.council.first.has_open_tie() { "+?" } else { "" }
       list_row(list_key(at + 1, lists.size), lists[at], "{share.votes}", "{outcome.seats(at)}{tie}")
     })
 

@@ -3,7 +3,8 @@ part proofs/words
 
 import ./ballot { Ballot, Mark, Step }
 import ./count { Count, Election, Outcome, Refusal, Tally }
-import ./outlook { challenge, could_move }
+import ./council { are_in_effect }
+import ./outlook { challenge, could_change, could_move }
 
 pub table step_title(step: Step) -> Str {
   :first_pass  => "First pass"
@@ -44,7 +45,7 @@ pub fn prospect(count: Count, outcome: Outcome) -> Text {
   proved require count.has_outcome(outcome)
 
   claim if outcome.tally.unsettled > 0 {
-    moves = could_move(outcome.council.first.sharing, outcome.tally.unsettled)
+    moves = could_change(outcome.council, outcome.tally.unsettled)
     says(result, count, "COULD move a seat.") == moves
       and says(result, count, "can't move a seat.") == not moves
   }
@@ -61,8 +62,8 @@ pub fn prospect(count: Count, outcome: Outcome) -> Text {
 
   kind = if count.awaiting(:committee) == unsettled { "doubtful" } else { "unsettled" }
   ballots = unsettled.with_noun("{kind} ballot", "{kind} ballots")
-  verb = if could_move(outcome.council.first.sharing, unsettled) { "COULD" } else { "can't" }
-  "The {ballots} {verb} move a seat.{closest_race(count.election, outcome)}"
+  verb = if could_change(outcome.council, unsettled) { "COULD" } else { "can't" }
+  "The {ballots} {verb} move a seat.{closest_race(count, outcome)}"
 }
 
 // Once users have read "can't move a seat", no list's seats change and no tie arises, whatever
@@ -94,8 +95,11 @@ pub proof fn cant_move_is_true(now: Count, before: Outcome, later: Count, after:
   }
 }
 
-fn closest_race(election: Election, outcome: Outcome) -> Text {
-  if outcome.council.first.sharing.tied_seats > 0 { return " As it stands, there's a tie." }
+fn closest_race(count: Count, outcome: Outcome) -> Text {
+  if outcome.has_open_tie() { return " As it stands, there's a tie." }
+  if count.minimum > 0 and are_in_effect(count.slates) { return "" }
+
+  election = count.election
   shares = outcome.council.first.sharing.shares
   if outcome.council.first.sharing.vacant_seats > 0 and outcome.tally.votes.sum() > 0 {
     waiting = shares.find_where(share => share.has_next()) else return ""

@@ -1,5 +1,5 @@
 import ./model { holdings, small_votes, verdict }
-import ./samples { counted, with_people, with_votes }
+import ./samples { Terms, counted, with_people, with_votes }
 
 fn prospect_of(count: Count) -> Text { prospect(count, count.outcome()) }
 
@@ -37,6 +37,44 @@ expect prospect_of(with_people([3, 20, 0], 7, doubtful: 1))
 
 expect prospect_of(with_people([3, 20, 1], 9, doubtful: 1))
   == "The 1 doubtful ballot can't move a seat."
+
+test "with a minimum, it matters who steps back, and no closest list is named" {
+  cant = "The 2 doubtful ballots can't move a seat."
+  expect prospect_of(with_people([13, 7, 1], 3, 0, 2)).starts_with("{cant} With")
+  expect prospect_of(with_people([13, 7, 1], 3, 1, 2))
+    == "The 2 doubtful ballots COULD move a seat."
+  expect prospect_of(with_people([12, 8, 1], 3, 1, 2)) == cant
+}
+
+expect prospect_of(with_people([3, 20, 0], 7, 3, 1)) == "The 1 doubtful ballot COULD move a seat."
+
+// One vote wins Drivers nothing under rule 1, but it brings in D2 for the minimum.
+expect prospect_of(with_people([50, 40, 0], 3, 3, 1)) == "The 1 doubtful ballot COULD move a seat."
+
+test "a minimum that isn't in effect doesn't change the sentence" {
+  var count = with_votes([13, 7, 1], 3, 2)
+  count.apply(:set_minimum(1))
+  expect prospect_of(count) == prospect_of(with_votes([13, 7, 1], 3, 2))
+}
+
+test "with candidates and a minimum, the verdict matches trying every ruling" (
+  terms: Terms,
+  is_one: Bool,
+) {
+  doubtful = if is_one { 1 } else { 2 }
+  for small in small_votes(4) {
+    votes = List.filled_by(3, list => [0, 2, 7 + list, 20 + 3 * list, 53 - 6 * list][small[list]])
+    now = terms.on_paper(votes, [])
+    moves = small_votes(doubtful).any(gains => {
+      gains.sum() <= doubtful
+        and terms.on_paper(List.filled_by(3, list => votes[list] + gains[list]), []) != now
+    })
+
+    sentence = prospect_of(terms.count(votes, doubtful))
+    expect (votes, sentence.contains("COULD move"), sentence.contains("can't move"))
+      == (votes, moves, not moves)
+  }
+}
 
 const names: List<Text> = ["Shop Floor", "Office", "Drivers"]
 
