@@ -5,6 +5,7 @@ import ./count { Action, Count, Nomination, Refusal }
 import ./journal { Journal }
 import ./pile { NothingToUndo, Pile, PileEnded, StrayKey, UnknownKey }
 import ./record
+import ./round { Round }
 import ./setup
 import ./words
 
@@ -24,7 +25,7 @@ pub table Question | title: Str {
 pub type Dialog =
   | ask_number(Question, typed: Text)
   | edit_candidates(list: Number, typed: Text)
-  | decide_tie(List<Choice>)
+  | decide_tie(Round, List<Choice>)
   | confirm_final
   | confirm_quit
   | record_saved
@@ -184,12 +185,13 @@ pub fn App.ask_about_tie(edit self) {
     return
   }
 
+  tie = @journal.count.outcome().council.next_tie() else panic("with no tie, it's refused")
   var choices = List<Choice>()
-  for at, share in @journal.count.outcome().council.first.sharing.shares {
+  for at, share in tie.sharing.shares {
     if share.is_tied { choices.push(Choice { list: at + 1 }) }
   }
 
-  @dialog = :decide_tie(choices)
+  @dialog = :decide_tie(tie, choices)
 }
 
 pub fn App.decide_tie(edit self, choices: [Choice]) {

@@ -5,6 +5,7 @@ import extra/tui { Style }
 import ./app { Alert, App, Choice, Question }
 import ./ballot { Number }
 import ./record
+import ./round { Round, Rule }
 import ./words
 
 pub fn show(edit app: App) {
@@ -12,7 +13,7 @@ pub fn show(edit app: App) {
     match copy dialog {
       :ask_number(question, typed) => number_dialog(edit app, question, typed)
       :edit_candidates(list, typed) => candidates_dialog(edit app, list, typed)
-      :decide_tie(choices) => tie_dialog(edit app, choices)
+      :decide_tie(tie, choices) => tie_dialog(edit app, tie, choices)
       :confirm_final => final_dialog(edit app)
       :confirm_quit => quit_dialog(edit app)
       :record_saved => saved_dialog(edit app)
@@ -52,18 +53,24 @@ fn candidates_dialog(edit app: App, list: Number, take typed: Text) {
   })
 }
 
-fn tie_dialog(edit app: App, take choices: List<Choice>) {
+table being_chosen(rule: Rule) -> Str {
+  :seats         => "A chosen list gets a seat."
+  :stepping_back => "A chosen list's candidate STEPS BACK, and isn't elected."
+  :filling       => "A chosen list gets a seat for its next marked candidate."
+}
+
+fn tie_dialog(edit app: App, tie: Round, take choices: List<Choice>) {
   ui.dialog("tie", "The committee's decision", () => {
     election = copy app.journal.count.election
-    outcome = app.journal.count.outcome()
-    ui.text(words.tie(election, outcome))
-    ui.text("Choose {outcome.council.first.sharing.tied_seats} with ↑↓ and Space. Esc cancels.\n")
+    ui.text(words.tie(app.journal.count, tie))
+    ui.text(being_chosen(tie.rule), style: Style { bold: true })
+    ui.text("Choose {tie.to_choose()} with ↑↓ and Space. Esc cancels.\n")
     for edit choice in choices {
       name = words.list_name(election, choice.list - 1)
       ui.checkbox(name, name, edit choice.is_chosen)
     }
 
-    app.dialog = :decide_tie(choices)
+    app.dialog = :decide_tie(tie, choices)
     ui.row(() => if ui.button("decide", "Record the decision") { app.decide_tie(choices) })
     if ui.is_pressed(:escape) { app.dialog = none }
   })

@@ -81,7 +81,7 @@ fn findings(count: Count) -> Text {
     "Count record: {election.title}\n{status}\n",
     "{words.balance(outcome.tally, election.box)}\n{words.prospect(count, outcome)}\n",
     section("Seats ({election.seats})", seats_table(election, outcome)),
-    section("Tie", tie_decision(election, outcome)),
+    section("Tie", outcome.council.ties().map(tie => tie_decision(count, tie)).join("")),
     section("Highest quotients", quotients_table(count, outcome)),
     section("Disagreements between the passes", ballots_table(count, :recheck)),
     section("Doubtful ballots", ballots_table(count, :committee)),
@@ -101,23 +101,24 @@ fn seats_table(election: Election, outcome: Outcome) -> Text {
       "{share.votes}",
       "{outcome.seats(list)}",
     ]
-    if share.is_tied and outcome.has_open_tie() { row.push("and tied for one more") }
+    if share.is_tied and outcome.council.first.has_open_tie() { row.push("and tied for one more") }
     rows.push(row)
   }
 
   unicode.format_table(rows, [:left, :right, :right])
 }
 
-fn tie_decision(election: Election, outcome: Outcome) -> Text {
-  if outcome.council.first.sharing.tied_seats == 0 { return "" }
-  winners = outcome.council.first.chosen.map(list => Text(election.lists[list - 1]))
-  decision: Text = if outcome.has_open_tie() {
+fn tie_decision(count: Count, tie: Round) -> Text {
+  chosen = words.series(tie.chosen.map(list => Text(count.election.lists[list - 1])))
+  decision: Text = if tie.has_open_tie() {
     "It hasn't been decided."
+  } else if tie.rule == :stepping_back {
+    "The committee chose {chosen} to step back."
   } else {
-    "The committee decided for {words.series(winners)}."
+    "The committee decided for {chosen}."
   }
 
-  "{words.tie(election, outcome)}\n{decision}\n"
+  "{words.tie(count, tie)}\n{decision}\n"
 }
 
 data Place { list: Size, quotient: Quotient, is_seat: Bool }
@@ -215,7 +216,7 @@ fn quotients_table(count: Count, outcome: Outcome) -> Text {
     rows.push([
       if place.is_seat { "{at + 1}" } else { "-" },
       words.list_name(count.election, place.list),
-      "{place.quotient.votes} / {place.quotient.divisor}",
+      words.division(place.quotient),
       mixed_number(place.quotient),
     ])
   }

@@ -474,6 +474,47 @@ test "the minimum is from 0 to the seats, which can't then go below it" {
   expect desk.app.journal.count.minimum == 3 and desk.app.journal.count.election.seats == 3
 }
 
+// The lines of one section of the record, with single spaces.
+fn Desk.section(self, title: Str) -> List<Text> {
+  text = record.text(@app.journal)
+  body = text.cut_text("\n{title}\n{"-".repeat(title.size)}\n").1 else return []
+  body.cut_text("\n\n").0.lines().map(line => line.words().list().join(" "))
+}
+
+// In a tie between two lists.
+const choose_first = " {down}{down}\r"
+const choose_second = "{down} {down}\r"
+
+test "t takes one tie at a time, says what being chosen means, and then starts over" {
+  var desk = Desk.counted([3, 3, 1])
+  desk.nominate([1, 2, 3])
+  expect desk.press("m2\rt").contains("A chosen list gets a seat.")
+  expect desk.press("{choose_first}f").contains("has to decide the tie first")
+  expect desk.press("{escape}t").contains("A chosen list's candidate STEPS BACK")
+  expect desk.press("{choose_second}f").contains("has to decide the tie first")
+  expect desk.section("Seats (3)")[1..] == ["1 Shop Floor 3 2", "2 Office 3 1", "3 Drivers 1 0"]
+  expect desk.press("{escape}t").contains("A chosen list gets a seat for its next marked")
+  expect desk.press("{choose_second}f").contains("Declare the result final?")
+  expect desk.section("Seats (3)")[1..] == ["1 Shop Floor 3 2", "2 Office 3 0", "3 Drivers 1 1"]
+  expect desk.section("Tie") == [
+    "Shop Floor and Office tie for the last seat.",
+    "The committee decided for Shop Floor.",
+    "Shop Floor (S1, 3 / 1) and Office (O1, 3 / 1) tie for being the last to step back.",
+    "The committee chose Office to step back.",
+    "Shop Floor (3 / 3) and Drivers (1 / 1) tie for the last freed seat.",
+    "The committee decided for Drivers.",
+  ]
+
+  _ = desk.press("{escape}t{choose_first}")
+  expect desk.section("Tie")[3..] == ["It hasn't been decided."]
+  _ = desk.press("t{choose_first}")
+  expect desk.section("Tie")[3..] == ["The committee chose Shop Floor to step back."]
+
+  _ = desk.press("c3\r{up}x\t\r")
+  expect desk.app.journal.count.slates[2] == slate("D1x D2*")
+  expect desk.section("Tie")[1..] == ["It hasn't been decided."]
+}
+
 // The rows of the panel on the right, without its border.
 fn Desk.lists_panel(edit self) -> List<Text> {
   @frame().text().lines().filter_map(line => {
@@ -591,5 +632,5 @@ test "a screen of any size can be drawn" (columns: Cells, rows: Cells) {
     _ = desk.press(keys)
   }
 
-  expect desk.app.dialog is some(:decide_tie(_))
+  expect desk.app.dialog is some(:decide_tie(_, _))
 }

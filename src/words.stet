@@ -5,6 +5,8 @@ import ./ballot { Ballot, Mark, Step }
 import ./count { Count, Election, Outcome, Refusal, Tally }
 import ./council { are_in_effect }
 import ./outlook { challenge, could_change, could_move }
+import ./round { Round }
+import ./seats { Quotient }
 
 pub table step_title(step: Step) -> Str {
   :first_pass  => "First pass"
@@ -53,8 +55,8 @@ pub fn prospect(count: Count, outcome: Outcome) -> Text {
   unsettled = outcome.tally.unsettled
   if unsettled == 0 {
     if outcome.tally.votes.sum() == 0 { return "No ballot is valid, so no seat is given." }
-    if outcome.has_open_tie() {
-      return "{tie(count.election, outcome)} The committee has to decide."
+    if outcome.council.open_tie() is some(open) {
+      return "{tie(count, open)} The committee has to decide."
     }
 
     return "Every ballot is settled."
@@ -123,15 +125,32 @@ fn closest_race(count: Count, outcome: Outcome) -> Text {
   " With {votes}, {election.lists[list]} would {effect}."
 }
 
-pub fn tie(election: Election, outcome: Outcome) -> Text {
+pub fn division(quotient: Quotient) -> Text { "{quotient.votes} / {quotient.divisor}" }
+
+pub fn tie(count: Count, round: Round) -> Text {
   var names = List<Text>()
-  for list, share in outcome.council.first.sharing.shares {
-    if share.is_tied { names.push(election.lists[list]) }
+  for list, share in round.sharing.shares {
+    if not share.is_tied { continue }
+    (name, quotient) = (count.election.lists[list], share.next())
+    names.push(match round.rule {
+      :seats => name
+      :stepping_back =>
+        "{name} ({count.slates[list][quotient.divisor - 1].name}, {division(quotient)})"
+      :filling => "{name} ({division(quotient)})"
+    })
   }
 
-  tied_seats = outcome.council.first.sharing.tied_seats
-  seats: Text = if tied_seats == 1 { "seat" } else { "{tied_seats} seats" }
-  "{series(names)} tie for the last {seats}."
+  number = round.to_choose()
+  stake: Text = match round.rule {
+    :seats if number == 1 => "the last seat"
+    :seats => "the last {number} seats"
+    :stepping_back if number == 1 => "being the last to step back"
+    :stepping_back => "being the last {number} to step back"
+    :filling if number == 1 => "the last freed seat"
+    :filling => "the last {number} freed seats"
+  }
+
+  "{series(names)} tie for {stake}."
 }
 
 pub fn series(names: [Text], conjunction: Str = "and") -> Text {
