@@ -6,6 +6,7 @@ import time
 import unicode
 import ./ballot { Step }
 import ./count { Count, Election, Outcome, seats_follow_the_votes }
+import ./council { Council, Person, are_in_effect }
 import ./journal { Journal }
 import ./round { Round }
 import ./seats { Quotient, max_seats }
@@ -77,16 +78,21 @@ fn findings(count: Count) -> Text {
     "PROVISIONAL, not a final result"
   }
 
-  sections: List<Text> = [
+  balance = words.balance(outcome.tally, election.box)
+  summary: List<Text> = [
     "Count record: {election.title}\n{status}\n",
-    "{words.balance(outcome.tally, election.box)}\n{words.prospect(count, outcome)}\n",
+    "{balance}\n{words.prospect(count, outcome)}\n{lacking_candidates(count)}",
     section("Seats ({election.seats})", seats_table(election, outcome)),
+  ]
+
+  workings: List<Text> = [
     section("Tie", outcome.council.ties().map(tie => tie_decision(count, tie)).join("")),
     section("Highest quotients", quotients_table(count, outcome)),
     section("Disagreements between the passes", ballots_table(count, :recheck)),
     section("Doubtful ballots", ballots_table(count, :committee)),
   ]
-  sections.join("\n")
+
+  (summary + people_sections(count, outcome.council) + workings).join("\n")
 }
 
 fn section(title: Str, body: Str) -> Text {
@@ -106,6 +112,119 @@ fn seats_table(election: Election, outcome: Outcome) -> Text {
   }
 
   unicode.format_table(rows, [:left, :right, :right])
+}
+
+fn lacking_candidates(count: Count) -> Text {
+  if not count.lacks_candidates() { return "" }
+  var names = List<Text>()
+  for list, slate in count.slates {
+    if slate.is_empty() { names.push(count.election.lists[list]) }
+  }
+
+  "No candidates have been entered for {words.series(names)}.\n"
+}
+
+const not_named = "Nobody is named while a tie is open.\n"
+
+fn people_sections(count: Count, council: Council) -> List<Text> {
+  var sections = List<Text>()
+  if council.people is some(people) {
+    footer = "Vacant seats: {council.first.sharing.vacant_seats}\nA * marks the minority gender.\n"
+    sections.push(section("Elected", roll(count.election, people, is_elected: true) + footer))
+    sections.push(section("Stand-ins", roll(count.election, people, is_elected: false)))
+  } else if are_in_effect(count.slates) {
+    sections = [section("Elected", not_named), section("Stand-ins", not_named)]
+  }
+
+  if count.minimum > 0 {
+    goal = "The minority gender's minimum is {count.minimum.with_noun("seat", "seats")}.\n"
+    sections.push(section("Minimum", goal + minimum_findings(count, council)))
+  }
+
+  sections
+}
+
+// Each name has a line to itself, so that a long one fits.
+fn roll(election: Election, people: [List<Person>], is_elected: Bool) -> Text {
+  var lines = ""
+  for list, persons in people {
+    named = persons.filter(person => person.fate.is_elected == is_elected)
+    if not named.is_empty() { lines.add("{words.list_name(election, list)}\n") }
+    for person in named { lines.add("  {person.candidate.label()}\n") }
+  }
+
+  lines
+}
+
+fn minimum_findings(count: Count, council: Council) -> Text {
+  if not are_in_effect(count.slates) { return "It takes effect once every list has a candidate.\n" }
+  people = council.people else return not_named
+  filling = council.filling else panic("people are named only after the last round")
+
+  var findings = table_of("Stepped back", stepped_back(count.election, people, council.first))
+  if findings.is_empty() { findings = "Nobody stepped back.\n" }
+  findings.add(table_of("Came in", came_in(count.election, people, filling)))
+  findings.add(table_of("Next in line", next_in_line(count.election, people, filling)))
+  if council.shortfall() is some(shortfall) and shortfall > 0 {
+    "{findings}The minimum is missed by {shortfall}.\n"
+  } else {
+    "{findings}The minimum is met.\n"
+  }
+}
+
+type Row = List<Text>
+
+fn table_of(heading: Str, rows: [Row]) -> Text {
+  if rows.is_empty() { return "" }
+  headings: List<Row> = [[heading, "List", "Division", "Exactly"]]
+  unicode.format_table(headings + rows, [])
+}
+
+fn person_row(election: Election, list: Size, person: Person, quotient: Quotient?) -> Row {
+  who: Row = [person.candidate.label(), words.list_name(election, list)]
+  deciding = quotient else return who + [Text("own list's seat")]
+  who + [words.division(deciding), mixed_number(deciding)]
+}
+
+fn stepped_back(election: Election, people: [List<Person>], first: Round) -> List<Row> {
+  var rows = List<Row>()
+  for list, share in first.sharing.shares {
+    for at, person in people[list] {
+      if person.fate != :stepped_back { continue }
+      rows.push(person_row(election, list, person, share.quotient(at)))
+    }
+  }
+
+  rows
+}
+
+// A list's first newcomers take its own freed seats, and the others are elected by a quotient.
+fn came_in(election: Election, people: [List<Person>], filling: Round) -> List<Row> {
+  var rows = List<Row>()
+  for list, share in filling.sharing.shares {
+    newcomers = people[list].filter(person => person.fate == :came_in)
+    own = newcomers.size - filling.seats(list)
+    for at, person in newcomers {
+      quotient: Quotient? = if at < own { none } else { share.quotient(at - own) }
+      rows.push(person_row(election, list, person, quotient))
+    }
+  }
+
+  rows
+}
+
+// Where a freed seat went by the quotients, each list's best that didn't get one.
+fn next_in_line(election: Election, people: [List<Person>], filling: Round) -> List<Row> {
+  var rows = List<Row>()
+  if every list in 0..people.size { filling.seats(list) == 0 } { return rows }
+  for list, share in filling.sharing.shares {
+    if share.votes == 0 { continue }
+    next = people[list].first_where(person => person.candidate.is_marked and person.fate == :lost)
+      else continue
+    rows.push(person_row(election, list, next, share.quotient(filling.seats(list))))
+  }
+
+  rows
 }
 
 fn tie_decision(count: Count, tie: Round) -> Text {

@@ -3,7 +3,7 @@ import sha256
 import system { FakeDisk }
 import ./ballot { Mark, Number }
 import ./model
-import ./samples { counted, election, key, new_journal, with_votes }
+import ./samples { Terms, counted, election, key, new_journal, nominate, with_people, with_votes }
 import ./seats { Seats, Votes }
 
 with Fs, Disk, FileInfo, FileControl = FakeDisk.new()
@@ -150,6 +150,130 @@ test "the tables match the model in larger counts" (votes: [SomeVotes; 3], seats
 
 test "a quotient is written exactly, in lowest terms" (votes: Votes, divisor: Seats) {
   expect mixed_number(Quotient { votes, divisor }) == model_fraction(votes, divisor)
+}
+
+test "the record names the elected and the stand-ins" {
+  expect findings(with_people([10, 7, 4])).contains("""
+    Elected
+    -------
+    1 Shop Floor
+      S1
+      S2
+    2 Office
+      O1
+    Vacant seats: 0
+    A * marks the minority gender.
+
+    Stand-ins
+    ---------
+    1 Shop Floor
+      S3*
+      S4*
+    2 Office
+      O2
+    3 Drivers
+      D1
+      D2*
+
+    Tie
+    """)
+}
+
+test "the record shows how the minimum was met" {
+  expect findings(with_people([10, 7, 4], 3, 1))
+    .contains("Stand-ins\n---------\n1 Shop Floor\n  S2\n")
+  count = with_people([10, 7, 4], 3, 2)
+  expect rows(count, "Seats").map(row => row[2]) == ["2", "0", "1"]
+  expect rows(count, "Highest quotients") == rows(with_people([10, 7, 4]), "Highest quotients")
+  expect findings(count).contains("""
+    Minimum
+    -------
+    The minority gender's minimum is 2 seats.
+    Stepped back  List          Division  Exactly
+    S2            1 Shop Floor  10 / 2    5
+    O1            2 Office      7 / 1     7
+    Came in  List          Division         Exactly
+    S3*      1 Shop Floor  own list's seat
+    D2*      3 Drivers     4 / 1            4
+    Next in line  List          Division  Exactly
+    S4*           1 Shop Floor  10 / 3    3 1/3
+    The minimum is met.
+
+    Tie
+    """)
+}
+
+test "the record names the lists that lack candidates, and shares the seats as before" {
+  var count = with_votes([3, 20, 2], 4)
+  count.apply(:set_minimum(1))
+  expect findings(count)
+    .contains("No candidates have been entered for Shop Floor, Office and Drivers.")
+  count.apply(nominate(1, "S1 S2 S3* S4*"))
+  count.apply(nominate(2, "O1 O2"))
+  count.apply(:set_minimum(each(0, 1)))
+  expect findings(count).contains("No candidates have been entered for Drivers.")
+  expect not findings(count).contains("Elected")
+  check_tables(count, [3, 20, 2], [])
+}
+
+test "a list has no quotient beyond its candidates" {
+  table = rows(with_people([3, 20, 2], 4), "Highest quotients")
+  expect table.map(row => row[2]) == ["20 / 1", "20 / 2", "3 / 1", "2 / 1", "3 / 2", "2 / 2"]
+}
+
+test "a result can be final with a vacant seat, and with the minimum missed" {
+  var count = with_people([3, 20, 0], 7, 3, doubtful: 1)
+  count.apply(key(1, :committee, :vote(3)))
+  for line in ["Vacant seats: 0", "D1            3 Drivers  1 / 1", "The minimum is met."] {
+    expect findings(count).contains(line)
+  }
+
+  count.apply(key(1, :committee, :invalid))
+  count.apply(declaration)
+  expect findings(count).contains("Vacant seats: 1")
+  expect findings(count).contains("Nobody stepped back.\nThe minimum is missed by 1.")
+}
+
+test "while any tie is open, nobody is named and the seats are those of rule 1" {
+  var count = with_people([3, 3, 1], 3, 2)
+  for list in 1..=3 {
+    expect findings(count).count(not_named) == 3 and not findings(count).contains("S3")
+    expect findings(count).contains("and tied for one more") == (list == 1)
+    expect rows(count, "Seats").map(row => row[2]) == [if list == 1 { "1" } else { "2" }, "1", "0"]
+    count.apply(:decide_tie([list]))
+  }
+
+  expect names_under(count, "Elected") == ["S1", "S3*", "D2*"]
+  count.apply(:decide_tie([1]))
+  count.apply(:decide_tie([1]))
+  expect names_under(count, "Elected") == ["S3*", "S4*", "O1"]
+}
+
+fn names_under(count: Count, title: Str) -> List<Text> {
+  record = findings(count)
+  body = record.cut_text("\n{title}\n").1 else panic("no such section")
+  body.cut_text("\n\n").0.lines().filter_map(line => Text(try line.strip_prefix("  ")))
+}
+
+test "each candidate is named once, where the model has them" (
+  terms: Terms,
+  votes: [SomeVotes; 3],
+) {
+  count = terms.count([votes[0], votes[1], votes[2]])
+  places = terms.on_paper([votes[0], votes[1], votes[2]], []).elected
+  var elected = List<Text>(), standing_in = List<Text>()
+  for list, slate in count.slates {
+    for at, candidate in slate {
+      winners = places else continue
+      if winners.has((list, at + 1)) {
+        elected.push(candidate.label())
+      } else {
+        standing_in.push(candidate.label())
+      }
+    }
+  }
+
+  expect names_under(count, "Elected") == elected and names_under(count, "Stand-ins") == standing_in
 }
 
 const file = "count/record.txt"

@@ -1,6 +1,7 @@
 // A Session runs the view with no terminal.
 import io
 import system { FakeDisk }
+import unicode
 import ./count { BoxSize, Election, ListNames, Name }
 import ./journal
 import ./model
@@ -513,6 +514,38 @@ test "t takes one tie at a time, says what being chosen means, and then starts o
   _ = desk.press("c3\r{up}x\t\r")
   expect desk.app.journal.count.slates[2] == slate("D1x D2*")
   expect desk.section("Tie")[1..] == ["It hasn't been decided."]
+}
+
+test "forty long names can be pasted, the last edited, and each read whole" {
+  var desk = Desk.counted([10, 7, 4])
+  desk.nominate([2, 3])
+  var names = List.filled_by(40, at => unicode.pad_end("{at + 10} Zoë Müller de la Peña ", 60, 'é'))
+  editing = desk.press("c1\r{pasted(names.join("\r"))}")
+  expect editing.contains(names[39]) and editing.contains("Esc cancels.")
+  expect desk.press(up.repeat(39)).contains(names[0])
+
+  names[39] = "{names[39].trim_suffix("é")}x*"
+  expect desk.press("{down.repeat(39)}{backspace}x*").contains(names[39])
+  var seen = desk.press("\t\r")
+  for _ in 0..4 { seen.add(desk.press(page_down)) }
+  _ = desk.press("s")
+  saved = io.read_text("count/record.txt")
+  expect names.filter(name => not seen.contains(name) or not saved.contains(name)) == []
+}
+
+test "the steps show the seats after rule 3, and the color follows every rule" {
+  var desk = Desk.counted([13, 7, 5], doubtful: 2)
+  desk.nominate([1, 2, 3])
+  _ = desk.press("m2\r{left}")
+  expect desk.lists_panel()[1..4].map(row => row.words().list().join(" "))
+    == ["1 Shop Floor 13 2", "2 Office 7 0", "3 Drivers 5 1"]
+
+  Fs.files.clear()
+  var other = Desk.counted([13, 7, 1], doubtful: 2)
+  other.nominate([1, 2, 3])
+  _ = other.press("m1\r{left}")
+  shown = other.frame().runs().flat_map(row => row.filter(run => run.text.contains("COULD")))
+  expect shown.size == 1 and shown[0].style.color == :yellow
 }
 
 // The rows of the panel on the right, without its border.
