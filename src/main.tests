@@ -210,3 +210,62 @@ test "candidates survive a kill, and can't change once the result is final" with
     expect declared.ends_with("\n{journal_digest()}\n")
   })
 }
+
+// The program wrote both of these files before it knew of candidates.
+test "a count that was declared before there were candidates keeps its record" with scenarios {
+  scenarios.run(main, autostart: false, () => {
+    entries: List<Text> = [
+      `{"title":"Harbor Works","box":2,"seats":1,"lists":["Shop Floor","Office"]}`,
+      `{"key":{"ballot":1,"step":"first_pass","mark":{"vote":1}}}`,
+      `{"key":{"ballot":2,"step":"first_pass","mark":{"vote":2}}}`,
+      `{"key":{"ballot":1,"step":"second_pass","mark":{"vote":1}}}`,
+      `{"key":{"ballot":2,"step":"second_pass","mark":{"vote":2}}}`,
+      `{"decide_tie":[1]}`,
+      `{"declare_final":"2027-01-06T16:22:28.114327Z"}`,
+    ]
+
+    declared = """
+      Count record: Harbor Works
+      FINAL, declared 2027-01-06 16:22 UTC
+
+      2 valid + 0 invalid + 0 unsettled = 2 in the box
+      Every ballot is settled.
+
+      Seats (1)
+      ---------
+      List          Votes  Seats
+      1 Shop Floor      1      1
+      2 Office          1      0
+
+      Tie
+      ---
+      Shop Floor and Office tie for the last seat.
+      The committee decided for Shop Floor.
+
+      Highest quotients
+      -----------------
+      Seat  List          Division  Exactly
+         1  1 Shop Floor  1 / 1     1
+         -  2 Office      1 / 1     1
+         -  1 Shop Floor  1 / 2     1/2
+
+      Disagreements between the passes
+      --------------------------------
+      None.
+
+      Doubtful ballots
+      ----------------
+      None.
+
+      Journal fingerprint (SHA-256)
+      -----------------------------
+      755c65318fc018db2d88448f9caa50ce586062fd81c337e19d9d671ab4d77153
+
+      """
+
+    write_file("count/journal.jsonl", entries.join("\n") + "\n")
+    write_file("count/record.txt", declared)
+    finish(launch("FINAL"), "q")
+    expect file_text("record.txt") == declared and read_file("count/record-1.txt") is none
+  })
+}

@@ -2,6 +2,7 @@
 """Types into the built program, $PROGRAM, on a pseudo-terminal, and checks the record it saves."""
 import fcntl
 import hashlib
+import json
 import os
 import pty
 import select
@@ -110,7 +111,52 @@ def largest_count():
     start = record.index("Seat List Division Exactly") + 1
     table = record[start:record.index("", start)]
     assert table == expected, [row for row in zip(table, expected) if row[0] != row[1]][:5]
+    return votes
+
+
+def largest_council(votes):
+    """The same count, with 1,000 candidates on each list and a minimum of 900."""
+    def is_marked(at, place):
+        return place > 1000 - 40 * at
+
+    def label(at, place):
+        return f"Zoë {at + 1}.{place}" + "*" * is_marked(at, place)
+
+    os.mkdir("council")
+    with open("largest/journal.jsonl") as declared, open("council/journal.jsonl", "w") as file:
+        file.writelines(line for line in declared if "declare_final" not in line)
+        for at in range(len(votes)):
+            candidates = [
+                {"name": label(at, place).rstrip("*"), "is_marked": is_marked(at, place)}
+                for place in range(1, 1001)
+            ]
+            nomination = {"list": at + 1, "candidates": candidates}
+            print(json.dumps({"set_candidates": nomination}), file=file)
+
+    record = run("council", "PROVISIONAL", "m900\rfy\rq")
+    assert record[1].startswith("FINAL") and record[-1] == fingerprint("council"), record[:20]
+
+    people = [(at, place) for at in range(len(votes)) for place in range(1, 1001)]
+    ranked = sorted(people, key=lambda person: -Fraction(votes[person[0]], person[1]))
+    winners, losers = ranked[:999], ranked[999:]
+    leaving = [person for person in winners if not is_marked(*person)][999 - 900:]
+    elected = set(winners) - set(leaving)
+    waiting = [[] for _ in votes]
+    for at, place in losers:
+        if is_marked(at, place):
+            waiting[at].append((at, place))
+    for at, _ in leaving + losers:
+        if len(elected) < 999 and waiting[at]:
+            elected.add(waiting[at].pop(0))
+
+    def names_under(title):
+        start = record.index(title)
+        return [line for line in record[start:record.index("", start)] if line.startswith("Zoë")]
+
+    assert names_under("Elected") == [label(*one) for one in people if one in elected]
+    assert names_under("Stand-ins") == [label(*one) for one in people if one not in elected]
+    assert "The minimum is met." in record and "Vacant seats: 0" in record
 
 
 small_count()
-largest_count()
+largest_council(largest_count())
