@@ -40,7 +40,13 @@ pub fn repeated_name(slates: [Slate], list: Size, slate: [Candidate]) -> Name? {
   claim (result is none) == fits_in(slates, list, slate)
 
   var seen = keys_elsewhere(slates, list)
-  for candidate in slate {
+  for at, candidate in slate {
+    invariant fits_in(slates, list, slate[..at])
+    invariant every key: Text {
+      seen.has(key)
+        == (stands_elsewhere(slates, list, key) or any i in 0..at { slate[i].key() == key })
+    }
+
     if not seen.add(candidate.key()) { return candidate.name }
   }
 

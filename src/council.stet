@@ -1,9 +1,15 @@
 // Who is elected. Rule 1 gives the seats to the highest quotients. If the minority gender then has
 // less than its minimum, rule 2 has unmarked winners step back, and rule 3 fills their seats.
+part rules, proofs/council
+
 import ./ballot { Number }
 import ./candidates { Candidate, Slate }
-import ./round { Round, Rule }
-import ./seats { Divisor, Divisors, Minimum, Seats, Votes, share_seats }
+import ./outlook { could_move, safe_seats_stay }
+import ./round { Round, Rule, seats_add_up }
+import ./seats {
+  Divisor, Divisors, Minimum, Seats, Sharing, Votes, holds_off, is_as_close, is_rising, max_seats,
+  share_seats,
+}
 
 // The lists that the committee has chosen in each rule's tie.
 pub data Decisions {
@@ -33,6 +39,7 @@ pub data Person { candidate: Candidate, fate: Fate }
 // The later rounds are held only if every list has candidates, and no earlier tie is open.
 pub data Council {
   first: Round,
+  teams: List<Team> = [],
   stepping_back: Round? = none,
   filling: Round? = none,
   // Every candidate, by list and in ballot order, once all three rounds are decided.
@@ -48,6 +55,23 @@ pub fn Council.ties(self) -> List<Round> {
   ties
 }
 
+pub spec fn Council.is_closed(self) -> Bool {
+  @first.is_closed()
+    and (if @stepping_back is some(round) { round.is_closed() })
+    and (if @filling is some(round) { round.is_closed() })
+}
+
+// Each of these decisions settles the tie in its round.
+pub spec fn Council.rests_on(self, decisions: Decisions) -> Bool {
+  is_about(decisions.seats, @first)
+    and is_about(decisions.stepping_back, @stepping_back)
+    and is_about(decisions.filling, @filling)
+}
+
+spec fn is_about(chosen: [Number], round: Round?) -> Bool {
+  chosen.size == 0 or (round is some(held) and held.is_decided_by(chosen))
+}
+
 pub fn Council.open_tie(self) -> Round? {
   latest = @filling else @stepping_back else @first
   if latest.has_open_tie() { latest } else { none }
@@ -55,6 +79,9 @@ pub fn Council.open_tie(self) -> Round? {
 
 // The tie that the committee decides next. Once all are decided, it starts over.
 pub fn Council.next_tie(self) -> Round? {
+  claim never panics
+  claim if result is some(tie) { tie == @first or @stepping_back == tie or @filling == tie }
+
   if @open_tie() is some(open) { return open }
   try @ties().first()
 }
@@ -90,41 +117,222 @@ pub fn elect(
 
   claim never panics
   claim terminates
+  claim result.follows_rules(votes, slates, seats, minimum)
+  claim result.first.chosen == decisions.seats
+  claim if result.stepping_back is some(round) { round.chosen == decisions.stepping_back }
+  claim if result.filling is some(round) { round.chosen == decisions.filling }
 
   sharing = share_seats(votes, first_divisors(slates, seats), seats)
   first = Round { rule: :seats, sharing, chosen: decisions.seats }
   if first.has_open_tie() or not are_in_effect(slates) { return Council { first } }
 
+  proof seats_add_up(first, seats)
   teams = teams_after(first, slates)
+  proof enough_can_step_back(first, teams, votes, slates, seats)
   missing = max(minimum - teams.sum(team => team.marked), 0)
-  stepping_back = step_back(votes, teams, missing, decisions.stepping_back)
-  if stepping_back.has_open_tie() { return Council { first, stepping_back } }
+  stepping_back = Round {
+    rule: :stepping_back,
+    sharing: step_back(votes, teams, missing),
+    chosen: decisions.stepping_back,
+  }
 
-  filling = fill(votes, teams, missing, stepping_back, decisions.filling)
-  if filling.has_open_tie() { return Council { first, stepping_back, filling } }
+  if stepping_back.has_open_tie() { return Council { first, teams, stepping_back } }
 
-  people = List.filled_by(slates.size, list => {
-    staying = stepping_back.seats(list)
-    coming_in = teams[list].refills(staying) + filling.seats(list)
-    people_of(slates[list], first.seats(list), staying, coming_in)
+  proof refills_are_missing(stepping_back, votes, teams, missing)
+  filling = Round {
+    rule: :filling,
+    sharing: fill(votes, teams, missing, stepping_back),
+    chosen: decisions.filling,
+  }
+
+  if filling.has_open_tie() { return Council { first, teams, stepping_back, filling } }
+
+  proof seats_add_up(filling, missing - refilled(teams, stepping_back))
+  people = name_people(slates, teams, stepping_back, filling)
+  Council { first, teams, stepping_back, filling, people }
+}
+
+// Returns whether the ballots could change who is chosen under any rule, or make or break a tie
+// there. A later round is right to be judged as it stands, since it matters only if the earlier
+// ones can't change.
+pub fn could_change(council: Council, unsettled: Votes) -> Bool {
+  could_move(council.first.sharing, unsettled)
+    or (council.stepping_back is some(second) and could_move(second.sharing, unsettled))
+    or (council.filling is some(third) and could_move(third.sharing, unsettled))
+}
+
+// If that's false, the same people are elected and no tie arises, even if every list gains as many
+// votes as there are unsettled ballots.
+pub proof fn safe_people_stay(
+  before: Council,
+  after: Council,
+  now: [Votes],
+  later: [Votes],
+  slates: [Slate],
+  seats: Int,
+  minimum: Int,
+  unsettled: Votes,
+) {
+  require before.follows_rules(now, slates, seats, minimum)
+  require after.follows_rules(later, slates, seats, minimum)
+  require gain_at_most(now, later, unsettled)
+  require could_change(before, unsettled) returns _ and not could_change(before, unsettled)
+
+  claim after.has_no_tie()
+  claim after.people == before.people
+  claim every list in 0..slates.size { after.seats_of(list) == before.seats_of(list) }
+
+  first_round_stays(before.first, after.first, now, later, slates, seats, unsettled)
+  if before.stepping_back is some(second) and after.stepping_back is some(new_second) {
+    (teams, missing) = (before.teams, missing_from(minimum, before.teams))
+    teams_stay(teams, after.teams, before.first, after.first, slates)
+    if before.filling is some(third) {
+      rounds_add_up(before.first, teams, second, third, now, slates, seats, missing)
+      as_many_step_back(teams, second, third, now, later, missing, unsettled)
+      round_stays(second, new_second, now, later, staying_in(now, teams, missing), unsettled)
+      if after.filling is some(new_third) {
+        filling_stays(teams, second, new_second, third, new_third, now, later, missing, unsettled)
+        if before.people is some(people) and after.people is some(new_people) {
+          names_stay(people, new_people, slates, teams, second, new_second, third, new_third)
+        }
+      }
+    }
+  }
+}
+
+spec fn gain_at_most(now: [Votes], later: [Votes], unsettled: Int) -> Bool {
+  unsettled > 0
+    and later.size == now.size
+    and every list in 0..now.size { now[list] <= later[list] <= now[list] + unsettled }
+}
+
+pub spec fn Council.has_no_tie(self) -> Bool {
+  @first.sharing.tied_seats == 0
+    and (if @stepping_back is some(round) { round.sharing.tied_seats == 0 })
+    and (if @filling is some(round) { round.sharing.tied_seats == 0 })
+}
+
+// Elected people and vacant seats make up the council, and each candidate is named just once.
+pub proof fn people_fill_the_council(
+  council: Council,
+  votes: [Votes],
+  slates: [Slate],
+  seats: Int,
+  minimum: Int,
+) {
+  require council.follows_rules(votes, slates, seats, minimum)
+
+  claim if council.people is some(people) {
+    head_count(people, person => person.fate.is_elected) + council.first.sharing.vacant_seats
+      == seats
+  }
+
+  claim if council.people is some(people) {
+    people.size == slates.size and every list in 0..slates.size {
+      people[list].map(person => person.candidate) == slates[list]
+        and (votes[list] > 0 or council.seats_of(list) == 0)
+    }
+  }
+
+  if council.people is some(people)
+      and council.stepping_back is some(second)
+      and council.filling is some(third) {
+    rounds_add_up(
+      council.first,
+      council.teams,
+      second,
+      third,
+      votes,
+      slates,
+      seats,
+      missing_from(minimum, council.teams),
+    )
+    people_add_up(people, slates, council.first, council.teams, second, third)
+  }
+}
+
+// The minimum is met as far as the lists with votes have marked candidates. Each person who steps
+// back makes way for one who is needed for that.
+pub proof fn the_minimum_is_met(
+  council: Council,
+  votes: [Votes],
+  slates: [Slate],
+  seats: Int,
+  minimum: Int,
+) {
+  require council.follows_rules(votes, slates, seats, minimum)
+
+  claim if council.people is some(people) {
+    marked = head_count(people, person => person.fate.is_elected and person.candidate.is_marked)
+    marked >= min(minimum, marked_with_votes(votes, slates))
+      and council.shortfall() == max(minimum - marked, 0)
+  }
+
+  claim if council.people is some(people) {
+    won = head_count(people, person => person.fate == :won and person.candidate.is_marked)
+    head_count(people, person => person.fate == :stepped_back)
+      == max(min(minimum, marked_with_votes(votes, slates)) - won, 0)
+  }
+
+  if council.people is some(people)
+      and council.stepping_back is some(second)
+      and council.filling is some(third) {
+    rounds_add_up(
+      council.first,
+      council.teams,
+      second,
+      third,
+      votes,
+      slates,
+      seats,
+      missing_from(minimum, council.teams),
+    )
+    people_add_up(people, slates, council.first, council.teams, second, third)
+  }
+}
+
+pub spec fn head_count(people: [List<Person>], counts: fn(Person) -> Bool) -> Int {
+  people.sum(persons => persons.count(counts))
+}
+
+spec fn marked_with_votes(votes: [Votes], slates: [Slate]) -> Int {
+  range_list(0, slates.size).sum(list => {
+    if slates.get(list) is some(slate) and votes.get(list) is some(count) and count > 0 {
+      marked_in(slate)
+    } else {
+      0
+    }
   })
-
-  Council { first, stepping_back, filling, people }
 }
 
 // With no candidates, even a list that wins every seat has a quotient left.
 fn first_divisors(slates: [Slate], seats: Seats) -> List<Divisors> {
+  claim never panics
+  claim result.size == slates.size
+  claim every list in 0..slates.size {
+    result[list].are_after(0, quotients_of(slates, list, seats))
+  }
+
   if are_in_effect(slates) { return slates.map(slate => Divisors.after(0, slate.size)) }
   List.filled(slates.size, Divisors.after(0, seats + 1))
 }
 
 // One list after rule 1: how many of its winners are marked, the divisors of those who aren't, and
 // how many marked candidates it has in reserve.
-data Team { marked: Size, unmarked: Divisors, reserve: Size }
+pub data Team { marked: Size, unmarked: Divisors, reserve: Size }
 
 fn Team.new(slate: [Candidate], won: Size) -> Team {
+  proved require won <= slate.size
+
+  claim never panics
+  claim result.is_for(slate, won)
+
   var unmarked = List<Divisor>()
   for at in 0..won {
+    invariant unmarked == unmarked_places(slate[..at])
+    invariant unmarked.size + marked_in(slate[..at]) == at
+    invariant is_rising(unmarked) and every place in unmarked { place <= at }
+
     if not slate[at].is_marked { unmarked.push(at + 1) }
   }
 
@@ -136,48 +344,106 @@ fn Team.new(slate: [Candidate], won: Size) -> Team {
 }
 
 fn teams_after(first: Round, slates: [Slate]) -> List<Team> {
+  proved require first.sharing.shares.size == slates.size
+  proved require every list in 0..slates.size { first.seats_of(list) <= slates[list].size }
+
+  claim never panics
+  claim are_teams(result, first, slates)
+
   List.filled_by(slates.size, list => Team.new(slates[list], first.seats(list)))
 }
+
+fn Team.won(self) -> Int { @marked + @unmarked.size() }
 
 // The freed seats that go to the list's own reserve, if this many of its unmarked winners stay.
 fn Team.refills(self, staying: Size) -> Size { min(@unmarked.size() - staying, @reserve) }
 
 // The lowest quotients step back, so the seats that unmarked winners keep go to their highest.
-fn step_back(votes: [Votes], teams: [Team], missing: Minimum, chosen: [Number]) -> Round {
+fn step_back(votes: [Votes], teams: [Team], missing: Minimum) -> Sharing {
+  proved require votes.size == teams.size
+  proved require min(missing, available(votes, teams))
+    <= teams.sum(team => team.unmarked.size())
+    <= max_seats
+
+  claim never panics
+  claim is_stepping_back(Round { rule: :stepping_back, sharing: result }, votes, teams, missing)
+
   var leaving: Size = 0
   for list, team in teams {
+    invariant leaving == min(missing, range_list(0, list).sum(at => available_on(votes, teams, at)))
+
     if votes[list] > 0 { leaving = min(leaving + team.reserve, missing) }
   }
 
   staying = teams.sum(team => team.unmarked.size()) - leaving
-  sharing = share_seats(votes, teams.map(team => team.unmarked), staying)
-  Round { rule: :stepping_back, sharing, chosen }
+  share_seats(votes, teams.map(team => team.unmarked), staying)
 }
 
 // Shares the seats that the minimum still needs once each list has refilled its own. If there are
 // too few marked candidates they all come in, and the rest, which nobody has freed, are the round's
 // vacant seats.
-fn fill(
-  votes: [Votes],
-  teams: [Team],
-  missing: Minimum,
-  stepping_back: Round,
-  chosen: [Number],
-) -> Round {
+fn fill(votes: [Votes], teams: [Team], missing: Minimum, stepping_back: Round) -> Sharing {
+  proved require votes.size == teams.size == stepping_back.sharing.shares.size
+  proved require every list, team in teams {
+    stepping_back.seats_of(list) <= team.unmarked.size() and team.won() + team.reserve <= 1 << 48
+  }
+
+  proved require refilled(teams, stepping_back) <= missing
+
+  claim never panics
+  claim is_filling(Round { rule: :filling, sharing: result }, votes, teams, missing, stepping_back)
+
   refills = List.filled_by(teams.size, list => teams[list].refills(stepping_back.seats(list)))
   unused = List.filled_by(teams.size, list => {
-    team = teams[list]
-    Divisors.after(team.marked + team.unmarked.size(), team.reserve - refills[list])
+    Divisors.after(teams[list].won(), teams[list].reserve - refills[list])
   })
 
-  Round { rule: :filling, sharing: share_seats(votes, unused, missing - refills.sum()), chosen }
+  share_seats(votes, unused, missing - refills.sum())
+}
+
+fn name_people(
+  slates: [Slate],
+  teams: [Team],
+  stepping_back: Round,
+  filling: Round,
+) -> List<List<Person>> {
+  proved require slates.size
+    == teams.size
+    == stepping_back.sharing.shares.size
+    == filling.sharing.shares.size
+  proved require every list, team in teams {
+    team.won() + team.reserve <= slates[list].size
+      and stepping_back.seats_of(list) <= team.unmarked.size()
+      and filling.seats_of(list) <= team.reserve
+  }
+
+  claim never panics
+  claim are_named(result, slates, teams, stepping_back, filling)
+
+  List.filled_by(slates.size, list => {
+    (team, staying) = (teams[list], stepping_back.seats(list))
+    coming_in = team.refills(staying) + filling.seats(list)
+    people_of(slates[list], team.won(), staying, coming_in)
+  })
 }
 
 // The first `won` candidates won under rule 1. Of those who are unmarked, the first `staying` keep
 // their seats, and of the marked candidates after them, the first `coming_in` are elected.
 fn people_of(slate: [Candidate], won: Size, staying: Size, coming_in: Size) -> List<Person> {
+  claim never panics
+  claim are_people(result, slate, won, staying, coming_in)
+
   var people = List<Person>(), stayed: Size = 0, came_in: Size = 0
   for at, candidate in slate {
+    invariant people.size == at
+    invariant every i in 0..at {
+      people[i].candidate == slate[i]
+        and people[i].fate == fate_of(slate, i, won, staying, coming_in)
+    }
+
+    invariant if at <= won { stayed == min(staying, at - marked_in(slate[..at])) }
+    invariant came_in == if at <= won { 0 } else { min(coming_in, marked_in(slate[won..at])) }
+
     var fate: Fate = if at < won { :won } else { :lost }
     if at < won and not candidate.is_marked {
       if stayed < staying { stayed += 1 } else { fate = :stepped_back }

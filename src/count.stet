@@ -2,8 +2,11 @@
 import json { Json }
 import ./ballot { Ballot, Mark, Number, Step, is_on_the_paper }
 import ./candidates { Slate, fits_in, repeated_name }
-import ./council { Council, Decisions, are_in_effect, elect }
-import ./round { Round }
+import ./council {
+  Council, Decisions, are_in_effect, elect, no_quotient_is_passed_over, people_fill_the_council,
+  revision_is_current, shown_seats_add_up,
+}
+import ./round { Round, seats_add_up }
 import ./seats { Minimum, Seats, Votes, max_ballots, max_seats }
 
 pub type BoxSize = Int where 1 <= it <= max_ballots
@@ -68,8 +71,9 @@ pub type Count {
   claim every list in 0..@slates.size { fits_in(@slates, list, @slates[list]) }
 
   // The committee's decisions, if there are any, are about the ties as they stand now.
-  claim @decisions == Decisions {}
-    or are_current(@decisions, outcome_of(@election, @ballots, @slates, @minimum, @decisions))
+  claim if outcome_of(@election, @ballots, @slates, @minimum, @decisions) returns outcome {
+    @decisions == Decisions {} or are_current(@decisions, outcome)
+  }
 
   // No result is final while a ballot is unsettled, a tie is undecided or candidates are lacking,
   // and a final result never changes.
@@ -156,6 +160,7 @@ pub fn Count.outcome(self) -> Outcome {
   claim terminates
   claim result.tally == tally_of(@ballots, @election.lists.size)
   claim result.council == elect(result.tally.votes, @slates, @election.seats, @minimum, @decisions)
+  claim result.council.follows_rules(result.tally.votes, @slates, @election.seats, @minimum)
   claim result.tally.votes.sum() + result.tally.invalid + result.tally.unsettled == @election.box
 
   outcome_of(@election, @ballots, @slates, @minimum, @decisions)
@@ -179,6 +184,8 @@ fn outcome_of(
 
   claim never panics
   claim terminates
+  claim result.tally == tally_of(ballots, election.lists.size)
+  claim result.council == elect(result.tally.votes, slates, election.seats, minimum, decisions)
 
   tally = tally_of(ballots, election.lists.size)
   Outcome { tally, council: elect(tally.votes, slates, election.seats, minimum, decisions) }
@@ -193,6 +200,12 @@ pub proof fn seats_fill_the_council(count: Count, outcome: Outcome) {
   spec given = range_list(0, count.election.lists.size).sum(list => outcome.council.seats_of(list))
   claim if count.final_at is not none { given + first.sharing.vacant_seats == count.election.seats }
 
+  // A final result has every tie decided, and names the people if any were entered.
+  claim if count.final_at is not none {
+    outcome.council.is_closed()
+      and (outcome.council.people is not none or every slate in count.slates { slate.size == 0 })
+  }
+
   // Before it's final too, only the seats in an undecided tie are held back.
   spec held_back = if first.has_open_tie() { first.sharing.tied_seats } else { 0 }
   claim given + held_back + first.sharing.vacant_seats == count.election.seats
@@ -202,6 +215,11 @@ pub proof fn seats_fill_the_council(count: Count, outcome: Outcome) {
   claim first.sharing.vacant_seats == 0 or every list, votes in outcome.tally.votes {
     votes == 0 or (are_in_effect(count.slates) and first.seats_of(list) == count.slates[list].size)
   }
+
+  seats_add_up(first, count.election.seats)
+  shown_seats_add_up(
+    outcome.council, outcome.tally.votes, count.slates, count.election.seats, count.minimum,
+  )
 }
 
 // However the committee decides a tie, no list is cheated under rule 1.
@@ -218,6 +236,9 @@ pub proof fn seats_follow_the_votes(count: Count, outcome: Outcome, a: Size, b: 
 
   claim if votes[b] > votes[a] { has_nobody_left or first.seats_of(b) >= first.seats_of(a) }
   claim if votes[a] == 0 { first.seats_of(a) == 0 and outcome.council.seats_of(a) == 0 }
+
+  no_quotient_is_passed_over(first, votes, count.slates, count.election.seats, a, b)
+  people_fill_the_council(outcome.council, votes, count.slates, count.election.seats, count.minimum)
 }
 
 // The actions that have to be accepted. All others have to be refused.
@@ -280,14 +301,7 @@ spec fn decides_tie(outcome: Outcome, winners: [Number]) -> Bool {
 }
 
 spec fn are_current(decisions: Decisions, outcome: Outcome) -> Bool {
-  outcome.tally.unsettled == 0
-    and is_about(decisions.seats, outcome.council.first)
-    and is_about(decisions.stepping_back, outcome.council.stepping_back)
-    and is_about(decisions.filling, outcome.council.filling)
-}
-
-spec fn is_about(chosen: [Number], round: Round?) -> Bool {
-  chosen.size == 0 or (round is some(held) and held.is_decided_by(chosen))
+  outcome.tally.unsettled == 0 and outcome.council.rests_on(decisions)
 }
 
 fn tie_refusal(outcome: Outcome, winners: [Number]) -> Refusal? {
@@ -436,11 +450,29 @@ pub fn Count.apply(edit self, action: Action) {
       @minimum = minimum
       @decisions = Decisions {}
     }
-    :decide_tie(winners) => {
-      tie = @outcome().council.next_tie() else panic("a decision without a tie is refused")
-      @decisions = @decisions.revised(tie.rule, winners)
-    }
+    :decide_tie(winners) => @decisions = @decisions_with(winners)
     :declare_final(at) => @final_at = at
     :announce_line(_) => {}
   }
+}
+
+fn Count.decisions_with(self, winners: [Number]) -> Decisions {
+  proved require decides_tie(@outcome(), winners)
+
+  claim never panics
+  claim terminates
+  claim @outcome().council.next_tie() is some(next)
+    and result == @decisions.revised(next.rule, winners)
+  claim if outcome_of(@election, @ballots, @slates, @minimum, result) returns after {
+    are_current(result, after)
+  }
+
+  outcome = @outcome()
+  tie = outcome.council.next_tie() else panic("a decision without a tie is refused")
+  prove outcome.council.rests_on(@decisions)
+  revised = @decisions.revised(tie.rule, winners)
+  proof revision_is_current(
+    outcome.tally.votes, @slates, @election.seats, @minimum, @decisions, tie, winners, revised,
+  )
+  revised
 }

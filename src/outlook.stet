@@ -1,7 +1,6 @@
 // Whether the ballots that are still unsettled could move a seat.
 part proofs/outlook
 
-import ./council { Council }
 import ./seats { Share, Sharing, Votes, holds_off, is_as_close, is_fair }
 
 // A list's shortest way to another seat: with this many more `votes` it would take the last seat of
@@ -35,15 +34,6 @@ pub fn challenge(shares: [Share], list: Size) -> Challenge? {
     votes: target.ceil_div(last.divisor) - next.votes,
     only_ties: target % last.divisor == 0,
   }
-}
-
-// Returns whether the ballots could change who is chosen under any rule, or make or break a tie
-// there. A later round is right to be judged as it stands, since it matters only if the earlier
-// ones can't change.
-pub fn could_change(council: Council, unsettled: Votes) -> Bool {
-  could_move(council.first.sharing, unsettled)
-    or (council.stepping_back is some(second) and could_move(second.sharing, unsettled))
-    or (council.filling is some(third) and could_move(third.sharing, unsettled))
 }
 
 // Returns whether some way of settling the ballots would change a list's seats, or make or break a

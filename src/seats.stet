@@ -43,10 +43,13 @@ pub fn Divisors.after(used: Size, size: Size) -> Divisors {
   proved require used + size <= 1 << 48
 
   claim never panics
-  claim result.size() == size
-  claim every at in 0..size { result.numbers.value[at] == used + at + 1 }
+  claim result.are_after(used, size)
 
   Divisors.new(List.filled_by(size, at => Divisor(used + at + 1)))
+}
+
+pub spec fn Divisors.are_after(self, used: Int, size: Int) -> Bool {
+  @size() == size and every at in 0..size { @numbers.value[at] == used + at + 1 }
 }
 
 pub fn Divisors.size(self) -> Size { @numbers.value.size }
@@ -212,8 +215,21 @@ fn mark_leaders(shares: [Share]) -> List<Share>? {
 }
 
 fn highest_left(shares: [Share]) -> Quotient? {
+  claim never panics
+  claim if result is some(best) {
+    best.votes > 0
+      and (any share in shares { share.has_next() and share.next() == best })
+      and every share in shares { share.is_used_up() or best.is_at_least(share.next()) }
+  } else {
+    every share in shares { share.votes == 0 or share.is_used_up() }
+  }
+
   var highest = Quotient { votes: 0, divisor: 1 }
-  for share in shares {
+  for at, share in shares {
+    invariant highest.votes == 0
+      or any seen in shares { seen.has_next() and seen.next() == highest }
+    invariant every seen in shares[..at] { seen.is_used_up() or highest.is_at_least(seen.next()) }
+
     if share.has_next() and share.next().beats(highest) { highest = share.next() }
   }
 

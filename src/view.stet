@@ -4,8 +4,8 @@ import extra/tui { Style }
 import ./app { App, next_step }
 import ./ballot { Step }
 import ./count { Count, Election, Outcome }
+import ./council { could_change }
 import ./dialogs
-import ./outlook { could_change }
 import ./pile { Pile, list_key }
 import ./words
 

@@ -3,8 +3,8 @@ part proofs/words
 
 import ./ballot { Ballot, Mark, Step }
 import ./count { Count, Election, Outcome, Refusal, Tally }
-import ./council { are_in_effect }
-import ./outlook { challenge, could_change, could_move }
+import ./council { are_in_effect, could_change, safe_people_stay }
+import ./outlook { challenge }
 import ./round { Round }
 import ./seats { Quotient }
 
@@ -68,19 +68,22 @@ pub fn prospect(count: Count, outcome: Outcome) -> Text {
   "The {ballots} {verb} move a seat.{closest_race(count, outcome)}"
 }
 
-// Once users have read "can't move a seat", no list's seats change and no tie arises, whatever
-// becomes of the ballots that were unsettled.
+// Once users have read "can't move a seat", the same people are elected, no list's seats change and
+// no tie arises, whatever becomes of the ballots that were unsettled.
 pub proof fn cant_move_is_true(now: Count, before: Outcome, later: Count, after: Outcome) {
   require now.has_outcome(before) and later.has_outcome(after)
   require before.tally.unsettled > 0 and later.election == now.election
+  require later.slates == now.slates and later.minimum == now.minimum
   require every at, ballot in now.ballots {
     ballot.standing() is :awaits(_) or later.ballots[at].standing() == ballot.standing()
   }
 
   claim if prospect(now, before) returns text and says(text, now, "can't move a seat.") {
-    after.council.first.sharing.tied_seats == 0 and every list in 0..now.election.lists.size {
-      after.council.seats_of(list) == before.council.seats_of(list)
-    }
+    after.council.has_no_tie()
+      and after.council.people == before.council.people
+      and every list in 0..now.election.lists.size {
+        after.council.seats_of(list) == before.council.seats_of(list)
+      }
   }
 
   (votes, unsettled) = (before.tally.votes, before.tally.unsettled)
@@ -90,9 +93,10 @@ pub proof fn cant_move_is_true(now: Count, before: Outcome, later: Count, after:
     gains_only_unsettled(now.ballots, later.ballots, list + 1)
   }
 
-  if could_move(before.council.first.sharing, unsettled) returns moves and not moves {
-    outlook.safe_seats_stay(
-      before.council.first.sharing, after.council.first.sharing, now.election.seats, unsettled,
+  if could_change(before.council, unsettled) returns moves and not moves {
+    safe_people_stay(
+      before.council, after.council, votes, after.tally.votes, now.slates, now.election.seats,
+      now.minimum, unsettled,
     )
   }
 }

@@ -1,20 +1,28 @@
-// The steps that prove `seats_fill_the_council`.
+// The steps that prove `seats_add_up`.
 part of round
 
 spec fn is_among(winners: [Number], position: Int) -> Bool {
   any winner in winners { winner == position + 1 }
 }
 
-pub proof fn winners_add_up(shares: [Share], winners: [Number]) {
-  require every list in winners { list <= shares.size }
-  require every i in 0..winners.size {
-    every j in 0..i { winners[i] != winners[j] }
+proof fn decision_adds_up(round: Round) {
+  require round.is_decided_by(round.chosen)
+
+  spec shares = round.sharing.shares
+  claim range_list(0, shares.size).sum(list => round.seats_of(list))
+    == shares.sum(share => share.seats) + round.sharing.tied_seats
+
+  winners_are_counted(shares.size, round.chosen)
+  if round.rule == :stepping_back {
+    prove every list in 0..shares.size {
+      round.seats_of(list) + Int(is_among(round.chosen, list))
+        == shares[list].seats + Int(shares[list].is_tied)
+    }
+  } else {
+    prove every list in 0..shares.size {
+      round.seats_of(list) == shares[list].seats + Int(is_among(round.chosen, list))
+    }
   }
-
-  claim range_list(0, shares.size).sum(list => shares[list].seats + Int(is_among(winners, list)))
-    == shares.sum(share => share.seats) + winners.size
-
-  winners_are_counted(shares.size, winners)
 }
 
 proof fn winners_are_counted(list_count: Int, winners: [Number]) {

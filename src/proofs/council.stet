@@ -1,0 +1,444 @@
+// The steps that prove `elect`, and what follows from its rules.
+part of council
+
+// Enough winners are unmarked for rule 2, since nobody is in reserve while a seat is vacant.
+proof fn enough_can_step_back(
+  first: Round,
+  teams: [Team],
+  votes: [Votes],
+  slates: [Slate],
+  seats: Int,
+) {
+  require is_first_round(first, votes, slates, seats) and first.is_closed()
+  require are_teams(teams, first, slates) and every slate in slates { slate.size > 0 }
+
+  claim teams.sum(team => team.marked)
+      + teams.sum(team => team.unmarked.size())
+      + first.sharing.vacant_seats
+    == seats
+  claim first.sharing.vacant_seats == 0 or available(votes, teams) == 0
+  claim every list in 0..teams.size { votes[list] > 0 or teams[list].won() == 0 }
+  claim every list in 0..teams.size { teams[list].won() + teams[list].reserve <= slates[list].size }
+
+  seats_add_up(first, seats)
+}
+
+proof fn refills_are_missing(stepping_back: Round, votes: [Votes], teams: [Team], missing: Int) {
+  require is_stepping_back(stepping_back, votes, teams, missing) and stepping_back.is_closed()
+  require missing >= 0
+  require every list in 0..teams.size { votes[list] > 0 or teams[list].won() == 0 }
+
+  claim every list in 0..teams.size {
+    0 <= stepping_back.seats_of(list) <= teams[list].unmarked.size()
+  }
+
+  claim refilled(teams, stepping_back) <= missing
+
+  seats_add_up(stepping_back, staying_in(votes, teams, missing))
+  all_others_stay(stepping_back, votes, teams, missing)
+  prove refilled(teams, stepping_back) + given_by(stepping_back)
+    <= teams.sum(team => team.unmarked.size())
+}
+
+spec fn given_by(round: Round) -> Int {
+  range_list(0, round.sharing.shares.size).sum(list => round.seats_of(list))
+}
+
+// No list keeps or gets more seats than it has people for.
+spec fn are_within(teams: [Team], second: Round, third: Round) -> Bool {
+  second.sharing.shares.size == third.sharing.shares.size == teams.size
+    and every list in 0..teams.size {
+      0 <= second.seats_of(list) <= teams[list].unmarked.size()
+        and 0 <= third.seats_of(list) <= teams[list].reserve - refilled_on(teams, second, list)
+    }
+}
+
+proof fn rounds_add_up(
+  first: Round,
+  teams: [Team],
+  second: Round,
+  third: Round,
+  votes: [Votes],
+  slates: [Slate],
+  seats: Int,
+  missing: Int,
+) {
+  require is_first_round(first, votes, slates, seats) and first.is_closed()
+  require are_teams(teams, first, slates) and every slate in slates { slate.size > 0 }
+  require is_stepping_back(second, votes, teams, missing) and second.is_closed() and missing >= 0
+  require is_filling(third, votes, teams, missing, second) and third.is_closed()
+
+  spec marked = teams.sum(team => team.marked)
+  spec moved = min(missing, available(votes, teams))
+  claim are_within(teams, second, third)
+  claim marked + teams.sum(team => team.unmarked.size()) + first.sharing.vacant_seats == seats
+  claim given_by(second) + moved == teams.sum(team => team.unmarked.size())
+  claim refilled(teams, second) + given_by(third) == moved
+  claim third.sharing.vacant_seats == missing - moved
+  claim marked + available(votes, teams) == marked_with_votes(votes, slates)
+  claim every list in 0..teams.size {
+    votes[list] > 0 or teams[list].won() == third.seats_of(list) == 0
+  }
+
+  enough_can_step_back(first, teams, votes, slates, seats)
+  refills_are_missing(second, votes, teams, missing)
+  all_others_stay(second, votes, teams, missing)
+  freed_seats_are_filled(teams, second, third, votes, missing)
+  marked_add_up(first, teams, votes, slates)
+}
+
+proof fn marked_add_up(first: Round, teams: [Team], votes: [Votes], slates: [Slate]) {
+  require are_teams(teams, first, slates) and votes.size == slates.size
+  require every list in 0..teams.size { votes[list] > 0 or teams[list].won() == 0 }
+
+  claim teams.sum(team => team.marked) + available(votes, teams) == marked_with_votes(votes, slates)
+
+  prove every list in 0..teams.size {
+    teams[list].marked + teams[list].reserve == marked_in(slates[list])
+  }
+}
+
+proof fn all_others_stay(second: Round, votes: [Votes], teams: [Team], missing: Int) {
+  require is_stepping_back(second, votes, teams, missing) and second.is_closed() and missing >= 0
+  require every list in 0..teams.size { votes[list] > 0 or teams[list].won() == 0 }
+
+  claim given_by(second) == staying_in(votes, teams, missing)
+
+  seats_add_up(second, staying_in(votes, teams, missing))
+  if second.sharing.vacant_seats > 0 {
+    prove every list in 0..teams.size { second.seats_of(list) == teams[list].unmarked.size() }
+    prove given_by(second) == teams.sum(team => team.unmarked.size())
+  }
+}
+
+proof fn freed_seats_are_filled(
+  teams: [Team],
+  second: Round,
+  third: Round,
+  votes: [Votes],
+  missing: Int,
+) {
+  require is_filling(third, votes, teams, missing, second) and third.is_closed()
+  require second.sharing.shares.size == teams.size
+  require every list in 0..teams.size { 0 <= second.seats_of(list) <= teams[list].unmarked.size() }
+  require every list in 0..teams.size { votes[list] > 0 or teams[list].won() == 0 }
+
+  claim are_within(teams, second, third)
+  claim refilled(teams, second) + given_by(third) == min(missing, available(votes, teams))
+  claim refilled(teams, second) + given_by(third) + third.sharing.vacant_seats == missing
+  claim every list in 0..teams.size { votes[list] > 0 or third.seats_of(list) == 0 }
+
+  seats_add_up(third, missing - refilled(teams, second))
+  prove every list in 0..teams.size {
+    third.room_of(list) + refilled_on(teams, second, list) == available_on(votes, teams, list)
+  }
+
+  room = range_list(0, teams.size).sum(list => third.room_of(list))
+  prove room + refilled(teams, second) == available(votes, teams)
+  prove given_by(third) <= room
+  prove third.sharing.vacant_seats == 0 or given_by(third) == room
+}
+
+// How many people of each kind one list has.
+spec fn has_numbers(people: [Person], team: Team, staying: Int, coming_in: Int) -> Bool {
+  people.count(person => person.fate.is_elected) == team.marked + staying + coming_in
+    and people.count(person => person.fate.is_elected and person.candidate.is_marked)
+      == team.marked + coming_in
+    and people.count(person => person.fate == :won and person.candidate.is_marked) == team.marked
+    and people.count(person => person.fate == :stepped_back) == team.unmarked.size() - staying
+}
+
+proof fn people_add_up(
+  people: [List<Person>],
+  slates: [Slate],
+  first: Round,
+  teams: [Team],
+  second: Round,
+  third: Round,
+) {
+  require are_teams(teams, first, slates) and are_within(teams, second, third)
+  require are_named(people, slates, teams, second, third)
+
+  spec marked = teams.sum(team => team.marked)
+  spec coming_in = refilled(teams, second) + given_by(third)
+  claim head_count(people, person => person.fate.is_elected)
+    == marked + given_by(second) + coming_in
+  claim head_count(people, person => person.fate.is_elected and person.candidate.is_marked)
+    == marked + coming_in
+  claim head_count(people, person => person.fate == :won and person.candidate.is_marked) == marked
+  claim head_count(people, person => person.fate == :stepped_back) + given_by(second)
+    == teams.sum(team => team.unmarked.size())
+  claim every list in 0..teams.size {
+    if teams[list].won() == third.seats_of(list) == 0 {
+      people[list].count(person => person.fate.is_elected) == 0
+    }
+  }
+
+  prove every list in 0..teams.size {
+    has_numbers(
+      people[list],
+      teams[list],
+      second.seats_of(list),
+      refilled_on(teams, second, list) + third.seats_of(list),
+    )
+  } by {
+    fates_add_up(
+      people[list],
+      slates[list],
+      teams[list].won(),
+      second.seats_of(list),
+      refilled_on(teams, second, list) + third.seats_of(list),
+      slates[list].size,
+    )
+  }
+}
+
+// This goes through the first `end` people.
+proof fn fates_add_up(
+  people: [Person],
+  slate: [Candidate],
+  won: Int,
+  staying: Int,
+  coming_in: Int,
+  end: Int,
+) {
+  require are_people(people, slate, won, staying, coming_in)
+  require 0 <= end <= slate.size and 0 <= won <= slate.size and staying >= 0 and coming_in >= 0
+
+  spec winners = min(won, end)
+  spec marked = marked_in(slate[..winners])
+  spec stayed = min(staying, winners - marked)
+  spec came_in = min(coming_in, marked_in(slate[winners..end]))
+  claim people[..end].count(person => person.fate.is_elected) == marked + stayed + came_in
+  claim people[..end].count(person => person.fate.is_elected and person.candidate.is_marked)
+    == marked + came_in
+  claim people[..end].count(person => person.fate == :won and person.candidate.is_marked) == marked
+  claim people[..end].count(person => person.fate == :stepped_back) == winners - marked - stayed
+
+  if end > 0 {
+    fates_add_up(people, slate, won, staying, coming_in, end - 1)
+  }
+}
+
+spec fn is_safe(round: Round, unsettled: Votes) -> Bool {
+  could_move(round.sharing, unsettled) returns _ and not could_move(round.sharing, unsettled)
+}
+
+spec fn give_the_same(before: Round, after: Round) -> Bool {
+  before.sharing.tied_seats == after.sharing.tied_seats == 0
+    and every list: Int { after.seats_of(list) == before.seats_of(list) }
+}
+
+proof fn round_stays(
+  before: Round,
+  after: Round,
+  now: [Votes],
+  later: [Votes],
+  seats: Int,
+  unsettled: Votes,
+) {
+  require before.shares_out(now, seats) and after.shares_out(later, seats)
+  require gain_at_most(now, later, unsettled) and is_safe(before, unsettled)
+  require every list in 0..now.size {
+    before.sharing.shares[list].divisors == after.sharing.shares[list].divisors
+  }
+
+  claim give_the_same(before, after)
+
+  safe_seats_stay(before.sharing, after.sharing, seats, unsettled)
+}
+
+proof fn first_round_stays(
+  before: Round,
+  after: Round,
+  now: [Votes],
+  later: [Votes],
+  slates: [Slate],
+  seats: Int,
+  unsettled: Votes,
+) {
+  require is_first_round(before, now, slates, seats) and is_first_round(after, later, slates, seats)
+  require gain_at_most(now, later, unsettled) and is_safe(before, unsettled)
+
+  claim give_the_same(before, after)
+
+  round_stays(before, after, now, later, seats, unsettled)
+}
+
+proof fn teams_stay(
+  teams: [Team],
+  new_teams: [Team],
+  before: Round,
+  after: Round,
+  slates: [Slate],
+) {
+  require are_teams(teams, before, slates) and are_teams(new_teams, after, slates)
+  require give_the_same(before, after)
+
+  claim new_teams == teams
+}
+
+// Only a list that has no votes yet could make more marked candidates available.
+proof fn as_many_step_back(
+  teams: [Team],
+  second: Round,
+  third: Round,
+  now: [Votes],
+  later: [Votes],
+  missing: Int,
+  unsettled: Votes,
+) {
+  require is_filling(third, now, teams, missing, second) and are_within(teams, second, third)
+  require third.sharing.vacant_seats == missing - min(missing, available(now, teams))
+  require every list in 0..teams.size { now[list] > 0 or teams[list].won() == 0 }
+  require gain_at_most(now, later, unsettled) and is_safe(third, unsettled)
+
+  claim staying_in(later, teams, missing) == staying_in(now, teams, missing)
+
+  if third.sharing.vacant_seats > 0 {
+    prove every list in 0..teams.size {
+      available_on(later, teams, list) == available_on(now, teams, list)
+    }
+  } else {
+    prove available(later, teams) >= available(now, teams)
+  }
+}
+
+proof fn filling_stays(
+  teams: [Team],
+  second: Round,
+  new_second: Round,
+  third: Round,
+  new_third: Round,
+  now: [Votes],
+  later: [Votes],
+  missing: Int,
+  unsettled: Votes,
+) {
+  require is_filling(third, now, teams, missing, second)
+  require is_filling(new_third, later, teams, missing, new_second)
+  require give_the_same(second, new_second)
+  require gain_at_most(now, later, unsettled) and is_safe(third, unsettled)
+
+  claim give_the_same(third, new_third)
+
+  prove refilled(teams, new_second) == refilled(teams, second)
+
+  round_stays(third, new_third, now, later, missing - refilled(teams, second), unsettled)
+}
+
+proof fn names_stay(
+  people: [List<Person>],
+  new_people: [List<Person>],
+  slates: [Slate],
+  teams: [Team],
+  second: Round,
+  new_second: Round,
+  third: Round,
+  new_third: Round,
+) {
+  require are_named(people, slates, teams, second, third)
+  require are_named(new_people, slates, teams, new_second, new_third)
+  require give_the_same(second, new_second) and give_the_same(third, new_third)
+
+  claim new_people == people
+
+  prove every list in 0..people.size { new_people[list] == people[list] }
+}
+
+// The minimum moves seats between lists, but leaves their total alone.
+pub proof fn shown_seats_add_up(
+  council: Council,
+  votes: [Votes],
+  slates: [Slate],
+  seats: Int,
+  minimum: Int,
+) {
+  require council.follows_rules(votes, slates, seats, minimum)
+
+  claim range_list(0, votes.size).sum(list => council.seats_of(list))
+    == range_list(0, votes.size).sum(list => council.first.seats_of(list))
+  claim if votes.sum() == 0 { council.first.sharing.vacant_seats == seats }
+
+  seats_add_up(council.first, seats)
+  people_fill_the_council(council, votes, slates, seats, minimum)
+}
+
+pub proof fn no_quotient_is_passed_over(
+  first: Round,
+  votes: [Votes],
+  slates: [Slate],
+  seats: Int,
+  a: Size,
+  b: Size,
+) {
+  require is_first_round(first, votes, slates, seats) and a < votes.size and b < votes.size
+
+  claim first.seats_of(b) <= seats
+  claim first.seats_of(b) == quotients_of(slates, b, seats)
+    or votes[a] * (first.seats_of(b) + 1) >= votes[b] * first.seats_of(a)
+
+  (x, y) = (first.sharing.shares[a], first.sharing.shares[b])
+  prove holds_off(x, y) and (not x.is_tied or (not x.is_used_up() and is_as_close(x, y)))
+  prove x.seats == 0 or x.divisor_of(x.seats) == x.seats
+  prove x.is_used_up() or x.divisor_of(x.seats + 1) == x.seats + 1
+  prove y.is_used_up() or y.divisor_of(y.seats + 1) == y.seats + 1
+}
+
+// A decision changes only the rounds after its own, so it and the earlier ones still fit their
+// ties.
+pub proof fn revision_is_current(
+  votes: [Votes],
+  slates: [Slate],
+  seats: Seats,
+  minimum: Minimum,
+  decisions: Decisions,
+  tie: Round,
+  chosen: [Number],
+  revised: Decisions,
+) {
+  require slates.size == votes.size and minimum <= seats
+  require elect(votes, slates, seats, minimum, decisions).rests_on(decisions)
+  require elect(votes, slates, seats, minimum, decisions).next_tie() == tie
+  require tie.is_decided_by(chosen) and revised == decisions.revised(tie.rule, chosen)
+
+  claim elect(votes, slates, seats, minimum, revised).rests_on(revised)
+
+  earlier_rounds_stay(votes, slates, seats, minimum, decisions, revised)
+  before = elect(votes, slates, seats, minimum, decisions)
+  prove match tie.rule {
+    :seats => before.first == tie
+    :stepping_back => before.stepping_back == tie
+    :filling => before.filling == tie
+  }
+}
+
+proof fn earlier_rounds_stay(
+  votes: [Votes],
+  slates: [Slate],
+  seats: Seats,
+  minimum: Minimum,
+  one: Decisions,
+  other: Decisions,
+) {
+  require slates.size == votes.size and minimum <= seats
+
+  spec a = elect(votes, slates, seats, minimum, one)
+  spec b = elect(votes, slates, seats, minimum, other)
+  claim a.first.sharing == b.first.sharing
+  claim if one.seats == other.seats and a.stepping_back is some(round) {
+    b.stepping_back is some(same) and same.sharing == round.sharing
+  }
+
+  claim if one.seats == other.seats
+      and one.stepping_back == other.stepping_back
+      and a.filling is some(round) {
+    b.filling is some(same) and same.sharing == round.sharing
+  }
+
+  if one.seats == other.seats {
+    prove a.first == b.first
+    prove a.teams == b.teams
+    if one.stepping_back == other.stepping_back { prove a.stepping_back == b.stepping_back }
+  }
+}
