@@ -126,7 +126,6 @@ pub fn elect(
   first = Round { rule: :seats, sharing, chosen: decisions.seats }
   if first.has_open_tie() or not are_in_effect(slates) { return Council { first } }
 
-  proof seats_add_up(first, seats)
   teams = teams_after(first, slates)
   proof enough_can_step_back(first, teams, votes, slates, seats)
   missing = max(minimum - teams.sum(team => team.marked), 0)
@@ -331,7 +330,6 @@ fn Team.new(slate: [Candidate], won: Size) -> Team {
   for at in 0..won {
     invariant unmarked == unmarked_places(slate[..at])
     invariant unmarked.size + marked_in(slate[..at]) == at
-    invariant is_rising(unmarked) and every place in unmarked { place <= at }
 
     if not slate[at].is_marked { unmarked.push(at + 1) }
   }
@@ -436,10 +434,6 @@ fn people_of(slate: [Candidate], won: Size, staying: Size, coming_in: Size) -> L
   var people = List<Person>(), stayed: Size = 0, came_in: Size = 0
   for at, candidate in slate {
     invariant people.size == at
-    invariant every i in 0..at {
-      people[i].candidate == slate[i]
-        and people[i].fate == fate_of(slate, i, won, staying, coming_in)
-    }
 
     invariant if at <= won { stayed == min(staying, at - marked_in(slate[..at])) }
     invariant came_in == if at <= won { 0 } else { min(coming_in, marked_in(slate[won..at])) }

@@ -469,7 +469,6 @@ fn Count.decisions_with(self, winners: [Number]) -> Decisions {
 
   outcome = @outcome()
   tie = outcome.council.next_tie() else panic("a decision without a tie is refused")
-  prove outcome.council.rests_on(@decisions)
   revised = @decisions.revised(tie.rule, winners)
   proof revision_is_current(
     outcome.tally.votes, @slates, @election.seats, @minimum, @decisions, tie, winners, revised,

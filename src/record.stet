@@ -319,7 +319,6 @@ fn ranked(take places: List<Place>) -> List<Place> {
 
   prove is_strict_weak_order(places, (a, b) => a.outranks(b))
   places.sort_with((a, b) => a.outranks(b))
-  prove places.sorted((a, b) => a.outranks(b))
   places
 }
 

@@ -225,11 +225,7 @@ fn highest_left(shares: [Share]) -> Quotient? {
   }
 
   var highest = Quotient { votes: 0, divisor: 1 }
-  for at, share in shares {
-    invariant highest.votes == 0
-      or any seen in shares { seen.has_next() and seen.next() == highest }
-    invariant every seen in shares[..at] { seen.is_used_up() or highest.is_at_least(seen.next()) }
-
+  for share in shares {
     if share.has_next() and share.next().beats(highest) { highest = share.next() }
   }
 

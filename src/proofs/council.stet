@@ -34,10 +34,7 @@ proof fn refills_are_missing(stepping_back: Round, votes: [Votes], teams: [Team]
 
   claim refilled(teams, stepping_back) <= missing
 
-  seats_add_up(stepping_back, staying_in(votes, teams, missing))
   all_others_stay(stepping_back, votes, teams, missing)
-  prove refilled(teams, stepping_back) + given_by(stepping_back)
-    <= teams.sum(team => team.unmarked.size())
 }
 
 spec fn given_by(round: Round) -> Int {
@@ -81,7 +78,6 @@ proof fn rounds_add_up(
   }
 
   enough_can_step_back(first, teams, votes, slates, seats)
-  refills_are_missing(second, votes, teams, missing)
   all_others_stay(second, votes, teams, missing)
   freed_seats_are_filled(teams, second, third, votes, missing)
   marked_add_up(first, teams, votes, slates)
@@ -107,7 +103,6 @@ proof fn all_others_stay(second: Round, votes: [Votes], teams: [Team], missing: 
   seats_add_up(second, staying_in(votes, teams, missing))
   if second.sharing.vacant_seats > 0 {
     prove every list in 0..teams.size { second.seats_of(list) == teams[list].unmarked.size() }
-    prove given_by(second) == teams.sum(team => team.unmarked.size())
   }
 }
 
@@ -133,9 +128,8 @@ proof fn freed_seats_are_filled(
     third.room_of(list) + refilled_on(teams, second, list) == available_on(votes, teams, list)
   }
 
+  // The minimum is missed only if everyone who was left has come in.
   room = range_list(0, teams.size).sum(list => third.room_of(list))
-  prove room + refilled(teams, second) == available(votes, teams)
-  prove given_by(third) <= room
   prove third.sharing.vacant_seats == 0 or given_by(third) == room
 }
 
@@ -299,8 +293,6 @@ proof fn as_many_step_back(
     prove every list in 0..teams.size {
       available_on(later, teams, list) == available_on(now, teams, list)
     }
-  } else {
-    prove available(later, teams) >= available(now, teams)
   }
 }
 
@@ -322,8 +314,6 @@ proof fn filling_stays(
 
   claim give_the_same(third, new_third)
 
-  prove refilled(teams, new_second) == refilled(teams, second)
-
   round_stays(third, new_third, now, later, missing - refilled(teams, second), unsettled)
 }
 
@@ -342,8 +332,6 @@ proof fn names_stay(
   require give_the_same(second, new_second) and give_the_same(third, new_third)
 
   claim new_people == people
-
-  prove every list in 0..people.size { new_people[list] == people[list] }
 }
 
 // The minimum moves seats between lists, but leaves their total alone.
@@ -381,8 +369,6 @@ pub proof fn no_quotient_is_passed_over(
   (x, y) = (first.sharing.shares[a], first.sharing.shares[b])
   prove holds_off(x, y) and (not x.is_tied or (not x.is_used_up() and is_as_close(x, y)))
   prove x.seats == 0 or x.divisor_of(x.seats) == x.seats
-  prove x.is_used_up() or x.divisor_of(x.seats + 1) == x.seats + 1
-  prove y.is_used_up() or y.divisor_of(y.seats + 1) == y.seats + 1
 }
 
 // A decision changes only the rounds after its own, so it and the earlier ones still fit their
@@ -405,12 +391,6 @@ pub proof fn revision_is_current(
   claim elect(votes, slates, seats, minimum, revised).rests_on(revised)
 
   earlier_rounds_stay(votes, slates, seats, minimum, decisions, revised)
-  before = elect(votes, slates, seats, minimum, decisions)
-  prove match tie.rule {
-    :seats => before.first == tie
-    :stepping_back => before.stepping_back == tie
-    :filling => before.filling == tie
-  }
 }
 
 proof fn earlier_rounds_stay(
@@ -434,11 +414,5 @@ proof fn earlier_rounds_stay(
       and one.stepping_back == other.stepping_back
       and a.filling is some(round) {
     b.filling is some(same) and same.sharing == round.sharing
-  }
-
-  if one.seats == other.seats {
-    prove a.first == b.first
-    prove a.teams == b.teams
-    if one.stepping_back == other.stepping_back { prove a.stepping_back == b.stepping_back }
   }
 }

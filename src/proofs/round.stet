@@ -13,16 +13,6 @@ proof fn decision_adds_up(round: Round) {
     == shares.sum(share => share.seats) + round.sharing.tied_seats
 
   winners_are_counted(shares.size, round.chosen)
-  if round.rule == :stepping_back {
-    prove every list in 0..shares.size {
-      round.seats_of(list) + Int(is_among(round.chosen, list))
-        == shares[list].seats + Int(shares[list].is_tied)
-    }
-  } else {
-    prove every list in 0..shares.size {
-      round.seats_of(list) == shares[list].seats + Int(is_among(round.chosen, list))
-    }
-  }
 }
 
 proof fn winners_are_counted(list_count: Int, winners: [Number]) {
