@@ -121,3 +121,29 @@ test "the closest race matches adding votes one by one" {
     expect (votes, race) == (votes, model_race(votes, seats))
   }
 }
+
+test "with candidates, the closest list is one that the fewest votes would help" (
+  some_terms: Terms,
+) {
+  terms = Terms { ..some_terms, minimum_seed: 0 }
+  for votes in small_votes(3) {
+    now = terms.on_paper(votes, [])
+    if now.elected is none or votes.sum() == 0 { continue }
+
+    // With 15 votes, even a fifth candidate reaches the highest quotient.
+    var openings = List<Text>()
+    for more in 1..=15 {
+      for list in 0..3 {
+        later = List.filled_by(3, at => votes[at] + if at == list { more } else { 0 })
+        if terms.on_paper(later, []) == now { continue }
+        openings.push("With {more} more {if more == 1 { "vote" } else { "votes" }}, {names[list]}")
+      }
+
+      if not openings.is_empty() { break }
+    }
+
+    sentence = prospect_of(terms.count(votes, 1))
+    expect sentence.contains("With") == not openings.is_empty()
+    expect openings.is_empty() or openings.any(opening => sentence.contains(opening))
+  }
+}
