@@ -2,7 +2,7 @@
 A full-screen terminal program for the hand count of a works council election. Volunteers key each
 numbered ballot twice, disagreements are looked at again, and the committee rules on the doubtful
 ones, while the screen shows whether those could move a seat. Seats go to the highest quotients
-(D'Hondt's method).
+(D'Hondt's method). With the candidates entered, it also names who is elected.
 
 Build it with `stet release`, and name a folder for the count:
 
@@ -22,6 +22,47 @@ by different text, it's kept as `record-1.txt`, or `record-2.txt` and so on.
 5. **Committee:** ballot 6 is doubtful, and could move a seat. Type `2`, and Enter.
 6. **Result:** each list has one seat. Type `f` and `y` to declare that final, then Enter and `q`.
 
+## Who is elected
+**Committees: check these rules against your own election rules before you rely on the result.**
+Yours may differ, above all on short lists, on who steps back and on ties.
+
+On the result, `c` and a list's number open its candidates. Type or paste one name a line, in ballot
+order, with a closing `*` for the minority gender. Tab and Enter save them, and Esc cancels. No name
+can be there twice, on any list. `m` sets the minority gender's minimum of seats.
+
+Both take effect once every list has a candidate, and until then they stop the result from being
+declared. A count with neither just shares the seats among the lists. Lists with no votes take no
+part.
+
+1. **Seats.** A list's first candidate has its votes divided by 1, the second by 2, and so on, with
+   no further quotients. The highest are elected. Seats left over stay vacant.
+2. **Stepping back.** For each marked person missing from the minimum, one unmarked winner steps
+   back, lowest quotient first. No more step back than there are unelected marked candidates.
+3. **Filling.** Each freed seat goes to its own list's first unelected marked candidate. Those still
+   free go one by one to the highest unused quotient among lists that still have such a candidate,
+   electing the first. A quotient that won under rule 1 stays used.
+
+Where equal quotients straddle the cut in a rule, the committee chooses among those lists. `t` takes
+one tie at a time, and says what being chosen means: under rule 2, it's stepping back. Once all are
+decided it starts over, and a new decision withdraws the later ones. Any correction withdraws them
+all. While a tie is open, nobody is named as elected, and the seats shown are rule 1's.
+
+### A worked example
+There are 3 seats, and the minimum is 2.
+
+| List | Votes | Candidates and their quotients |
+|-|-|-|
+| Shop Floor | 10 | `S1` 10, `S2` 5, `S3*` 3 1/3, `S4*` 2 1/2 |
+| Office | 7 | `O1` 7, `O2` 3 1/2 |
+| Drivers | 4 | `D1` 4, `D2*` 2 |
+
+1. S1 (10), O1 (7) and S2 (5) have the highest quotients. None of them is marked.
+2. Two marked people are missing, so S2 and O1 step back.
+3. S2's seat goes to S3, of the same list. Office has nobody marked, so O1's goes to the highest
+   unused quotient. Drivers' 4 / 1 beats Shop Floor's 10 / 3, and elects D2.
+
+S1, S3 and D2 are elected, and the seats read 2, 0 and 1. S2, S4, O1, O2 and D1 stand in.
+
 ## Keys
 | Key | What it does |
 |-|-|
@@ -35,6 +76,7 @@ by different text, it's kept as `record-1.txt`, or `record-2.txt` and so on.
 | Page Up, Page Down | Scrolls the lists, if they don't all fit |
 | `t`, `f`, `s` | On the result: decides a tie, declares it final, or saves the record |
 | `b`, `n` | On the result: corrects the number in the box, or the number of seats |
+| `c`, `m` | On the result: edits a list's candidates, or sets the minimum |
 | `q` | Quits. On a ballot it asks first: `y` quits, and Esc goes back |
 
 In the Seats column, `+?` marks a list that's tied for one more.
@@ -65,28 +107,40 @@ The proofs suppose that memory doesn't run out, and that the disk keeps what it 
 - Until the result is final, an entry is accepted exactly when its ballot and list exist, the
   earlier entries call for its step, the ballot has no later entry, and it isn't a doubt given as a
   ruling. So the step that a ballot awaits can always be keyed. An entry changes no other entry.
-- Until then too, the seats can always be corrected, and so can the box unless that would drop an
-  entry. The new number is the one that was asked for, and no entry, name or other number changes.
+- Until then too, the seats and the minimum can be corrected unless the minimum would be above the
+  seats, the box unless that would drop an entry, and a list's candidates unless a name would be
+  there twice. What's set is what was asked for, and no entry, other name or other number changes.
 
 **Seats**
-- If any ballot is valid, every seat is either won or tied. A seat that's won has an exact quotient
-  above all those that didn't win, and the tied lists are just those with the highest one left.
-- A decision on a tie is accepted exactly when every ballot is settled, the result isn't final, and
-  it gives out just the tied seats, to different tied lists. Any later entry or correction withdraws
-  it.
-- A final result with a valid ballot gives out exactly the council's seats, the committee's tied
-  seats included. However a tie is decided, no quotient with a seat is below one without, a list
-  with more votes never has fewer seats, and a list with no votes has none.
-- A result can be declared final exactly when no ballot is unsettled and no tie is undecided. After
-  that, the count never changes.
+- Under rule 1, every seat is won, tied or vacant, and it's vacant only if no list with votes has a
+  quotient left. A seat that's won has an exact quotient above all those that didn't win, and the
+  tied lists are just those with the highest one left.
+- A decision on the next tie is accepted exactly when every ballot is settled, the result isn't
+  final, and it names different tied lists, as many as it takes to give out just the tied seats. Any
+  later entry or correction withdraws every decision.
+- A final result's seats and the vacant ones are exactly the council's. However a tie is decided, a
+  list with no votes has no seat. Under rule 1, no quotient with a seat is below one without, and a
+  list with more votes has fewer seats only if it has nobody left.
+- A result can be declared final exactly when no ballot is unsettled, no tie is undecided, and
+  either every list has a candidate or there are no candidates and no minimum. After that, the count
+  never changes.
+
+**People**
+- Once every list has a candidate and no tie is open, people are elected by the three rules above.
+  Until then nobody is.
+- Each candidate is either elected or not, just once, and elected people plus vacant seats equal the
+  council's seats.
+- The minimum is met whenever the lists with votes have enough marked candidates, and otherwise all
+  of those are elected. Just as many people step back as that takes.
 
 **What users read**
 - While a ballot is unsettled, the sentence for the screen and the record opens with how many are,
-  and says either "COULD move a seat" or "can't move a seat". If it says "can't", no list's seats
-  change and no tie arises, whatever becomes of those ballots. That holds while the settled ballots,
-  the box and the number of seats aren't corrected.
-- The quotients that are chosen for the record's table are those that got a seat, and the best that
-  didn't for each list with a vote. They're in order from the highest, with all the seats first.
+  and says either "COULD move a seat" or "can't move a seat". If it says "can't", the same people
+  are elected, no list's seats change and no tie arises, whatever becomes of those ballots. That
+  holds while nothing else is corrected.
+- The quotients that are chosen for the record's table are those that got a seat under rule 1, and
+  the best that didn't for each list with a vote and a quotient left. They're in order from the
+  highest, with all the seats first.
 
 **Saving**
 - An action counts only after its own line has been added to the folder's journal and then synced.
@@ -100,6 +154,10 @@ The proofs suppose that memory doesn't run out, and that the disk keeps what it 
 ## What's only tested
 - That "COULD move a seat" is never a false alarm, and the rest of that sentence, about the closest
   list. Both are compared with trying the votes out, in small counts of three lists.
+- How typed names are read, and which spellings count as the same name.
+- Which tie `t` takes next, and that a decision withdraws the later ones.
+- That the record names the people who were worked out, which is compared with a model, and what it
+  says under "Minimum" and "Tie". That a count from before there were candidates keeps its record.
 - That the sentence, its color, and each list's votes and seats reach the screen.
 - The record's text. That includes writing out its seats and quotients, each just once, numbered and
   as an exact fraction. Those two tables are compared with a model, in small counts with each
