@@ -90,7 +90,12 @@ pub data Tally { votes: List<Votes>, invalid: Size = 0, unsettled: Votes = 0 }
 pub data Outcome { tally: Tally, council: Council }
 
 pub fn Outcome.has_open_tie(self) -> Bool { @council.open_tie() is not none }
-pub fn Outcome.seats(self, list: Size) -> Size { @council.seats(list) }
+
+pub fn Outcome.seats(self, list: Size) -> Size {
+  claim result == @council.seats_of(list)
+
+  @council.seats(list)
+}
 
 pub fn Count.new(election: Election) -> Count {
   claim every ballot in result.ballots { ballot == Ballot {} }
