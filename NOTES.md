@@ -1,7 +1,10 @@
 # Notes
 
 ## Open questions
-None.
+- **Should the warning that the passes are out of step show during the second pass?** Its ticket
+  asks for it "as soon as there's a slip", but it would tell a volunteer that the passes differ,
+  against rule 8. So it's hidden while that step is open, and is on the other steps and the result.
+  The price is that whoever keys the second pass learns of a slip only on leaving that step.
 
 ## Rules that must always hold
 1. **Every ballot is accounted for.** Valid, invalid and unsettled ballots add up to the number in
@@ -24,6 +27,9 @@ None.
 11. **Nobody is elected twice,** and elected people plus vacant seats equal the council's seats.
 12. **The minimum is met** whenever lists with votes have enough marked candidates, and nobody steps
     back needlessly.
+13. **The warning that the passes are out of step appears only for a slip,** as README.md defines
+    one, and names the right two ballots.
+14. **That warning never changes an entry, a seat or the record.**
 
 ## Other rules
 - A count has 1 to 999,999 ballots, numbered from 1, and 1 to 999 seats. SPEC.md gives no limits.
@@ -33,8 +39,10 @@ None.
 - A list's name is shown whole beside its key, over more lines if need be. Elsewhere a long one may
   be cut, but not its number.
 - While the Second pass step is open, the screen has no votes, seats, invalid or doubtful totals,
-  balance line, sentence on the seats, or numbers for Recheck and Committee. The end of its pile
-  says only that Enter goes on.
+  balance line, sentence on the seats, warning of a slip, or numbers for Recheck and Committee. The
+  end of its pile says only that Enter goes on.
+- The warning of a slip takes its line from the panels below it, whose lists scroll as before. A
+  dialog may cover it.
 - One volunteer's doubt is a disagreement like any other. The recheck can mark the ballot doubtful.
 - Each ballot goes through the steps in order, but a step needn't wait for the rest of the box.
 - An entry can't change while its ballot has a later one. That has to be erased first.
