@@ -117,7 +117,7 @@ fn Ballot.finding(self) -> Mark? {
   if @is_disputed() { @recheck } else { @second_pass }
 }
 
-fn Ballot.is_disputed(self) -> Bool {
+pub fn Ballot.is_disputed(self) -> Bool {
   @first_pass is not none and @second_pass is not none and @first_pass != @second_pass
 }
 

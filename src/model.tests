@@ -1,4 +1,5 @@
-// The seats as a committee would work them out on paper. It shares no code with the program.
+// The seats and the slips as a committee would work them out on paper. It shares no code with the
+// program.
 
 // Each divisor from 1 to 10 divides this, so for up to nine seats the quotients are whole numbers.
 const common_multiple = 2520
@@ -128,4 +129,27 @@ pub fn on_paper(
   incoming = paper.pick(queue, free, decisions) else return paper
   paper.elected = ids(elected + incoming)
   paper
+}
+
+// The ballots that the warning names, by trying every stretch. Each text has a key for each ballot,
+// or a dot where it has no entry for that step.
+pub fn slip(first: Str, second: Str, rechecks: Str) -> (Int, Int)? {
+  var slips = List<(Int, Int)>()
+  for shift in [1, -1] {
+    fits =
+      List.filled_by(first.size, at => second[at] != '.' and first.get(at + shift) == second[at])
+    for from in 0..fits.size {
+      for to in from..fits.size {
+        if fits[from..to + 1].has(false) { continue }
+        if fits.get(from - 1) == true or fits.get(to + 1) == true { continue }
+        differing =
+          List.filled_by(to + 1 - from, at => from + at).filter(at => first[at] != second[at])
+        if differing.size >= 4 and differing.any(at => rechecks[at] == '.') {
+          slips.push((differing[0] + 1, differing[differing.size - 1] + 1))
+        }
+      }
+    }
+  }
+
+  slips.sorted_by(found => (found.0, -found.1)).first()
 }
