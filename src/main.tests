@@ -132,6 +132,22 @@ fn finish(program: HostProcess, keys: Str) {
   expect program.wait_for_exit(1s) == 0
 }
 
+test "the warning of a slip is back after a kill, and isn't in the record" with scenarios {
+  scenarios.run(main, autostart: false, () => {
+    warning = "The passes may be out of step from ballot 4 to ballot 11."
+    first = launch("New count")
+    press(first, "Harbor Works\r12\r3\rA\rB\rC\t\r121322131231\r12122131231x\r", warning)
+    press(first, "\x1b[C\x1b[Cs", "The count record is in")
+    expect screen(first).contains(warning) and not file_text("record.txt").contains("out of step")
+    (entries, saved) = (file_text("journal.jsonl"), file_text("record.txt"))
+    expect entries.lines().size == 1 + 12 + 12
+    first.signal(:kill)
+
+    finish(launch(warning), "qy")
+    expect file_text("journal.jsonl") == entries and file_text("record.txt") == saved
+  })
+}
+
 // Runs "A count in a minute" from README.md, and returns its record.
 fn readme_count() -> Text {
   form = "Harbor Works\r6\r2\rShop Floor\rOffice\t\r"

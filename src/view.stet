@@ -7,6 +7,7 @@ import ./count { Count, Election, Outcome }
 import ./council { could_change }
 import ./dialogs
 import ./pile { Pile, list_key }
+import ./slip { find_slip }
 import ./words
 
 const bold = Style { bold: true }
@@ -16,6 +17,7 @@ const dim = Style { dim: true }
 pub fn show(edit app: App) {
   heading(app.journal.count)
   tab_bar(app)
+  slip_warning(app)
   match app.tab {
     :keying(pile) if pile.step == :second_pass => blind_tab(app.journal.count, pile)
     :keying(pile) => keying_tab(app.journal.count, pile)
@@ -138,6 +140,16 @@ fn tab_bar(app: App) {
 
     ui.label(" Result ", style: Style { reverse: app.step() is none })
   })
+}
+
+// It would tell a volunteer in the second pass that the passes differ, so it isn't shown there.
+fn slip_warning(app: App) {
+  if app.step() == :second_pass { return }
+  slip = find_slip(app.journal.count.ballots) else return
+  ui.label(
+    " The passes may be out of step from ballot {slip.first} to ballot {slip.last}.",
+    style: Style { color: :yellow },
+  )
 }
 
 table instruction(step: Step) -> Str {
