@@ -12,6 +12,7 @@ import ./count
 import ./journal
 import ./record
 import ./setup
+import ./slip
 import ./view
 
 // A count changes only by an action that has just been saved, or is being read back.
@@ -26,6 +27,9 @@ claim never uses files except [
   journal.Journal.enter,
   record.save,
 ]
+
+// A slip is looked for only to draw its warning, which can read the count but not change it.
+claim never uses slip.find_slip except [view.slip_warning]
 
 // Counts a works council election, and keeps the count in FOLDER.
 data Options { folder: cli.File }

@@ -144,6 +144,16 @@ fn tab_bar(app: App) {
 
 // It would tell a volunteer in the second pass that the passes differ, so it isn't shown there.
 fn slip_warning(app: App) {
+  claim if app.step() == :second_pass { ui.label never called }
+  claim before ui.label(text, _, _, _, _) {
+    find_slip(app.journal.count.ballots) is some(named)
+      and text == " The passes may be out of step from ballot {named.first} to ballot {named.last}."
+  }
+
+  claim if app.step() != :second_pass and find_slip(app.journal.count.ballots) is not none {
+    ui.label called
+  }
+
   if app.step() == :second_pass { return }
   slip = find_slip(app.journal.count.ballots) else return
   ui.label(
