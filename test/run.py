@@ -158,5 +158,25 @@ def largest_council(votes):
     assert "The minimum is met." in record and "Vacant seats: 0" in record
 
 
+def largest_slip():
+    """The fullest box, with a paper skipped near its end, so that the whole box is searched."""
+    box, skipped = 999_999, 999_995
+    first = [ballot % 3 + 1 for ballot in range(1, box + 1)]
+    second = first[:skipped - 1] + first[skipped:] + [first[-1]]
+    os.mkdir("slip")
+    with open("slip/journal.jsonl", "w") as file:
+        file.write(f'{{"title":"Slip","box":{box},"seats":15,"lists":["A","B","C"]}}\n')
+        for step, lists in (("first_pass", first), ("second_pass", second)):
+            for ballot, chosen in enumerate(lists, 1):
+                mark = f'{{"vote":{chosen}}}'
+                file.write(f'{{"key":{{"ballot":{ballot},"step":"{step}","mark":{mark}}}}}\n')
+
+    warning = "The passes may be out of step from ballot 999995 to ballot 999998."
+    record = run("slip", warning, "111qy")
+    assert "999998 valid + 0 invalid + 1 unsettled = 999999 in the box" in record, record[:20]
+    assert not any("out of step" in line for line in record), record
+
+
 small_count()
 largest_council(largest_count())
+largest_slip()
