@@ -22,6 +22,37 @@ by different text, it's kept as `record-1.txt`, or `record-2.txt` and so on.
 5. **Committee:** ballot 6 is doubtful, and could move a seat. Type `2`, and Enter.
 6. **Result:** each list has one seat. Type `f` and `y` to declare that final, then Enter and `q`.
 
+## When the passes are out of step
+If two papers stick together, or one is keyed twice, every later key lands on the wrong ballot. A
+yellow line under the steps then says:
+
+    The passes may be out of step from ballot 4 to ballot 11.
+
+Many of those rechecks may be one mistake, and the ballots between them may agree only by luck. The
+line stops no key, changes nothing and isn't in the record. **It's hidden during the second pass,**
+which is blind. To learn of it early, have someone else open Recheck now and then.
+
+**What to do**
+1. Compare the papers with both passes, starting a few before the first number, since the mistake
+   can be earlier. That shows which pass slipped. It may also run on past the last number.
+2. In that pass, erase the entries that are out of step: `g` and the first one's number, and then
+   Delete and ↓ for each. A later entry has to go first, so erase any rulings and rechecks of those
+   ballots before that, and if the first pass slipped, their second pass too.
+3. Go back with `g`, and key those papers again.
+
+Rechecking the ballots one by one also ends the warning, but doesn't bring up those that agreed by
+luck.
+
+**It's a guess.** It can miss a slip of two papers at once, or one among papers sorted by list, and
+ordinary mistakes can happen to look like one.
+
+It looks for an unbroken stretch of ballots, as long as it can be made, in which each second-pass
+entry equals the next ballot's first-pass entry, or each equals the previous ballot's. Invalid and
+doubtful are entries like any other, and a missing entry equals nothing. The stretch is a *slip* if
+the passes differ on at least four of its ballots, and one of those still awaits its recheck. The
+numbers are the first and last on which they differ, rechecked or not. Of several slips, it names
+the one with the lowest first number, and then the highest last.
+
 ## Who is elected
 **Committees: check these rules against your own election rules before you rely on the result.**
 Yours may differ, above all on short lists, on who steps back and on ties.
@@ -142,6 +173,13 @@ The proofs suppose that memory doesn't run out, and that the disk keeps what it 
   the best that didn't for each list with a vote and a quotient left. They're in order from the
   highest, with all the seats first.
 
+**The warning of a slip**
+- A slip is found exactly when there is one, as defined above, and the two ballots are those of the
+  right slip. At least one ballot from the first to the last awaits its recheck.
+- The code that draws the warning writes that sentence with those two numbers, just when a slip is
+  found and the second pass isn't open. It can only read the count, and nothing else looks for a
+  slip, so no entry, seat or record depends on one.
+
 **Saving**
 - An action counts only after its own line has been added to the folder's journal and then synced.
   One that's refused isn't written, and one that fails doesn't change the open count. Only the rules
@@ -159,6 +197,8 @@ The proofs suppose that memory doesn't run out, and that the disk keeps what it 
 - That the record names the people who were worked out, which is compared with a model, and what it
   says under "Minimum" and "Tie". That a count from before there were candidates keeps its record.
 - That the sentence, its color, and each list's votes and seats reach the screen.
+- That the warning of a slip reaches the screen, in yellow and under the steps, that it fits at 80
+  by 24 and stops no key, and that it's back when the count is reopened.
 - The record's text. That includes writing out its seats and quotients, each just once, numbered and
   as an exact fraction. Those two tables are compared with a model, in small counts with each
   decision on a tie, and in a count of the largest size.

@@ -620,6 +620,12 @@ test "once one slip is rechecked, the warning names the next" {
   expect desk.warning() == (10, 15)
 }
 
+test "keying the slipped papers again, as README.md advises, leaves nothing to recheck" {
+  var desk = Desk.keyed(box_of_twelve, fourth_skipped)
+  _ = desk.press("{left}g4\r{"{delete}{down}".repeat(9)}g4\r{box_of_twelve[3..]}")
+  expect desk.press("\r").contains("12 valid + 0 invalid + 0 unsettled") and desk.warning() is none
+}
+
 test "a slip doesn't show in the second pass, even on coming back to it" {
   keys = fourth_skipped.chars.map(key => "{key}") + ["{right}{left}"]
   seen = [box_of_twelve, fourth_skipped].map(first => {
