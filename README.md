@@ -130,6 +130,10 @@ cut short follows that, leave it out:
 ## What's proved
 The proofs suppose that memory doesn't run out, and that the disk keeps what it has synced.
 
+They also take each candidate's name and `*` as the program read them, and that reading isn't
+proved. A name that's spelled or spaced in two ways counts as two people, who could both be elected.
+Pasted text can also hide an invisible character after a `*`, and then the mark is lost.
+
 **Ballots**
 - Valid, invalid and unsettled ballots add up to the number in the box, and each list's votes are
   just the ballots that were settled for it.
@@ -138,23 +142,23 @@ The proofs suppose that memory doesn't run out, and that the disk keeps what it 
 - Until the result is final, an entry is accepted exactly when its ballot and list exist, the
   earlier entries call for its step, the ballot has no later entry, and it isn't a doubt given as a
   ruling. So the step that a ballot awaits can always be keyed. An entry changes no other entry.
-- Until then too, the seats and the minimum can be corrected unless the minimum would be above the
-  seats, the box unless that would drop an entry, and a list's candidates unless a name would be
-  there twice. What's set is what was asked for, and no entry, other name or other number changes.
+- Until the result is final, a correction is refused exactly when it would put the minimum above the
+  seats, drop an entry from the box, or enter a name twice or for a list that doesn't exist. It sets
+  just what was asked for, and changes no entry, other name or other number.
 
 **Seats**
 - Under rule 1, every seat is won, tied or vacant, and it's vacant only if no list with votes has a
   quotient left. A seat that's won has an exact quotient above all those that didn't win, and the
   tied lists are just those with the highest one left.
-- A decision on the next tie is accepted exactly when every ballot is settled, the result isn't
-  final, and it names different tied lists, as many as it takes to give out just the tied seats. Any
-  later entry or correction withdraws every decision.
-- A final result's seats and the vacant ones are exactly the council's. However a tie is decided, a
-  list with no votes has no seat. Under rule 1, no quotient with a seat is below one without, and a
-  list with more votes has fewer seats only if it has nobody left.
+- A decision on the tie that's offered is accepted exactly when every ballot is settled, the result
+  isn't final, and it names the right number of different tied lists. Any later entry or correction
+  withdraws every decision.
+- In a final result, the lists' seats and the vacant ones add up to the council's.
+- However a tie is decided, a list with no votes has no seat. Under rule 1, no quotient with a seat
+  is below one without, and a list with more votes has fewer seats only if it has nobody left.
 - A result can be declared final exactly when no ballot is unsettled, no tie is undecided, and
   either every list has a candidate or there are no candidates and no minimum. After that, the count
-  never changes.
+  accepts no change. That it's still final when reopened is only tested.
 
 **People**
 - Once every list has a candidate and no tie is open, people are elected by the three rules above.
@@ -167,8 +171,9 @@ The proofs suppose that memory doesn't run out, and that the disk keeps what it 
 **What users read**
 - While a ballot is unsettled, the sentence for the screen and the record opens with how many are,
   and says either "COULD move a seat" or "can't move a seat". If it says "can't", the same people
-  are elected, no list's seats change and no tie arises, whatever becomes of those ballots. That
-  holds while nothing else is corrected.
+  are elected, no list's seats change and no tie arises, whatever becomes of those ballots.
+  Entering candidates or a minimum afterwards, or any other correction, can make those ballots
+  matter after all. So enter every list's candidates and the minimum before you rely on "can't".
 - The quotients that are chosen for the record's table are those that got a seat under rule 1, and
   the best that didn't for each list with a vote and a quotient left. They're in order from the
   highest, with all the seats first.
@@ -184,16 +189,18 @@ The proofs suppose that memory doesn't run out, and that the disk keeps what it 
 - An action counts only after its own line has been added to the folder's journal and then synced.
   One that's refused isn't written, and one that fails doesn't change the open count. Only the rules
   above or a file error can make it fail.
-- Opening a count writes back all that it read from the journal, and so removes nothing.
-- `record.txt` is written only after it was found missing, was read and had PROVISIONAL at the start
-  of its second line, or had all its bytes saved in a new file. Only the journal's and the record's
-  code writes a file. This doesn't cover another program that changes the record during the save.
+- Opening a count removes nothing from its journal.
+- An existing `record.txt` is replaced only if its second line starts with PROVISIONAL, or once all
+  of it has been saved in a new file. This doesn't cover another program that changes the record
+  during the save. Only the journal's and the record's code writes a file.
 
 ## What's only tested
-- That "COULD move a seat" is never a false alarm, and the rest of that sentence, about the closest
-  list. Both are compared with trying the votes out, in small counts of three lists.
+- That "COULD move a seat" is said only if the ballots could change who is chosen under one of the
+  three rules, or make or break a tie. With a minimum, the same people may still be elected in the
+  end. This and the rest of the sentence, about the closest list, are compared with trying the votes
+  out, in small counts of three lists.
 - How typed names are read, and which spellings count as the same name.
-- Which tie `t` takes next, and that a decision withdraws the later ones.
+- That `t` offers each open tie in turn, and that a decision withdraws the later ones.
 - That the record names the people who were worked out, which is compared with a model, and what it
   says under "Minimum" and "Tie". That a count from before there were candidates keeps its record.
 - That the sentence, its color, and each list's votes and seats reach the screen.
