@@ -61,3 +61,69 @@ All of it was on the built program, in a terminal.
   candidates and 300 lists.
 
 Not tried: power cuts, a full disk, a read-only folder, and a keypad without Num Lock.
+
+## 2027-01-07, at e80d088
+A second look at the same code, where the review above didn't go. Two more bugs, and its two are
+still open. None was found in the keying of ballots, the seats or the journal.
+
+### Bugs
+**1. An Alt key in the candidates' editor throws the names away, and can declare the result final.**
+- Input: 5 ballots, 2 seats, the lists Shop Floor and Office, and `11122` in both passes. On the
+  result, press `c`, `1` and Enter. Type `Sam Berg`, `Anna Lind*` and `Carl` on a line each. Press
+  Alt-F, the usual key for the next word, and type on: ` Meyer`. Alt-F was sent as the bytes Esc and
+  `f` together, which is also what a Mac's Terminal sends for Option-→.
+- Right: the cursor moves or nothing happens, and the editor holds the three names. README.md gives
+  only Esc as cancelling, and nobody asked to declare the result.
+- Seen: the editor closes and the names are lost. "Declare the result final?" opens, and the `y` of
+  Meyer answers it. The record is FINAL with nobody elected, and `c` now says that nothing can be
+  changed. That much takes a typist who is looking at the paper, but the names are lost either way.
+  Alt-Backspace and Alt-Enter lose them too, and Alt-B (Option-←) loses them and opens "Correct the
+  number in the box".
+
+**2. A window left open writes its record over another count's.**
+- Input: in the folder `harbor`, count 6 ballots for 2 seats with `111112` in both passes, declare
+  it, and leave the window open. Rename the folder to `harbor-first`. In a second window, recount in
+  a new `harbor` with the same form and `111222` in both passes, declare that and quit. Then press
+  `q` in the first window.
+- Right: `harbor/record.txt` still has the recount's 3 and 3 votes, and one seat each. README.md
+  calls it "the count record to print and sign", and the first window's count isn't in that folder.
+- Seen: exit code 0 and no message. `harbor/record.txt` is FINAL, with 5 and 1 votes and both seats
+  for Shop Floor. Its fingerprint isn't that of the journal beside it. The right record has been
+  moved to `record-1.txt`.
+- No second window is needed. Ctrl-Z in the first count, the same rename and recount, and then
+  closing the terminal put the first count's PROVISIONAL record in place of the FINAL one.
+
+### For the owner to decide
+Each was seen, and may be deliberate.
+1. **Ctrl-Z, which many press to undo, leaves a pile with no alert.** Later keys go to the shell.
+   The same command then says "this count is open in another window", though there's none. `fg`
+   brings it back, but README.md mentions neither.
+2. **"The count is saved" is said when it's gone.** With the folder removed while open, the question
+   after `q` and the message at the end both say so. With just the journal removed from a declared
+   count, `s` says "Saved" and `q` exits with 0, so nothing tells that the fingerprint can't be
+   checked any more.
+3. **A count can't be opened, even to read it, without room for a second copy of its journal.** It
+   says "can't open the count", and loses nothing.
+4. **Some keys with no use don't stop the keying:** Page Up and Page Down when the lists all fit,
+   and a keypad's 5 without Num Lock. A keypad's 9 and 3 are then those first two. README.md warns
+   that its keys move the cursor or change the step, but these three do nothing at all.
+5. **Two people with one name can't both stand,** and nor can `Anna Weiß` and `Anna Weiss`. The
+   refusal doesn't suggest adding something to tell them apart.
+6. **A refusal of pasted names doesn't say which line is at fault.** With a direction mark (U+200E)
+   or a word processor's soft line break, every line looks right in the editor.
+
+### What was tried
+All of it was on the built program, in a terminal.
+- 600 random counts of 1 to 12 lists, with 240 moves each and two restarts, against a model of the
+  piles: keys, Backspace, Delete, arrows, `g`, Enter, `q`, and keys during an alert. No entry
+  differed.
+- 26 unusual keys in a pile. Pastes with tabs, other line breaks and other scripts in the editor,
+  and a resize while it's open. Ties with long names, and the warning of a slip above long names.
+- A write that stops halfway (by a limit on file size, standing in for a full disk), a sync that
+  fails once or always, and a failed cut after it. Each time, the journal ended up with just the
+  accepted keys.
+- A folder renamed or removed while open, Ctrl-Z, four signals, and a pipe in place of the terminal.
+- A count with a tie, declared by the program as it was at 2044834. It gives the same record with a
+  fingerprint added, and the old record is kept.
+
+Not tried: power cuts, a read-only folder, a real Mac, and how right-to-left names print.
