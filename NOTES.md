@@ -1,10 +1,7 @@
 # Notes
 
 ## Open questions
-- **Should the warning that the passes are out of step show during the second pass?** Its ticket
-  asks for it "as soon as there's a slip", but it would tell a volunteer that the passes differ,
-  against rule 8. So it's hidden while that step is open, and is on the other steps and the result.
-  The price is that whoever keys the second pass learns of a slip only on leaving that step.
+None.
 
 ## Rules that must always hold
 1. **Every ballot is accounted for.** Valid, invalid and unsettled ballots add up to the number in
