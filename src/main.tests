@@ -285,3 +285,67 @@ test "a count that was declared before there were candidates keeps its record" w
     expect file_text("record.txt") == declared and read_file("count/record-1.txt") is none
   })
 }
+
+// The journal that the program wrote for `11122` in both passes and then these lines.
+fn earlier_journal(later_lines: [Text]) -> Text {
+  var lines = `{"title":"Harbor Works","box":5,"seats":2,"lists":["Shop Floor","Office"]}` + "\n"
+  for step in ["first_pass", "second_pass"] {
+    for at, list in [1, 1, 1, 2, 2] {
+      lines.add(
+        "\{\"key\":\{\"ballot\":{at + 1},\"step\":\"{step}\",\"mark\":\{\"vote\":{list}}}}\n"
+      )
+    }
+  }
+
+  lines + later_lines.join("\n") + "\n"
+}
+
+fn earlier_list(list: Int, people: [(Str, Bool)]) -> Text {
+  entries = people.map(((name, mark)) => "\{\"name\":\"{name}\",\"is_marked\":{mark}}").join(",")
+  line = "\{\"set_candidates\":\{\"list\":{list},\"candidates\":[{entries}]}}"
+  "\{\"announce_line\":{line.size + 1}}\n{line}"
+}
+
+// Bea's line was saved as her name, with no mark.
+fn with_unmarked_bea(name: Str) -> List<Text> {
+  [
+    earlier_list(1, [("Sam", false), ("Anna", true)]),
+    earlier_list(2, [("Olaf", false), (name, false)]),
+    `{"set_minimum":1}`,
+  ]
+}
+
+fn with_anna_twice() -> List<Text> {
+  [earlier_list(1, [("Anna Meier", false)]), earlier_list(2, [("Anna\u{a0}Meier", false)])]
+}
+
+// Each digest is that of the record.txt that the program wrote when it still accepted these names.
+test "a count that was declared under the earlier rules for names keeps its record" with scenarios {
+  scenarios.run(main, autostart: false, () => {
+    (lines, second, digest) = each(
+      (
+        with_unmarked_bea("Bea*\u{200b}"),
+        "25.035366",
+        "d8971bada6ad1feacb5a8d31976cb8ba5e9c348e03df81d8fc31127a4db10589",
+      ),
+      (
+        with_anna_twice(),
+        "25.867729",
+        "d94c69de5bf5a12dcc426a46d33b51f4e0086321418d4d334efc6d2e0833f5a1",
+      ),
+      (
+        with_unmarked_bea("*Bea"),
+        "26.697497",
+        "36e739b669ebfc5972e760287a6e3ad09d8708bc4156c0ca25e486e6ace2fd73",
+      ),
+    )
+    entries = earlier_journal(lines + ["\{\"declare_final\":\"2027-01-07T08:34:{second}Z\"}"])
+    write_file("count/journal.jsonl", entries)
+    for _ in 0..2 {
+      finish(launch("FINAL"), "q")
+      expect codec.hex(sha256.sha256(file_text("record.txt"))) == digest
+    }
+
+    expect file_text("journal.jsonl") == entries and read_file("count/record-1.txt") is none
+  })
+}
