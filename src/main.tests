@@ -349,3 +349,14 @@ test "a count that was declared under the earlier rules for names keeps its reco
     expect file_text("journal.jsonl") == entries and read_file("count/record-1.txt") is none
   })
 }
+
+test "a mark that was lost counts once its list is saved again" with scenarios {
+  scenarios.run(main, autostart: false, () => {
+    write_file("count/journal.jsonl", earlier_journal(with_unmarked_bea("Bea*\u{200b}")))
+    finish(launch("PROVISIONAL"), "q")
+    expect file_text("record.txt").contains("1 Shop Floor\n  Sam\n  Anna*\nVacant seats: 0")
+    finish(launch("PROVISIONAL"), "c2\r\t\rq")
+    expect file_text("record.txt")
+      .contains("1 Shop Floor\n  Sam\n2 Office\n  Bea*\nVacant seats: 0")
+  })
+}

@@ -482,6 +482,36 @@ fn Desk.section(self, title: Str) -> List<Text> {
   body.cut_text("\n\n").0.lines().map(line => line.words().list().join(" "))
 }
 
+// Keys three votes for Shop Floor and two for Office, pastes Shop Floor's names, and is on the
+// result.
+fn Desk.five_votes(shop_floor: Str) -> Desk {
+  lists: ListNames = ["Shop Floor", "Office"]
+  var desk = Desk.start(Election { title: "Harbor Works", box: 5, seats: 2, lists })
+  _ = desk.press("11122\r11122\rc1\r{pasted(shop_floor)}\t\r")
+  desk
+}
+
+test "spaces and invisible characters don't hide a closing *" {
+  var desk = Desk.five_votes("Sam\nAnna*")
+  mark =
+    each("*\u{200b}", "*\u{feff}", "*\u{2060}", "*\u{ad}", "*\u{fe0f}", "* \u{200b}", " *", "**")
+  _ = desk.press("m1\rc2\r{pasted("Olaf\nBea{mark}")}\t\r")
+  expect desk.section("Elected")[..4] == ["1 Shop Floor", "Sam", "2 Office", "Bea*"]
+  expect desk.section("Seats (2)")[1..] == ["1 Shop Floor 3 1", "2 Office 2 1"]
+}
+
+test "a * that doesn't close its line is refused by the line's number, and nothing is lost" {
+  var desk = Desk.five_votes("Sam\nAnna*")
+  (above, number) = each(("Olaf\n", 2), ("\nOlaf\n \n", 4))
+  typed = "{above}{each("Bea (*)", "*Bea", "Bea*,", "Bea*\u{2800}")}"
+  entries = io.read("count/journal.jsonl")
+  _ = desk.press("c2\r{pasted(typed)}\t\r")
+  expect desk.alert_text().contains("The * on line {number} isn't at its end.")
+  _ = desk.press(escape)
+  expect desk.app.alert is none and desk.app.dialog == :edit_candidates(2, typed)
+  expect io.read("count/journal.jsonl") == entries
+}
+
 // In a tie between two lists.
 const choose_first = " {down}{down}\r"
 const choose_second = "{down} {down}\r"
