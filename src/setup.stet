@@ -35,6 +35,17 @@ pub fn parse_minimum(typed: Str) -> Minimum {
 }
 
 pub fn parse_candidates(typed: Str) -> Slate {
+  // Each line that isn't empty is one candidate, who is marked just when that line has a *.
+  claim if succeeds {
+    result.map(candidate => candidate.is_marked)
+      == typed.lines().filter(line => not unicode.trim(line).is_empty()).map(line => line.has('*'))
+  }
+
+  // So the record never shows a * beside someone who isn't marked.
+  claim if succeeds {
+    every candidate in result { not candidate.name.has('*') }
+  }
+
   var slate = Slate()
   for line in typed.lines() {
     entry = unicode.trim(line)
