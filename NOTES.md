@@ -27,6 +27,7 @@ None.
 13. **The warning that the passes are out of step appears only for a slip,** as README.md defines
     one, and names the right two ballots.
 14. **That warning never changes an entry, a seat or the record.**
+15. **A candidate who is saved is marked just when the line has a `*`.**
 
 ## Other rules
 - A count has 1 to 999,999 ballots, numbered from 1, and 1 to 999 seats. SPEC.md gives no limits.
@@ -59,8 +60,8 @@ None.
   are equally close to losing that seat, it names them all.
 - If a seat is vacant, that sentence offers it to the first list with no votes, for one vote. With a
   minimum in effect no list is named, but "As it stands, there's a tie" is still said.
-- Every `*` at the end of a candidate's line is part of the mark. One elsewhere stays in the name,
-  but is ignored when names are compared. Accents count, however they were typed.
+- Every `*` at the end of a candidate's line is part of the mark. The line number in a refusal
+  counts empty lines too.
 - Saving a list with no names takes its candidates away. Saving candidates or a minimum withdraws
   the decisions on ties even if nothing has changed, as `b` and `n` do.
 - `n` can't go below the minimum even while that isn't in effect.

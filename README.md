@@ -61,9 +61,13 @@ On the result, `c` and a list's number open its candidates. Type or paste one na
 order, with a closing `*` for the minority gender. Tab and Enter save them, and Esc cancels. No name
 can be there twice, on any list. `m` sets the minority gender's minimum of seats.
 
-Both take effect once every list has a candidate, and until then they stop the result from being
-declared. A count with neither just shares the seats among the lists. Lists with no votes take no
-part.
+Spaces and invisible characters (those that Unicode calls default ignorable) among and after the
+closing stars are ignored. A line with a `*` anywhere else is refused. **Look-alikes such as `＊` and
+`∗` aren't marks,** but part of the name.
+
+The candidates and the minimum take effect once every list has a candidate, and until then they stop
+the result from being declared. A count with neither just shares the seats among the lists. Lists
+with no votes take no part.
 
 1. **Seats.** A list's first candidate has its votes divided by 1, the second by 2, and so on, with
    no further quotients. The highest are elected. Seats left over stay vacant.
@@ -130,9 +134,8 @@ cut short follows that, leave it out:
 ## What's proved
 The proofs suppose that memory doesn't run out, and that the disk keeps what it has synced.
 
-They also take each candidate's name and `*` as the program read them, and that reading isn't
-proved. A name that's spelled or spaced in two ways counts as two people, who could both be elected.
-Pasted text can also hide an invisible character after a `*`, and then the mark is lost.
+They also take each candidate's name as the program read it, and that reading isn't proved. A name
+that's spelled or spaced in two ways counts as two people, who could both be elected.
 
 **Ballots**
 - Valid, invalid and unsettled ballots add up to the number in the box, and each list's votes are
@@ -161,6 +164,8 @@ Pasted text can also hide an invisible character after a `*`, and then the mark 
   accepts no change. That it's still final when reopened is only tested.
 
 **People**
+- If the editor's text is accepted, each line that isn't empty gives one candidate, in order, who is
+  marked just when that line has a `*`. No `*` is left in a name.
 - Once every list has a candidate and no tie is open, people are elected by the three rules above.
   Until then nobody is.
 - Each candidate is either elected or not, just once, and elected people plus vacant seats equal the
@@ -199,7 +204,8 @@ Pasted text can also hide an invisible character after a `*`, and then the mark 
   three rules, or make or break a tie. With a minimum, the same people may still be elected in the
   end. This and the rest of the sentence, about the closest list, are compared with trying the votes
   out, in small counts of three lists.
-- How typed names are read, and which spellings count as the same name.
+- Which lines of candidates are refused, that a name is kept as it was typed, and which spellings
+  count as the same name.
 - That `t` offers each open tie in turn, and that a decision withdraws the later ones.
 - That the record names the people who were worked out, which is compared with a model, and what it
   says under "Minimum" and "Tie". That a count from before there were candidates keeps its record.

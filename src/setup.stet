@@ -47,14 +47,24 @@ pub fn parse_candidates(typed: Str) -> Slate {
   }
 
   var slate = Slate()
-  for line in typed.lines() {
-    entry = unicode.trim(line)
-    if entry.is_empty() { continue }
-    (name, _) = unicode.split_suffix_where(entry, char => char == '*' or char.is_space())
-    slate.push(Candidate { name: parse_name("names", name), is_marked: entry.ends_with("*") })
+  for at, line in typed.lines() {
+    if not unicode.trim(line).is_empty() { slate.push(parse_candidate(line, at + 1)) }
   }
 
   slate
+}
+
+fn parse_candidate(line: Str, number: Int) -> Candidate {
+  (name, after_star) = line.cut('*')
+  if after_star is some(rest) and not rest.chars.all(char => can_follow_a_mark(char)) {
+    fail Mistake { field: "names", message: "The * on line {number} isn't at its end." }
+  }
+
+  Candidate { name: parse_name("names", name), is_marked: after_star is not none }
+}
+
+fn can_follow_a_mark(char: Char) -> Bool {
+  char == '*' or char.is_space() or unicode.is_default_ignorable(char)
 }
 
 fn parse_name(field: Str, typed: Str) -> Name {
