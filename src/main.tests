@@ -360,3 +360,49 @@ test "a mark that was lost counts once its list is saved again" with scenarios {
       .contains("1 Shop Floor\n  Sam\n2 Office\n  Bea*\nVacant seats: 0")
   })
 }
+
+// Types a key with a pause after it, so that it can't be read together with the next.
+fn tap(program: HostProcess, key: Str) {
+  program.type_text(key)
+  scenarios.wait(100ms)
+}
+
+const escape = "\x1b"
+
+fn typing_candidates() -> HostProcess {
+  program = new_count()
+  press(program, "11122\r11122\rc1\rSam Berg\rAnna Lind*\rCarl", "Carl")
+  program
+}
+
+test "Alt-F in the middle of a name doesn't declare the result" with scenarios {
+  scenarios.run(main, autostart: false, () => {
+    program = typing_candidates()
+    tap(program, "{escape}f")
+    press(program, " Meyer", "Carl Meyer")
+    expect screen(program).contains("not final")
+    press(program, "\t\r", "No candidates have been entered for Office.")
+    expect file_text("journal.jsonl").contains(`{"name":"Carl Meyer","is_marked":false}]`)
+  })
+}
+
+test "Alt-B, Alt-Backspace and Alt-Enter keep the names, and Esc alone cancels" with scenarios {
+  scenarios.run(main, autostart: false, () => {
+    program = typing_candidates()
+    entries = file_text("journal.jsonl")
+    tap(program, "{escape}{each("b", "\x7f", "\r")}")
+    for text in ["Candidates of", "Sam Berg", "Anna Lind*"] {
+      expect screen(program).contains(text)
+    }
+
+    tap(program, escape)
+    expect not screen(program).contains("Candidates of") and file_text("journal.jsonl") == entries
+  })
+}
+
+test "Alt-2 in a pile is a wrong key" with scenarios {
+  scenarios.run(main, autostart: false, () => {
+    press(new_count(), "1{escape}2", "carry on from ballot 2.")
+    expect file_text("journal.jsonl").lines().size == 2
+  })
+}
