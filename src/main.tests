@@ -406,3 +406,90 @@ test "Alt-2 in a pile is a wrong key" with scenarios {
     expect file_text("journal.jsonl").lines().size == 2
   })
 }
+
+// What a terminal sends for Alt with each ASCII key, with a letter that isn't ASCII, and in both of
+// the usual forms with the arrows, Home, End, Delete, Page Down and Shift-Tab.
+fn alt_keys() -> List<Text> {
+  var keys = List.filled_by(128, code => "{escape}{Char(u8(code))}") + ["{escape}é"]
+  for end in ["A", "B", "C", "D", "H", "F", "Z"] {
+    keys.extend(["{escape}[1;3{end}", "{escape}{escape}[{end}"])
+  }
+
+  for code in [3, 6] {
+    keys.extend(["{escape}[{code};3~", "{escape}{escape}[{code}~"])
+  }
+
+  keys
+}
+
+const filled_form = "Harbor Works\r2\r1\rShop Floor\rOffice\t"
+
+// Returns the program after these keys, which start in the form, and its journal.
+fn reach(keys: Str) -> (HostProcess, Text?) {
+  program = launch("New count")
+  tap(program, keys)
+  (program, read_file("count/journal.jsonl"))
+}
+
+test "in a pile, each Alt key is a wrong key" with scenarios {
+  scenarios.run(main, autostart: false, () => {
+    (program, entries) =
+      reach("{filled_form}\r{each("1", "11", "1d\r2", "1d\r2d\r", "1d\r2d\r1\r")}")
+    before = screen(program)
+    for key in alt_keys() {
+      tap(program, key)
+      expect (key, screen(program).contains("That key has no use here.")) == (key, true)
+      tap(program, escape)
+      expect (key, screen(program)) == (key, before)
+    }
+
+    expect read_file("count/journal.jsonl") == entries
+  })
+}
+
+const to_a_tie = "{filled_form}\r12\r12\r"
+const to_a_winner = "{filled_form}\r11\r11\r"
+
+test "in a text field, no Alt key closes it or answers it" with scenarios {
+  scenarios.run(main, autostart: false, () => {
+    (keys, title) = each(
+      (Text("Harbor Works"), "New count"),
+      ("{filled_form}\rg2", "Go to ballot"),
+      ("{to_a_winner}n2", "Correct the number of seats"),
+      ("{to_a_winner}c1\rSam\rAnna", "Candidates of"),
+    )
+    (program, entries) = reach(keys)
+    for key in alt_keys() {
+      tap(program, key)
+      shown = screen(program)
+      expect (key, shown.contains(title), shown.contains("Stop")) == (key, true, false)
+    }
+
+    expect program.exit_code() is none and read_file("count/journal.jsonl") == entries
+  })
+}
+
+test "anywhere else, no Alt key does anything" with scenarios {
+  scenarios.run(main, autostart: false, () => {
+    (keys, title) = each(
+      (Text(filled_form), "Start counting"),
+      ("{filled_form}\r7", "Stop"),
+      ("{filled_form}\rq", "Quit?"),
+      (Text(to_a_tie), "PROVISIONAL"),
+      ("{to_a_tie}t", "The committee's decision"),
+      ("{to_a_tie}t \t\t", "The committee's decision"),
+      ("{to_a_winner}c1\rSam\t", "Candidates of"),
+      ("{to_a_winner}f", "Declare the result final?"),
+      ("{to_a_winner}s", "Saved"),
+    )
+    (program, entries) = reach(keys)
+    before = program.terminal_output()
+    expect screen(program).contains(title)
+    for key in alt_keys() {
+      tap(program, key)
+      expect (key, program.terminal_output()[before.size..]) == (key, "")
+    }
+
+    expect program.exit_code() is none and read_file("count/journal.jsonl") == entries
+  })
+}
