@@ -28,6 +28,7 @@ None.
     one, and names the right two ballots.
 14. **That warning never changes an entry, a seat or the record.**
 15. **A candidate who is saved is marked just when the line has a `*`.**
+16. **No Alt key closes the editor, keys a ballot, answers a question or leaves the program.**
 
 ## Other rules
 - A count has 1 to 999,999 ballots, numbered from 1, and 1 to 999 seats. SPEC.md gives no limits.
@@ -47,6 +48,8 @@ None.
 - A wrong key, or one that can't be saved, stops the keying until Esc is pressed, so that later
   keys don't land on the wrong ballots. A paste, Tab and Shift-Tab are wrong keys, and so is Enter
   before the end of the pile.
+- A key that arrives within 50 ms of Esc is an Alt key, so a script has to pause after Esc. Two Escs
+  that arrive at once are Alt-Esc.
 - While `q` asks whether to quit, other keys count nothing, and a half-typed list number is dropped.
   At the end of a pile and on the result it quits at once, as Ctrl-C does anywhere.
 - The alert for an entry that can't be saved asks for it to be checked at the next start, if the

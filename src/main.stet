@@ -10,6 +10,7 @@ import extra/term_ui as ui
 import ./app { App }
 import ./count
 import ./journal
+import ./keyboard
 import ./record
 import ./setup
 import ./slip
@@ -39,8 +40,8 @@ Options is cli.Cli { folder as "FOLDER" }
 // How long the program has to finish after a signal such as SIGTERM.
 const time_to_stop = 5s
 
-// A brush of the touchpad mustn't move to another ballot, and a key just after Esc is still a key.
-const screen_options = ui.Options { uses_mouse: false, uses_alt: false }
+// A brush of the touchpad mustn't move to another ballot.
+const screen_options = ui.Options { uses_mouse: false }
 
 type Failure { message: LogLine }
 
@@ -72,9 +73,11 @@ fn show(folder: Path, edit form: setup.Form, edit current: App?) {
 fn run_on_screen(folder: Path, edit current: App?) -> ui.Ending {
   var form = setup.Form {}
   (ending, received) = terminal.full_screen(time_to_stop, screen => with ScreenIo = screen.io() {
-    ui.run_without_undo(screen_options, (edit provider) => with ui.View = edit provider {
-      show(folder, edit form, edit current)
-    })
+    with ScreenIo = keyboard.AltEscape {} {
+      ui.run_without_undo(screen_options, (edit provider) => with ui.View = edit provider {
+        show(folder, edit form, edit current)
+      })
+    }
   }) catch e {
     fail Failure { message: "can't use the terminal: {e}" }
   }

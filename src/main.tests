@@ -218,10 +218,12 @@ test "candidates survive a kill, and can't change once the result is final" with
     second = launch("PROVISIONAL")
     press(second, "c2\r", "Candidates of 2 Office")
     expect screen(second).contains("O3*")
-    press(second, "\x1bfy", "The count record is in")
+    tap(second, escape)
+    press(second, "fy", "The count record is in")
     (declared, entries) = (file_text("record.txt"), file_text("journal.jsonl"))
     press(second, "\r{each("c2\rO4\t\r", "m1\r")}", "The result is final")
-    finish(second, "\x1b\x1bq")
+    for _ in 0..2 { tap(second, escape) }
+    finish(second, "q")
     expect file_text("journal.jsonl") == entries and file_text("record.txt") == declared
     expect declared.ends_with("\n{journal_digest()}\n")
   })
@@ -407,11 +409,12 @@ test "Alt-2 in a pile is a wrong key" with scenarios {
   })
 }
 
-// What a terminal sends for Alt with each ASCII key, with a letter that isn't ASCII, and in both of
-// the usual forms with the arrows, Home, End, Delete, Page Down and Shift-Tab.
+// What a terminal sends for Alt with each ASCII key, a letter that isn't ASCII and Shift-Tab, and
+// in both of the usual forms with the arrows, Home, End, Delete and Page Down.
 fn alt_keys() -> List<Text> {
-  var keys = List.filled_by(128, code => "{escape}{Char(u8(code))}") + ["{escape}é"]
-  for end in ["A", "B", "C", "D", "H", "F", "Z"] {
+  var keys = List.filled_by(128, code => "{escape}{Char(u8(code))}")
+  keys.extend(["{escape}é", "{escape}{escape}[Z"])
+  for end in ["A", "B", "C", "D", "H", "F"] {
     keys.extend(["{escape}[1;3{end}", "{escape}{escape}[{end}"])
   }
 
@@ -424,23 +427,30 @@ fn alt_keys() -> List<Text> {
 
 const filled_form = "Harbor Works\r2\r1\rShop Floor\rOffice\t"
 
-// Returns the program after these keys, which start in the form, and its journal.
-fn reach(keys: Str) -> (HostProcess, Text?) {
-  program = launch("New count")
-  tap(program, keys)
-  (program, read_file("count/journal.jsonl"))
+// Unlike `screen`, this goes through the program's output only once, so it suits many keys.
+type Window { program: HostProcess, pane: tui.Pane, bytes_seen: Size = 0 }
+
+fn Window.new() -> Window {
+  Window { program: launch("New count"), pane: tui.Pane.new(80, 24, 0) }
+}
+
+// Returns the screen after the key.
+fn Window.tap(edit self, key: Str) -> Text {
+  tap(@program, key)
+  output = @program.terminal_output()
+  _ = @pane.push(output.bytes[@bytes_seen..])
+  @bytes_seen = output.size
+  @pane.frame(0).text()
 }
 
 test "in a pile, each Alt key is a wrong key" with scenarios {
   scenarios.run(main, autostart: false, () => {
-    (program, entries) =
-      reach("{filled_form}\r{each("1", "11", "1d\r2", "1d\r2d\r", "1d\r2d\r1\r")}")
-    before = screen(program)
+    var window = Window.new()
+    before = window.tap("{filled_form}\r{each("1", "11", "1d\r2", "1d\r2d\r", "1d\r2d\r1\r")}")
+    entries = read_file("count/journal.jsonl")
     for key in alt_keys() {
-      tap(program, key)
-      expect (key, screen(program).contains("That key has no use here.")) == (key, true)
-      tap(program, escape)
-      expect (key, screen(program)) == (key, before)
+      expect (key, window.tap(key).contains("That key has no use here.")) == (key, true)
+      expect (key, window.tap(escape)) == (key, before)
     }
 
     expect read_file("count/journal.jsonl") == entries
@@ -458,14 +468,15 @@ test "in a text field, no Alt key closes it or answers it" with scenarios {
       ("{to_a_winner}n2", "Correct the number of seats"),
       ("{to_a_winner}c1\rSam\rAnna", "Candidates of"),
     )
-    (program, entries) = reach(keys)
+    var window = Window.new()
+    _ = window.tap(keys)
+    entries = read_file("count/journal.jsonl")
     for key in alt_keys() {
-      tap(program, key)
-      shown = screen(program)
+      shown = window.tap(key)
       expect (key, shown.contains(title), shown.contains("Stop")) == (key, true, false)
     }
 
-    expect program.exit_code() is none and read_file("count/journal.jsonl") == entries
+    expect window.program.exit_code() is none and read_file("count/journal.jsonl") == entries
   })
 }
 
@@ -482,14 +493,14 @@ test "anywhere else, no Alt key does anything" with scenarios {
       ("{to_a_winner}f", "Declare the result final?"),
       ("{to_a_winner}s", "Saved"),
     )
-    (program, entries) = reach(keys)
-    before = program.terminal_output()
-    expect screen(program).contains(title)
+    var window = Window.new()
+    expect window.tap(keys).contains(title)
+    (entries, bytes_drawn) = (read_file("count/journal.jsonl"), window.bytes_seen)
     for key in alt_keys() {
-      tap(program, key)
-      expect (key, program.terminal_output()[before.size..]) == (key, "")
+      _ = window.tap(key)
+      expect (key, window.bytes_seen) == (key, bytes_drawn)
     }
 
-    expect program.exit_code() is none and read_file("count/journal.jsonl") == entries
+    expect window.program.exit_code() is none and read_file("count/journal.jsonl") == entries
   })
 }

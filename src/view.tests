@@ -39,7 +39,7 @@ fn Desk.start(chosen: Election) -> Desk {
   Desk { app: App.new(new_journal(chosen)), session: ui.Session.new((80, 24)) }
 }
 
-// Returns the screen after these keys.
+// Returns the screen after these keys. An Esc among them is pressed on its own, and isn't Alt.
 fn Desk.press(edit self, keys: Str) -> Text {
   @session.send_keys(keys, uses_alt: false)
   @frame().text()
@@ -449,6 +449,17 @@ test "candidates can be pasted, with any line ending" {
   names = " A\t||\u{a0}B*\t|C **|".replace("|", each("\n", "\r", "\r\n"))
   _ = desk.press("c3\r{pasted(names)}\t\r")
   expect desk.app.journal.count.slates[2] == slate("A B* C*")
+}
+
+test "in the editor, no Alt key types its letter" {
+  var desk = Desk.counted([1])
+  _ = desk.press("c1\r")
+  for event in all_events(each(tui.Mods.alt, :ctrl_alt)) {
+    if event is :key(_, _) { desk.session.send_event(event) }
+  }
+
+  _ = desk.frame()
+  expect desk.app.dialog is some(:edit_candidates(1, typed)) and typed.is_blank()
 }
 
 test "c needs a list's number" {
