@@ -151,6 +151,12 @@ test "after a wrong key, nothing counts until Esc" {
   expect desk.press("{escape}3").contains("2  3 Drivers")
 }
 
+test "Ctrl-Z in a pile is a wrong key" {
+  var desk = Desk.new(5, 2)
+  expect desk.press("11\x1a22").contains("carry on from ballot 3.")
+  expect desk.app.journal.count.awaiting(:first_pass) == 3
+}
+
 test "F2 in place of 2 doesn't shift the later ballots" {
   var desk = Desk.new(5, 1)
   expect desk.press("1\x1bOQ3").contains("carry on from ballot 2.")

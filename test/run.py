@@ -72,6 +72,41 @@ def small_count():
         assert file.read() == declared
 
 
+def from_a_shell(folder, steps):
+    """Starts the program as a shell's job. Each step is keys, and what has to be shown after them."""
+    keyboard, terminal = pty.openpty()
+    fcntl.ioctl(terminal, termios.TIOCSWINSZ, struct.pack("4H", 24, 80, 0, 0))
+    shell = subprocess.Popen(
+        ["sh", "-mc", '"$PROGRAM" "$0"; echo "left with $?"', folder],
+        stdin=terminal, stdout=terminal, stderr=terminal, start_new_session=True,
+        preexec_fn=lambda: fcntl.ioctl(0, termios.TIOCSCTTY, 0),
+    )
+    try:
+        for keys, expected in steps:
+            os.write(keyboard, keys.encode())
+            screen = b""
+            while expected.encode() not in screen:
+                assert b"left with" not in screen, (keys, screen[-200:])
+                assert select.select([keyboard], [], [], 120)[0], (keys, screen[-200:])
+                screen += os.read(keyboard, 65536)
+    finally:
+        os.close(keyboard)  # This hangs up on whatever is left.
+        os.close(terminal)
+        shell.wait()
+
+
+def ctrl_z():
+    """Only a real shell shows whether the program has been suspended."""
+    from_a_shell("undo", [
+        ("", "New count"),
+        ("Harbor\x1a Works\r5\r2\rShop Floor\rOffice\t\r", "First pass"),
+        ("11\x1a22", "from ballot 3."),
+        ("\x1a\x1b", "Key what the paper says."),
+        ("122\r11122\r\x1ac1\rSam\x1a\t\r", "No candidates have been entered for Office."),
+        ("q", "left with 0"),
+    ])
+
+
 def largest_count():
     """The fullest box and the most seats, with 20 doubtful ballots left to rule on."""
     box, lists, doubtful = 999_999, 12, 20
@@ -178,5 +213,6 @@ def largest_slip():
 
 
 small_count()
+ctrl_z()
 largest_council(largest_count())
 largest_slip()
