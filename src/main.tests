@@ -425,6 +425,7 @@ fn alt_keys() -> List<Text> {
   keys
 }
 
+const ctrl_z = "\x1a"
 const filled_form = "Harbor Works\r2\r1\rShop Floor\rOffice\t"
 
 // Unlike `screen`, this goes through the program's output only once, so it suits many keys.
@@ -443,12 +444,12 @@ fn Window.tap(edit self, key: Str) -> Text {
   @pane.frame(0).text()
 }
 
-test "in a pile, each Alt key is a wrong key" with scenarios {
+test "in a pile, each Alt key and Ctrl-Z is a wrong key" with scenarios {
   scenarios.run(main, autostart: false, () => {
     var window = Window.new()
     before = window.tap("{filled_form}\r{each("1", "11", "1d\r2", "1d\r2d\r", "1d\r2d\r1\r")}")
     entries = read_file("count/journal.jsonl")
-    for key in alt_keys() {
+    for key in alt_keys() + [Text(ctrl_z)] {
       expect (key, window.tap(key).contains("That key has no use here.")) == (key, true)
       expect (key, window.tap(escape)) == (key, before)
     }
@@ -460,7 +461,7 @@ test "in a pile, each Alt key is a wrong key" with scenarios {
 const to_a_tie = "{filled_form}\r12\r12\r"
 const to_a_winner = "{filled_form}\r11\r11\r"
 
-test "in a text field, no Alt key closes it or answers it" with scenarios {
+test "in a text field, no Alt key or Ctrl-Z closes it or answers it" with scenarios {
   scenarios.run(main, autostart: false, () => {
     (keys, title) = each(
       (Text("Harbor Works"), "New count"),
@@ -471,7 +472,7 @@ test "in a text field, no Alt key closes it or answers it" with scenarios {
     var window = Window.new()
     _ = window.tap(keys)
     entries = read_file("count/journal.jsonl")
-    for key in alt_keys() {
+    for key in alt_keys() + [Text(ctrl_z)] {
       shown = window.tap(key)
       expect (key, shown.contains(title), shown.contains("Stop")) == (key, true, false)
     }
@@ -480,7 +481,7 @@ test "in a text field, no Alt key closes it or answers it" with scenarios {
   })
 }
 
-test "anywhere else, no Alt key does anything" with scenarios {
+test "anywhere else, no Alt key or Ctrl-Z does anything" with scenarios {
   scenarios.run(main, autostart: false, () => {
     (keys, title) = each(
       (Text(filled_form), "Start counting"),
@@ -496,7 +497,7 @@ test "anywhere else, no Alt key does anything" with scenarios {
     var window = Window.new()
     expect window.tap(keys).contains(title)
     (entries, bytes_drawn) = (read_file("count/journal.jsonl"), window.bytes_seen)
-    for key in alt_keys() {
+    for key in alt_keys() + [Text(ctrl_z)] {
       _ = window.tap(key)
       expect (key, window.bytes_seen) == (key, bytes_drawn)
     }

@@ -200,7 +200,7 @@ test "q drops a half-typed list number" {
 fn has_a_use(event: tui.Event) -> Bool {
   match event {
     :key(:char(char), :plain) => "123xXdDgq".chars.has(char)
-    :key(:char('c' | 'l' | 'z'), :ctrl) => true
+    :key(:char('c' | 'l'), :ctrl) => true
     :key(key, :plain) => key is not :enter | :tab | :insert | :function(_)
     else => false
   }

@@ -6,6 +6,7 @@ import json
 import os
 import pty
 import select
+import signal
 import struct
 import subprocess
 import termios
@@ -73,7 +74,7 @@ def small_count():
 
 
 def from_a_shell(folder, steps):
-    """Starts the program as a shell's job. Each step is keys, and what has to be shown after them."""
+    """Starts the program as a shell's job. Each step is keys or a signal, and what follows."""
     keyboard, terminal = pty.openpty()
     fcntl.ioctl(terminal, termios.TIOCSWINSZ, struct.pack("4H", 24, 80, 0, 0))
     shell = subprocess.Popen(
@@ -83,7 +84,10 @@ def from_a_shell(folder, steps):
     )
     try:
         for keys, expected in steps:
-            os.write(keyboard, keys.encode())
+            if isinstance(keys, signal.Signals):
+                os.killpg(os.tcgetpgrp(keyboard), keys)
+            else:
+                os.write(keyboard, keys.encode())
             screen = b""
             while expected.encode() not in screen:
                 assert b"left with" not in screen, (keys, screen[-200:])
@@ -105,6 +109,9 @@ def ctrl_z():
         ("122\r11122\r\x1ac1\rSam\x1a\t\r", "No candidates have been entered for Office."),
         ("q", "left with 0"),
     ])
+
+    # While a count is being opened or its record saved, the terminal makes Ctrl-Z a signal.
+    from_a_shell("undo", [("", "PROVISIONAL"), (signal.SIGTSTP, ""), ("q", "left with 0")])
 
 
 def largest_count():
