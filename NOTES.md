@@ -28,7 +28,8 @@ None.
     one, and names the right two ballots.
 14. **That warning never changes an entry, a seat or the record.**
 15. **A candidate who is saved is marked just when the line has a `*`.**
-16. **No Alt key closes the editor, keys a ballot, answers a question or leaves the program.**
+16. **No Alt key or Ctrl-Z closes the editor, keys a ballot, answers a question or leaves the
+    program.**
 
 ## Other rules
 - A count has 1 to 999,999 ballots, numbered from 1, and 1 to 999 seats. SPEC.md gives no limits.

@@ -114,8 +114,8 @@ S1, S3 and D2 are elected, and the seats read 2, 0 and 1. S2, S4, O1, O2 and D1 
 | `c`, `m` | On the result: edits a list's candidates, or sets the minimum |
 | `q` | Quits. On a ballot it asks first: `y` quits, and Esc goes back |
 
-An Alt key is a wrong key in a pile. In a text field, Alt-B and Alt-F move by a word, and
-Alt-Backspace and Alt-D cut one. Elsewhere it does nothing.
+In a pile, Ctrl-Z and the Alt keys are wrong keys. In a text field, some Alt keys edit: Alt-B and
+Alt-F move by a word, and Alt-Backspace and Alt-D cut one. Otherwise these keys do nothing.
 
 In the Seats column, `+?` marks a list that's tied for one more.
 
@@ -229,8 +229,8 @@ that's spelled or spaced in two ways counts as two people, who could both be ele
   again after its recheck or ruling, where the refusal names that step.
 - That each list's name can be read whole by its key, and that the alert for an entry that isn't
   saved fits at 80 by 24.
-- That no Alt key closes the editor, keys a ballot, answers a question or leaves the program. Each
-  one's bytes are tried on every kind of screen.
+- That no Alt key or Ctrl-Z closes the editor, keys a ballot, answers a question or leaves the
+  program. Their bytes are tried on every kind of screen.
 - The form, the keys, which action each key asks for, and the reason that's given for a refusal.
 
 A journal is checked against the rules each time it's opened. The program doesn't notice an edit

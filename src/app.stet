@@ -64,6 +64,9 @@ pub fn App.step(self) -> Step? {
   if @tab is :keying(pile) { pile.step } else { none }
 }
 
+// Whether keys go to a pile.
+pub fn App.is_keying(self) -> Bool { @tab is :keying(_) and @dialog is none and @alert is none }
+
 pub fn App.current_ballot(self) -> Number? {
   if @tab is :keying(pile) { pile.current() } else { none }
 }

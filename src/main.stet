@@ -5,6 +5,7 @@
 import cli
 import io
 import screen_io { ScreenIo }
+import sockets
 import terminal
 import extra/term_ui as ui
 import ./app { App }
@@ -59,6 +60,11 @@ fn load(folder: Path) -> App? {
 }
 
 fn show(folder: Path, edit form: setup.Form, edit current: App?) {
+  // The library would suspend the program at a Ctrl-Z that nothing takes. A pile takes it itself.
+  if not (current is some(open) and open.is_keying()) {
+    ui.intercept_keys(event => event == :key(:char('z'), :ctrl))
+  }
+
   if edit current is some(started) { return view.show(edit started) }
 
   election = setup.show(edit form) else return
@@ -110,7 +116,10 @@ fn run(folder: Path) -> ui.Ending {
 
 fn main() -> u8 {
   options = cli.read<Options>("ballots") catch e { return cli.report(e) }
-  ending = run(options.folder.path()) catch failure {
+
+  // Before the screen opens and after it closes, Ctrl-Z arrives as this signal, which is left
+  // unread.
+  ending = sockets.receive_signals([:tstp], _ => run(options.folder.path())) catch failure {
     return io.report(1, "ballots: {failure.message}")
   }
 

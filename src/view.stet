@@ -51,7 +51,7 @@ fn keying_keys(edit app: App) {
     match event {
       :key(:char(char), :plain) => app.key(:char(char))
       // A second Esc after an alert mustn't raise another, and the library handles the rest.
-      :key(:escape, :plain) | :key(:char('c' | 'l' | 'z'), :ctrl) => return false
+      :key(:escape, :plain) | :key(:char('c' | 'l'), :ctrl) => return false
       :key(_, _) | :paste(_) => app.key(:stray)
       else => return false
     }
