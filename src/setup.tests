@@ -11,7 +11,7 @@ test "a mistake names its field" {
 }
 
 test "lists need different names that can be shown" {
-  lists = each("\n", "Büro\nBÜRO", "a\tb")
+  lists = each("\n", "Büro\nBÜRO", "a\tb", "Shop Floor\nShop\u{a0}Floor")
   expect Form { ..filled, lists }.election() fails Mistake { field: "lists", .. }
 }
 

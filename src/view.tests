@@ -529,6 +529,31 @@ test "a * that doesn't close its line is refused by the line's number, and nothi
   expect io.read("count/journal.jsonl") == entries
 }
 
+const three_names = "Anna Meier\nAyşe Yılmaz\nİpek"
+
+test "a name is refused again, however it's spaced and whichever i it has" {
+  var desk = Desk.five_votes(three_names)
+  name = each(
+    "Anna\u{a0}Meier",
+    "Anna\u{202f}Meier",
+    "Anna  Meier",
+    "Anna Mei\u{ad}er",
+    "Anna Meier\u{200b}",
+    "Ayşe YILMAZ",
+    "ipek",
+  )
+  entries = io.read("count/journal.jsonl")
+  expect desk.press("c2\r{pasted(name)}\t\r").contains("Two candidates are called")
+  expect desk.app.journal.count.slates[1].is_empty() and io.read("count/journal.jsonl") == entries
+}
+
+test "another spelling is another person, and is shown as it was typed" {
+  var desk = Desk.five_votes(three_names)
+  name = each("Anna Meier (Stores)", "AnnaMeier", "Änna Meier", "Ol\u{ad}af  B\u{131}rk\u{200b}")
+  _ = desk.press("c2\r{pasted(name)}\t\r")
+  expect record.text(desk.app.journal).contains("2 Office\n  {name}\nVacant seats: 0")
+}
+
 // In a tie between two lists.
 const choose_first = " {down}{down}\r"
 const choose_second = "{down} {down}\r"
