@@ -1,3 +1,9 @@
+import system { FakeDisk }
+import ./count { Nomination }
+import ./samples { election, new_journal }
+
+with Fs, Disk, FileInfo, FileControl = FakeDisk.new()
+
 const filled = Form { title: " Harbor ", box: "120", seats: "7 ", lists: "Shop Floor\n\n Büro\n" }
 
 expect filled.election()
@@ -59,4 +65,61 @@ test "no space or invisible character hides a mark" {
     if char == '\n' or not (char.is_space() or unicode.is_default_ignorable(char)) { continue }
     expect parse_candidates("Bea*{char}*{char}") == [Candidate { name: "Bea", is_marked: true }]
   }
+}
+
+// Each row has ways to type one thing that a reader sees.
+const alike: List<List<Text>> = [
+  ["i", "I", "ı", "İ", "I\u{307}", "i\u{307}", "i\u{200b}\u{307}"],
+  ["í", "Í", "ı\u{301}", "İ\u{301}"],
+  ["ị", "Ị", "İ\u{323}", "ı\u{323}"],
+  ["z", "Z"],
+  ["ż", "Ż", "z\u{307}", "Z\u{34f}\u{307}"],
+  [" ", "\u{a0}", "\u{202f}", "\u{3000}", "  ", " \u{200b} "],
+]
+
+const unseen: List<Text> = ["", "", "\u{200b}", "\u{ad}", "\u{2060}", "\u{fe0f}", "\u{e0041}"]
+
+type Glyph = Int where 0 <= it < 6
+type Glyphs = List<Glyph> where it.size <= 4
+
+// The name that these glyphs and an x make. `ways` chooses how each is typed, and what hides by it.
+fn spelled(glyphs: [Glyph], ways: [u8; 8]) -> Text {
+  var name = ""
+  for at, glyph in glyphs {
+    name.add(unseen[ways[at + 4] % unseen.size] + alike[glyph][ways[at] % alike[glyph].size])
+  }
+
+  "{name}x"
+}
+
+fn as_read(glyphs: [Glyph]) -> Text {
+  "{glyphs.map(glyph => Text(alike[glyph][0])).join("")}x".words().list().join(" ")
+}
+
+test "two candidates or lists are refused just when their names read the same" (
+  one: Glyphs,
+  other: Glyphs,
+  ways: [[u8; 8]; 2],
+) {
+  again = each(one, other)
+  (first, second) = (spelled(one, ways[0]), spelled(again, ways[1]))
+  is_same = as_read(one) == as_read(again)
+
+  var journal = new_journal(election(1, 1))
+  journal.enter(:set_candidates(Nomination { list: 1, candidates: parse_candidates(first) }))
+  (list, typed) = each((1, "{first}\n{second}"), (2, "{second}*"))
+  nomination = Nomination { list, candidates: parse_candidates(typed) }
+  if is_same {
+    expect journal.enter(:set_candidates(nomination)) fails count.Refusal.repeated_name(_)
+    expect parse_lists("{first}\n{second}") fails Mistake { field: "lists", .. }
+  } else {
+    journal.enter(:set_candidates(nomination))
+    expect parse_lists("{first}\n{second}").size == 2
+  }
+}
+
+test "a name with nothing to see is blank" {
+  name = each("\u{200b}", "\u{ad}", "\u{fe0f} \u{3164}")
+  expect parse_candidates("Sam\n{name}{each("", "*")}") fails Mistake { field: "names", .. }
+  expect parse_lists("Office\n{name}") fails Mistake { field: "lists", .. }
 }
