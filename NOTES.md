@@ -22,20 +22,22 @@ None.
 9. **The program never destroys a FINAL record,** even if the power fails while it's saving.
 10. **A FINAL record's fingerprint is that of the very journal that gave its result.**
 11. **Nobody is elected twice,** and elected people plus vacant seats equal the council's seats.
+    The owner allows one exception: names that an earlier version saved as two people stay two.
 12. **The minimum is met** whenever lists with votes have enough marked candidates, and nobody steps
     back needlessly.
 13. **The warning that the passes are out of step appears only for a slip,** as README.md defines
     one, and names the right two ballots.
 14. **That warning never changes an entry, a seat or the record.**
-15. **A candidate who is saved is marked just when the line has a `*`.**
+15. **A candidate who is saved is marked just when the line has a `*`, and never stands twice,**
+    with names compared as README.md says.
 16. **No Alt key or Ctrl-Z closes the editor, keys a ballot, answers a question or leaves the
     program.**
 
 ## Other rules
 - A count has 1 to 999,999 ballots, numbered from 1, and 1 to 999 seats. SPEC.md gives no limits.
   These keep a mistyped number from filling the memory.
-- Lists need names that differ by more than case. They and the title can't change once the count
-  has started.
+- The lists' names and the title can't change once the count has started.
+- A name or a title that has only spaces and invisible characters is refused as blank.
 - A list's name is shown whole beside its key, over more lines if need be. Elsewhere a long one may
   be cut, but not its number.
 - While the Second pass step is open, the screen has no votes, seats, invalid or doubtful totals,
@@ -66,6 +68,8 @@ None.
   minimum in effect no list is named, but "As it stands, there's a tie" is still said.
 - Every `*` at the end of a candidate's line is part of the mark. The line number in a refusal
   counts empty lines too.
+- A `*` in a name that an earlier version saved is ignored when names are compared. A list is
+  compared with all the others when it's saved, so a repeat from then stops only the lists it's on.
 - Saving a list with no names takes its candidates away. Saving candidates or a minimum withdraws
   the decisions on ties even if nothing has changed, as `b` and `n` do.
 - `n` can't go below the minimum even while that isn't in effect.

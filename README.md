@@ -65,6 +65,15 @@ Spaces and invisible characters (those that Unicode calls default ignorable) amo
 closing stars are ignored. A line with a `*` anywhere else is refused. **Look-alikes such as `＊` and
 `∗` aren't marks,** but part of the name.
 
+Names are shown as typed. When they're compared, case and invisible characters are ignored, any run
+of spaces of any kind is one space, and i, I, ı and İ are one letter. Other accents count, however
+they were typed. The lists' names in the form are compared in the same way. **Any other spelling
+counts as a different person,** so check that `Anna Meier` isn't also there as `A. Meier`. Two
+people with one name need something added to tell them apart, as in `Anna Meier (Stores)`.
+
+A count from before these rules keeps its people and marks, even a name that's there twice or a `*`
+that wasn't read as a mark. The rules apply to each list when it's next saved.
+
 The candidates and the minimum take effect once every list has a candidate, and until then they stop
 the result from being declared. A count with neither just shares the seats among the lists. Lists
 with no votes take no part.
@@ -137,8 +146,8 @@ cut short follows that, leave it out:
 ## What's proved
 The proofs suppose that memory doesn't run out, and that the disk keeps what it has synced.
 
-They also take each candidate's name as the program read it, and that reading isn't proved. A name
-that's spelled or spaced in two ways counts as two people, who could both be elected.
+They also take it from the program which names are the same, and that's only tested. A name that's
+spelled in two ways counts as two people, who could both be elected.
 
 **Ballots**
 - Valid, invalid and unsettled ballots add up to the number in the box, and each list's votes are
@@ -169,6 +178,7 @@ that's spelled or spaced in two ways counts as two people, who could both be ele
 **People**
 - If the editor's text is accepted, each line that isn't empty gives one candidate, in order, who is
   marked just when that line has a `*`. No `*` is left in a name.
+- A list is saved only if none of its names is there twice, or on another list.
 - Once every list has a candidate and no tie is open, people are elected by the three rules above.
   Until then nobody is.
 - Each candidate is either elected or not, just once, and elected people plus vacant seats equal the
@@ -208,7 +218,7 @@ that's spelled or spaced in two ways counts as two people, who could both be ele
   end. This and the rest of the sentence, about the closest list, are compared with trying the votes
   out, in small counts of three lists.
 - Which lines of candidates are refused, that a name is kept as it was typed, and which spellings
-  count as the same name.
+  count as the same name. That a count from before the rules for names keeps its record.
 - That `t` offers each open tie in turn, and that a decision withdraws the later ones.
 - That the record names the people who were worked out, which is compared with a model, and what it
   says under "Minimum" and "Tie". That a count from before there were candidates keeps its record.

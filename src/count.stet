@@ -1,7 +1,7 @@
 // The state of a count. It changes only by `Count.apply`, one action at a time.
 import json { Json }
 import ./ballot { Ballot, Mark, Number, Step, is_on_the_paper }
-import ./candidates { Slate, fits_in, repeated_name }
+import ./candidates { NameRules, Slate, fits_in, repeated_name }
 import ./council {
   Council, Decisions, are_in_effect, elect, no_quotient_is_passed_over, people_fill_the_council,
   revision_is_current, shown_seats_add_up,
@@ -67,8 +67,8 @@ pub type Count {
   claim @slates.size == @election.lists.size
   claim @minimum <= @election.seats
 
-  // Nobody stands twice.
-  claim every list in 0..@slates.size { fits_in(@slates, list, @slates[list]) }
+  // Nobody stands twice, by the rules for names that every journal has kept to.
+  claim every list in 0..@slates.size { fits_in(@slates, list, @slates[list], :earlier) }
 
   // The committee's decisions, if there are any, are about the ties as they stand now.
   claim if outcome_of(@election, @ballots, @slates, @minimum, @decisions) returns outcome {
@@ -254,7 +254,7 @@ pub spec fn Count.allows(self, action: Action, outcome: Outcome) -> Bool {
     :correct_seats(seats) => seats >= @minimum
     :set_minimum(minimum) => minimum <= @election.seats
     :set_candidates(Nomination { list, candidates }) =>
-      list <= @election.lists.size and fits_in(@slates, list - 1, candidates)
+      list <= @election.lists.size and fits_in(@slates, list - 1, candidates, :earlier)
     :announce_line(_) => true
     :decide_tie(winners) => decides_tie(outcome, winners)
     :declare_final(_) =>
@@ -281,7 +281,7 @@ pub fn Count.refusal(self, action: Action) -> Refusal? {
     :correct_box(box) => @box_refusal(box)
     :correct_seats(seats) => minimum_refusal(@minimum, seats)
     :set_minimum(minimum) => minimum_refusal(minimum, @election.seats)
-    :set_candidates(nomination) => @candidates_refusal(nomination)
+    :set_candidates(nomination) => @candidates_refusal(nomination, :earlier)
     :announce_line(_) => none
     :decide_tie(winners) => tie_refusal(@outcome(), winners)
     :declare_final(_) if @lacks_candidates() => :candidates_lacking
@@ -289,13 +289,26 @@ pub fn Count.refusal(self, action: Action) -> Refusal? {
   }
 }
 
+// For an action that's about to be saved, and not one that's being read back.
+pub fn Count.refusal_to_save(self, action: Action) -> Refusal? {
+  claim (result is none)
+    == (@refusal(action) is none
+      and if action is :set_candidates(Nomination { list, candidates }) {
+        fits_in(@slates, list - 1, candidates, :current)
+      })
+
+  if @refusal(action) is some(refusal) { return refusal }
+  :set_candidates(nomination) = action else return none
+  @candidates_refusal(nomination, :current)
+}
+
 fn minimum_refusal(minimum: Minimum, seats: Seats) -> Refusal? {
   if minimum > seats { :minimum_above_seats } else { none }
 }
 
-fn Count.candidates_refusal(self, nomination: Nomination) -> Refusal? {
+fn Count.candidates_refusal(self, nomination: Nomination, rules: NameRules) -> Refusal? {
   if nomination.list > @slates.size { return :no_such_list }
-  :repeated_name(try repeated_name(@slates, nomination.list - 1, nomination.candidates))
+  :repeated_name(try repeated_name(@slates, nomination.list - 1, nomination.candidates, rules))
 }
 
 // Once every ballot is settled, the committee decides one tie at a time.

@@ -505,3 +505,16 @@ test "anywhere else, no Alt key or Ctrl-Z does anything" with scenarios {
     expect window.program.exit_code() is none and read_file("count/journal.jsonl") == entries
   })
 }
+
+test "a name that an earlier count has twice is refused when either list is saved" with scenarios {
+  scenarios.run(main, autostart: false, () => {
+    entries = earlier_journal(with_anna_twice())
+    write_file("count/journal.jsonl", entries)
+    program = launch("PROVISIONAL")
+    press(program, "c{each(1, 2)}\r\t\r", "Two candidates are called")
+    expect file_text("journal.jsonl") == entries
+    tap(program, escape)
+    finish(program, " (Stores)\t\rq")
+    expect file_text("record.txt").contains("Meier (Stores)\n")
+  })
+}

@@ -4,6 +4,7 @@ import extra/term_ui as ui
 import extra/tui { Style }
 import ./candidates { Candidate, Slate }
 import ./count { BoxSize, Election, ListNames, Name }
+import ./names
 import ./seats { Minimum, Seats, max_ballots, max_seats }
 
 pub data Form {
@@ -68,25 +69,25 @@ fn can_follow_a_mark(char: Char) -> Bool {
 }
 
 fn parse_name(field: Str, typed: Str) -> Name {
-  Name.of(Text(unicode.trim(typed)))
-    else fail Mistake { field, message: "A name can't be blank, or hold a tab or a control code." }
+  if Name.of(Text(unicode.trim(typed))) is some(name) and names.key(name) != "" { return name }
+  fail Mistake { field, message: "A name can't be blank, or hold a tab or a control code." }
 }
 
 fn parse_lists(typed: Str) -> ListNames {
-  var names = List<Name>(), seen = Set<Text>()
+  var lists = List<Name>(), seen = Set<Text>()
   for line in typed.lines() {
     if unicode.trim(line).is_empty() { continue }
     name = parse_name("lists", line)
-    key = unicode.name_key(name)
+    key = names.key(name)
     if seen.has(key) {
       fail Mistake { field: "lists", message: "Two lists are called {name}." }
     }
 
     seen.add(key)
-    names.push(name)
+    lists.push(name)
   }
 
-  ListNames.of(names) else fail Mistake { field: "lists", message: "Name at least one list." }
+  ListNames.of(lists) else fail Mistake { field: "lists", message: "Name at least one list." }
 }
 
 fn Form.election(self) -> Election {
