@@ -518,3 +518,60 @@ test "a name that an earlier count has twice is refused when either list is save
     expect file_text("record.txt").contains("Meier (Stores)\n")
   })
 }
+
+const not_saved = "This count's journal is missing or has changed, so its record wasn't saved."
+
+// Each file in the folder, with its bytes.
+fn files_in(folder: Str) -> List<(Text, List<u8>)> {
+  scenarios.main_host().run_function(() => {
+    io.list_names("./{folder}").map(name => (name, io.read("./{folder}/{name}")))
+  })
+}
+
+// Counts a box of six, and leaves the window on its final result.
+fn declared_count(votes: Str) -> HostProcess {
+  program = launch("New count")
+  form = "Harbor Works\r6\r2\rShop Floor\rOffice\t\r"
+  press(program, "{form}{votes}\r{votes}\rfy", "The count record is in")
+  tap(program, "\r")
+  program
+}
+
+test "an old window leaves a recount in its folder's place alone" with scenarios {
+  scenarios.run(main, autostart: false, () => {
+    first = declared_count("111112")
+    scenarios.main_host().run_function(() => io.rename("count", "count-first"))
+    finish(declared_count("111222"), "q")
+    before = (files_in("count"), files_in("count-first"))
+    expect before.0.size == 2 and before.1.size == 2
+
+    press(first, "s", "This count's journal is missing or has")
+    expect screen(first).contains("changed, so its record wasn't saved.")
+    tap(first, escape)
+    ending = each("q", "\x03", "")
+    if ending == "" { first.signal(:hup) } else { first.type_text(ending) }
+    code = first.wait_for_exit(1s)
+    expect code is not none and (code == 1 or ending == "")
+    expect first.terminal_output().contains(not_saved)
+    expect (files_in("count"), files_in("count-first")) == before
+  })
+}
+
+test "once its journal is removed, a window writes nothing and says so" with scenarios {
+  scenarios.run(main, autostart: false, () => {
+    program = new_count()
+    press(program, "11", "Ballot 3")
+    removed = each("count/journal.jsonl", "count")
+    scenarios.main_host().edit_disk(disk => {
+      disk.files.clear()
+      if removed == "count" { disk.folders.clear() }
+    })
+
+    press(program, "1", "couldn't be saved")
+    tap(program, escape)
+    program.type_text("qy")
+    expect program.wait_for_exit(1s) == 1 and program.terminal_output().contains(not_saved)
+    expect scenarios.main_host().edit_disk(disk => disk.files.is_empty())
+    expect scenarios.main_host().edit_disk(disk => disk.is_folder("count")) == (removed != "count")
+  })
+}
