@@ -107,6 +107,13 @@ fn longest_line(election: Election) -> Size {
   max(json.encode(key).size, json.encode(tie).size) + 1
 }
 
+// Whether a file with this name and these bytes is this count's journal, as this window left it.
+pub spec fn Journal.has_left(self, name: Str, found: [u8]) -> Bool {
+  name == journal_path(@folder).display()
+    and @contents.is_prefix_of(found)
+    and found[@contents.size..].is_prefix_of(@leftover)
+}
+
 // The SHA-256 of just the lines that gave the count, in hex. It doesn't read the file, which may
 // have been replaced since. Nothing is accepted after a declaration, so a final count's lines end
 // with it.
@@ -155,6 +162,12 @@ fn Journal.append(edit self, action: Action) {
     size == (old @contents).size and any io.File.read_all returned found {
       found.size >= size and (old @leftover).starts_with(found[size..])
     }
+  }
+
+  // A line is added only to this count's own journal.
+  claim before io.Appender.add(log, _) {
+    log.change is :same
+      or any io.File.read_all returned found { (old self).has_left(log.file.name, found) }
   }
 
   // A cut is on the disk before a line is added, so a power cut can't mix that with an older one.

@@ -23,6 +23,15 @@ spec fn says_provisional_on_line_two(record: [u8]) -> Bool {
 }
 
 pub fn save(journal: Journal) {
+  // Nothing is written unless the folder has been found to hold this count's own journal.
+  claim before io.save(_, _) {
+    any io.read(from, _) returned found { journal.has_left(from.display(), found) }
+  }
+
+  claim before io.save_new(_, _) {
+    any io.read(from, _) returned found { journal.has_left(from.display(), found) }
+  }
+
   // A file is replaced only if it's provisional, or once all of it has been saved under a new name.
   claim before io.save(to, _) {
     (any io.read(from, _) failed problem { from == to and problem.reason == :missing })

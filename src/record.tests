@@ -400,6 +400,67 @@ test "a window whose journal has been replaced keeps its own fingerprint, and th
   expect kept() == [text(other).into_bytes()]
 }
 
+// How a window last left its journal.
+type Ending = whole | torn | failed_write
+
+fn window_with(ending: Ending) -> Journal {
+  var window = sample(:provisional)
+  match ending {
+    :whole => {}
+    :torn => {
+      Fs.files[journal_file].extend(`{"key":{"bal`)
+      window = reopened()
+    }
+    :failed_write => {
+      Fs.failing_changes = [1, 0]  // The sync fails, and so does removing the line.
+      expect window.enter(:correct_seats(2)) fails io.Error { .. }
+      Fs.failing_changes.clear()
+      expect io.read_text(journal_file).contains("correct_seats")
+    }
+  }
+
+  window
+}
+
+type Meddling = remove | remove_folder | recount | add_entry | cut(at: u8) | alter(at: u8)
+type Attempts = List<Bool> where 1 <= it.size <= 3
+
+test "whatever became of its journal, a window changes no file" (
+  ending: Ending,
+  meddling: Meddling,
+  is_save: Attempts,
+) {
+  _ = sample(:provisional)
+  counted = io.read(journal_file).size
+  var window = window_with(ending), bytes = io.read(journal_file)
+  save(window)
+  match meddling {
+    :remove => io.remove(journal_file)
+    :remove_folder => io.remove_tree("count")
+    :recount => save(sample(:other_final))
+    :add_entry => io.save(journal_file, concat([bytes, `{"correct_box":2}`, "\n"]))
+    :cut(at) => io.save(journal_file, bytes[..at % counted])
+    :alter(at) => {
+      bytes[at % bytes.size] ^= 1
+      io.save(journal_file, bytes)
+    }
+  }
+
+  before = copy Fs.files
+  for saves in is_save {
+    if saves { expect save(window) fails } else { expect window.enter(declaration) fails }
+    expect Fs.files == before
+  }
+}
+
+test "what's left of a window's own torn or failed write doesn't stop its record" {
+  window = window_with(each(:torn, :failed_write))
+  bytes = io.read(journal_file)
+  io.save(journal_file, bytes[..bytes.size - each(0..=12)])
+  save(window)
+  expect io.read_text(file) == text(window)
+}
+
 test "a line whose write failed isn't in the fingerprint" {
   var window = sample(:provisional)
   (working, is_removal_failing) = (each(0, 1), each(false, true))
