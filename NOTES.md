@@ -32,6 +32,7 @@ None.
     with names compared as README.md says.
 16. **No Alt key or Ctrl-Z closes the editor, keys a ballot, answers a question or leaves the
     program.**
+17. **A window never writes over another count's journal or record.**
 
 ## Other rules
 - A count has 1 to 999,999 ballots, numbered from 1, and 1 to 999 seats. SPEC.md gives no limits.
@@ -86,8 +87,9 @@ None.
   is kept too. If it can't be read or kept, it's left alone and the save fails.
 - A FINAL record ends with the SHA-256 of the journal, up to and including the declaration's line
   ending, whichever version declared it. A PROVISIONAL record has none.
-- A count can be open in only one window. If its journal is replaced or added to from elsewhere, no
-  more keys are saved until the count is opened again.
+- A count can be open in only one window. While its journal is missing, replaced or added to from
+  elsewhere, that window saves no key and no record. What's left of its own failed or torn write is
+  no such change. A journal is known by its bytes, so an exact copy counts as the same one.
 - A last line of the journal that was cut short isn't counted, and each start gives an alert until
   the next entry replaces it. Such a line is no longer than one entry, and lacks its end or holds
   zeros or garbage, as after a crash. Any other line that can't be read, or breaks a rule, stops the
@@ -95,4 +97,4 @@ None.
 - A list's candidates can be of any length, so the journal announces a long line's size in a line
   before it. Only that much can then be taken for a line that was cut short.
 - The exit code is 0 after `q`, 130 after Ctrl-C, and 1 if the count can't be opened or its record
-  can't be saved.
+  isn't saved.

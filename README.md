@@ -13,6 +13,9 @@ and the same command carries on. The folder holds `journal.jsonl`, which has eve
 correction, and `record.txt`, the count record to print and sign. Before a FINAL record is replaced
 by different text, it's kept as `record-1.txt`, or `record-2.txt` and so on.
 
+Quit before you rename or move the folder. If it no longer holds the journal as a window left it,
+that window refuses keys and writes nothing there, and says that its record wasn't saved.
+
 ## A count in a minute
 1. Fill in the form: `Harbor Works`, `6` ballots, `2` seats, and the lists `Shop Floor` and
    `Office`, on a line each. Press Tab and Enter.
@@ -208,6 +211,9 @@ spelled in two ways counts as two people, who could both be elected.
   One that's refused isn't written, and one that fails doesn't change the open count. Only the rules
   above or a file error can make it fail.
 - Opening a count removes nothing from its journal.
+- A record is written only once the folder's journal has been read, and is as this window left it.
+  So is an entry, unless the file is found unchanged since the last one. This doesn't cover a folder
+  that's swapped between that check and the write.
 - An existing `record.txt` is replaced only if its second line starts with PROVISIONAL, or once all
   of it has been saved in a new file. This doesn't cover another program that changes the record
   during the save. Only the journal's and the record's code writes a file.
@@ -235,6 +241,7 @@ spelled in two ways counts as two people, who could both be elected.
   it's kept under, and that a provisional or unchanged record isn't kept.
 - That the fingerprint is that of the journal that gave the result, even after a failed write or
   when the file has been replaced.
+- That a window whose journal is missing or has changed says so, and leaves no empty journal.
 - That the second pass looks the same, whatever the first keyed. The exception is keying a ballot
   again after its recheck or ruling, where the refusal names that step.
 - That each list's name can be read whole by its key, and that the alert for an entry that isn't

@@ -215,7 +215,11 @@ pub fn App.declare_final(edit self, now: Moment) {
 
 pub fn App.save_record(edit self) {
   record.save(@journal) catch e {
-    @alert = :message("The count is saved, but not its record: {e}")
+    @alert = match e {
+      record.JournalChanged(_) => :message(record.journal_changed)
+      io.Error(problem) => :message("The count is saved, but not its record: {problem}")
+    }
+
     return
   }
 

@@ -114,6 +114,20 @@ pub spec fn Journal.has_left(self, name: Str, found: [u8]) -> Bool {
     and found[@contents.size..].is_prefix_of(@leftover)
 }
 
+fn Journal.is_own(self, found: [u8]) -> Bool {
+  found.starts_with(@contents) and @leftover.starts_with(found[@contents.size..])
+}
+
+// The folder may have been renamed or removed since, and another count started in its place.
+pub fn Journal.is_in_its_folder(self) -> Bool {
+  found = io.read(journal_path(@folder)) catch e {
+    if e.reason is :missing | :not_folder | :is_folder { return false }
+    fail e
+  }
+
+  @is_own(found)
+}
+
 // The SHA-256 of just the lines that gave the count, in hex. It doesn't read the file, which may
 // have been replaced since. Nothing is accepted after a declaration, so a final count's lines end
 // with it.
@@ -207,13 +221,10 @@ fn Journal.append(edit self, action: Action) {
 
   if @count.refusal(action) is some(refusal) { fail refusal }
   line = concat([json.encode(action), "\n"])
+  _ = io.open(journal_path(@folder))  // If it's missing, the appender would create it.
   var log = io.open_appender(journal_path(@folder), @bookmark.take())
   if log.change is not :same {
-    found = log.file.read_all()
-    if not (found.starts_with(@contents) and @leftover.starts_with(found[@contents.size..])) {
-      fail log.file.error(:changed)
-    }
-
+    if not @is_own(log.file.read_all()) { fail log.file.error(:changed) }
     log.cut_to(@contents.size)
     log.sync()
   }

@@ -107,7 +107,12 @@ fn run(folder: Path) -> ui.Ending {
   ending = run_on_screen(folder, edit current)
   if current is some(counted) {
     record.save(counted.journal) catch e {
-      fail Failure { message: "the count is saved, but not its record: {e}" }
+      fail Failure {
+        message: match e {
+          record.JournalChanged(_) => record.journal_changed
+          io.Error(problem) => "the count is saved, but not its record: {problem}"
+        },
+      }
     }
   }
 

@@ -22,6 +22,11 @@ spec fn says_provisional_on_line_two(record: [u8]) -> Bool {
   }
 }
 
+pub data JournalChanged {}
+
+pub const journal_changed =
+  "This count's journal is missing or has changed, so its record wasn't saved."
+
 pub fn save(journal: Journal) {
   // Nothing is written unless the folder has been found to hold this count's own journal.
   claim before io.save(_, _) {
@@ -46,6 +51,7 @@ pub fn save(journal: Journal) {
 
   path: Path = "{journal.folder}/{file_name}"
   record = text(journal)
+  if not journal.is_in_its_folder() { fail JournalChanged {} }
   earlier = io.read(path) catch io.Error { reason: :missing, .. } { return io.save(path, record) }
   if earlier == record.bytes {
     // The save that wrote it may have been cut short before it reached the disk.

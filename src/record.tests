@@ -395,9 +395,9 @@ test "a window whose journal has been replaced keeps its own fingerprint, and th
   own = io.read(journal_file)
   other = sample(:other_final)
   save(other)
-  save(window)
-  expect io.read_text(file) == findings(window.count) + seal_for(own)
-  expect kept() == [text(other).into_bytes()]
+  expect save(window) fails JournalChanged {}
+  expect text(window) == findings(window.count) + seal_for(own)
+  expect io.read_text(file) == text(other) and kept().is_empty()
 }
 
 // How a window last left its journal.
@@ -448,7 +448,12 @@ test "whatever became of its journal, a window changes no file" (
 
   before = copy Fs.files
   for saves in is_save {
-    if saves { expect save(window) fails } else { expect window.enter(declaration) fails }
+    if saves {
+      expect save(window) fails JournalChanged {}
+    } else {
+      expect window.enter(declaration) fails io.Error { .. }
+    }
+
     expect Fs.files == before
   }
 }
