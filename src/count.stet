@@ -289,15 +289,16 @@ pub fn Count.refusal(self, action: Action) -> Refusal? {
   }
 }
 
-// For an action that's about to be saved, and not one that's being read back.
-pub fn Count.refusal_to_save(self, action: Action) -> Refusal? {
-  claim (result is none)
-    == (@refusal(action) is none
-      and if action is :set_candidates(Nomination { list, candidates }) {
-        fits_in(@slates, list - 1, candidates, :current)
-      })
+// A list that's about to be saved, and not read back, also has to meet the current rules for names.
+pub spec fn Count.has_distinct_names(self, action: Action) -> Bool {
+  if action is :set_candidates(Nomination { list, candidates }) {
+    list <= @slates.size and fits_in(@slates, list - 1, candidates, :current)
+  }
+}
 
-  if @refusal(action) is some(refusal) { return refusal }
+pub fn Count.names_refusal(self, action: Action) -> Refusal? {
+  claim (result is none) == @has_distinct_names(action)
+
   :set_candidates(nomination) = action else return none
   @candidates_refusal(nomination, :current)
 }

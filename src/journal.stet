@@ -140,7 +140,9 @@ pub fn Journal.enter(edit self, action: Action) {
   claim never uses files except [Journal.append]
   claim never uses Count.apply except [Journal.append]
   claim before Journal.append(_, added) {
-    (old @count).refusal_to_save(action) is none and (added == action or added is :announce_line(_))
+    (old @count).refusal(action) is none
+      and (old @count).has_distinct_names(action)
+      and (added == action or added is :announce_line(_))
   }
 
   claim before Journal.append(_, _) {
@@ -153,9 +155,12 @@ pub fn Journal.enter(edit self, action: Action) {
     identical(@count, old @count)
   }
 
-  claim if (old @count).refusal_to_save(action) is none { succeeds or fails io.Error }
+  claim if (old @count).refusal(action) is none and (old @count).has_distinct_names(action) {
+    succeeds or fails io.Error
+  }
 
-  if @count.refusal_to_save(action) is some(refusal) { fail refusal }
+  if @count.refusal(action) is some(refusal) { fail refusal }
+  if @count.names_refusal(action) is some(refusal) { fail refusal }
   size = json.encode(action).size + 1
   if size > longest_line(@count.election) { @append(:announce_line(size)) }
   @append(action)

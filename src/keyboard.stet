@@ -1,4 +1,4 @@
-// Keys that the terminal library would take for something that the user didn't mean.
+// Keeps the terminal library from taking Alt-Esc for Esc.
 import screen_io { ScreenIo }
 
 const escape: u8 = 0x1b
