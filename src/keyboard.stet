@@ -1,10 +1,11 @@
-// Keeps the terminal library from taking Alt-Esc for Esc.
+// Keeps the terminal library from taking the start of an Alt key for Esc.
 import screen_io { ScreenIo }
+import extra/tui
 
 const escape: u8 = 0x1b
 
-// Alt-Esc arrives as Esc twice, which the library reads as two presses. This passes it on as
-// Ctrl-Alt-Space, which is an Alt key of the same length that has no use either.
+// Alt-Esc arrives as Esc twice. So does the start of Alt with a key that the library doesn't know,
+// on some terminals. This passes them on as Ctrl-Alt-Space, an Alt key that has no use either.
 pub data AltEscape {}
 
 pub AltEscape is ScreenIo {
@@ -19,11 +20,24 @@ pub AltEscape is ScreenIo {
 }
 
 fn without_alt_escape(take bytes: List<u8>) -> List<u8> {
-  for at in 1..bytes.size {
-    // Before [ or O, the second one starts a key such as an arrow.
-    starts_a_key = bytes.get(at + 1) is some('[' | 'O')
-    if bytes[at - 1] == escape and bytes[at] == escape and not starts_a_key { bytes[at] = 0 }
+  var at = 1
+  while at < bytes.size {
+    if bytes[at - 1] == escape and bytes[at] == escape {
+      if bytes.get(at + 1) is not some('[' | 'O') {
+        bytes[at] = 0
+      } else if first_event(bytes[at - 1..]) == :key(:escape, :plain) {
+        bytes.insert(at, 0)  // The second Esc starts a sequence, which has to stay whole.
+      }
+    }
+
+    at += 1
   }
 
   bytes
+}
+
+fn first_event(bytes: [u8]) -> tui.Event? {
+  var parser = tui.InputParser.new(bytes.size)
+  parser.push(bytes)
+  parser.next()
 }

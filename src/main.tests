@@ -409,11 +409,11 @@ test "Alt-2 in a pile is a wrong key" with scenarios {
   })
 }
 
-// What a terminal sends for Alt with each ASCII key, a letter that isn't ASCII and Shift-Tab, and
-// in both of the usual forms with the arrows, Home, End, Delete and Page Down.
+// What a terminal sends for Alt with each ASCII key, a letter that isn't ASCII, Shift-Tab and a
+// keypad's 5, and in both of the usual forms with the arrows, Home, End, Delete and Page Down.
 fn alt_keys() -> List<Text> {
   var keys = List.filled_by(128, code => "{escape}{Char(u8(code))}")
-  keys.extend(["{escape}é", "{escape}{escape}[Z"])
+  keys.extend(["{escape}é", "{escape}{escape}[Z", "{escape}{escape}[E"])
   for end in ["A", "B", "C", "D", "H", "F"] {
     keys.extend(["{escape}[1;3{end}", "{escape}{escape}[{end}"])
   }
