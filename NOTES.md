@@ -1,95 +1,91 @@
 # Notes
 
-## Open questions
-None.
-
 ## Rules that must always hold
 1. **Every ballot is accounted for.** Valid, invalid and unsettled ballots add up to the number in
    the box.
 2. **Nobody settles a ballot alone.** It counts only when two passes agree, a disagreement has been
-   rechecked, or the committee has ruled. Only the committee settles a doubtful ballot.
-3. **The seats go to the highest quotients,** compared as exact fractions. Once every list has
+   rechecked, or the committee has ruled. One volunteer's doubt is a disagreement like any other,
+   and the recheck can mark the ballot doubtful. Only the committee settles a doubtful ballot, by
+   giving it to a list or ruling it invalid.
+3. **The second pass is blind.** While that step is open, nothing on the screen tells what the first
+   pass keyed, or whether the two agree. So it has no votes, seats, other totals, sentence on the
+   seats, warning of a slip, or numbers for Recheck and Committee, and the end of its pile says only
+   that Enter goes on. The owner allows one exception: a refusal may name a later step.
+4. **The seats go to the highest quotients,** compared as exact fractions. Once every list has
    candidates, a list has one quotient for each, and only the minimum moves a seat after that.
-4. **The program never breaks a tie.** A tie for a seat, for stepping back or for a freed seat goes
+5. **The minimum is met** whenever lists with votes have enough marked candidates, and nobody steps
+   back needlessly.
+6. **Each candidate is saved as marked just when the line has a `*`, and never stands or is elected
+   twice,** with names compared as README.md says. Elected people plus vacant seats equal the
+   council's seats. The owner allows one exception: names that an earlier version saved as two
+   people stay two.
+7. **The program never breaks a tie.** A tie for a seat, for stepping back or for a freed seat goes
    to the committee.
-5. **"No seat can move" is true.** The same people are elected, however the unsettled ballots are
+8. **"Can't move a seat" is true.** The same people are elected, however the unsettled ballots are
    settled.
-6. **No result is final while a ballot is unsettled** or a tie is undecided, and a final result
+9. **No result is final while a ballot is unsettled** or a tie is undecided, and a final result
    never changes.
-7. **What the screen has accepted is saved,** even if the power fails.
-8. **The second pass is blind.** While it's keyed, nothing on the screen tells what the first pass
-   keyed, or whether the two agree. The owner allows one exception: a refusal may name a later step.
-9. **The program never destroys a FINAL record,** even if the power fails while it's saving.
-10. **A FINAL record's fingerprint is that of the very journal that gave its result.**
-11. **Nobody is elected twice,** and elected people plus vacant seats equal the council's seats.
-    The owner allows one exception: names that an earlier version saved as two people stay two.
-12. **The minimum is met** whenever lists with votes have enough marked candidates, and nobody steps
-    back needlessly.
-13. **The warning that the passes are out of step appears only for a slip,** as README.md defines
-    one, and names the right two ballots.
-14. **That warning never changes an entry, a seat or the record.**
-15. **A candidate who is saved is marked just when the line has a `*`, and never stands twice,**
-    with names compared as README.md says.
-16. **No Alt key or Ctrl-Z closes the editor, keys a ballot, answers a question or leaves the
+10. **What the screen has accepted is saved,** even if the power fails.
+11. **The program never destroys a FINAL record,** even if the power fails while it's saving. Before
+    `record.txt` is replaced by different text, it's kept as `record-N.txt`, with the lowest unused
+    N from 1, unless its second line starts with PROVISIONAL. So a file that isn't recognized is
+    kept too. If it can't be read or kept, it's left alone and the save fails.
+12. **A FINAL record's fingerprint is that of the very journal that gave its result.** A PROVISIONAL
+    record has none.
+13. **A window never writes over another count's journal or record.** A count can be open in only
+    one window, which saves no key and no record while its journal is missing, replaced or added to
+    from elsewhere. What's left of its own failed or torn write is no such change. A journal is
+    known by its bytes, so an exact copy counts as the same one.
+14. **The warning that the passes are out of step appears only for a slip,** as README.md defines
+    one. It names the right two ballots, and never changes an entry, a seat or the record.
+15. **No Alt key or Ctrl-Z closes the editor, keys a ballot, answers a question or leaves the
     program.**
-17. **A window never writes over another count's journal or record.**
 
 ## Other rules
+
+### Setting up
 - A count has 1 to 999,999 ballots, numbered from 1, and 1 to 999 seats. SPEC.md gives no limits.
   These keep a mistyped number from filling the memory.
 - The lists' names and the title can't change once the count has started.
 - A name or a title that has only spaces and invisible characters is refused as blank.
-- A list's name is shown whole beside its key, over more lines if need be. Elsewhere a long one may
-  be cut, but not its number.
-- While the Second pass step is open, the screen has no votes, seats, invalid or doubtful totals,
-  balance line, sentence on the seats, warning of a slip, or numbers for Recheck and Committee. The
-  end of its pile says only that Enter goes on.
-- The warning of a slip takes its line from the panels below it, whose lists scroll as before. A
-  dialog may cover it.
-- One volunteer's doubt is a disagreement like any other. The recheck can mark the ballot doubtful.
+
+### Keying
 - Each ballot goes through the steps in order, but a step needn't wait for the rest of the box.
+- After a key, the cursor goes to the next ballot that has no entry for that step. Backspace
+  reaches back only to when the step was opened.
 - An entry can't change while its ballot has a later one. That has to be erased first.
-- A wrong key, or one that can't be saved, stops the keying until Esc is pressed, so that later
-  keys don't land on the wrong ballots. A paste, Tab and Shift-Tab are wrong keys, and so is Enter
-  before the end of the pile.
+- A wrong key, or one that can't be saved, stops the keying until Esc is pressed.
+- A paste, Tab and Shift-Tab are wrong keys in a pile, and so is Enter before its end.
 - A key that arrives within 50 ms of Esc is an Alt key, so a script has to pause after Esc. Two Escs
   that arrive at once are Alt-Esc.
 - While `q` asks whether to quit, other keys count nothing, and a half-typed list number is dropped.
-  At the end of a pile and on the result it quits at once, as Ctrl-C does anywhere.
-- The alert for an entry that can't be saved asks for it to be checked at the next start, if the
-  program ends before another key is saved. It all fits at 80 by 24.
-- After a key, the cursor goes to the next ballot that has no entry for that step. Backspace
-  reaches back only to when the step was opened.
-- The committee has to give a doubtful ballot to a list, or rule it invalid.
-- "Could move a seat" takes in every unsettled ballot, and making or breaking a tie counts as a
-  move.
-- That sentence goes on to name a list that needs the fewest votes to reach a seat. If several lists
-  are equally close to losing that seat, it names them all.
-- If a seat is vacant, that sentence offers it to the first list with no votes, for one vote. With a
-  minimum in effect no list is named, but "As it stands, there's a tie" is still said.
+  Ctrl-C quits at once, anywhere.
+- A list's name is shown whole beside its key, over more lines if need be. Elsewhere a long one may
+  be cut, but not its number.
+- A dialog may cover the warning of a slip.
+
+### The sentence on the seats
+- It goes on to name a list that needs the fewest votes to reach a seat. If several lists are
+  equally close to losing that seat, it names them all.
+- If a seat is vacant, it offers that to the first list with no votes, for one vote. With a minimum
+  in effect no list is named, but "As it stands, there's a tie" is still said.
+
+### Candidates and corrections
 - Every `*` at the end of a candidate's line is part of the mark. The line number in a refusal
   counts empty lines too.
 - A `*` in a name that an earlier version saved is ignored when names are compared. A list is
   compared with all the others when it's saved, so a repeat from then stops only the lists it's on.
-- Saving a list with no names takes its candidates away. Saving candidates or a minimum withdraws
-  the decisions on ties even if nothing has changed, as `b` and `n` do.
-- `n` can't go below the minimum even while that isn't in effect.
-- A seat that's filled from its own list uses up no quotient.
-- In a tie for stepping back, the committee chooses the lists whose candidates step back.
-- While a tie is open, "Minimum" names nobody either. With ballots unsettled and no tie, the record
-  names people as the count stands.
-- A list with no votes gets no seat, and is in no tie. So with no valid ballot, no seat is given.
+- Saving a list with no names takes its candidates away.
+- A correction withdraws the decisions on ties even if it changes nothing.
+- The seats can't go below the minimum even while that isn't in effect.
 - The box can't be made smaller than the highest ballot that has an entry.
-- The record is also saved when the result is declared, and whenever the program ends. Until the
-  declaration it's marked PROVISIONAL. Its time is in UTC.
-- Before `record.txt` is replaced by different text, it's kept as `record-N.txt`, with the lowest
-  unused N from 1, unless its second line starts with PROVISIONAL. So a file that isn't recognized
-  is kept too. If it can't be read or kept, it's left alone and the save fails.
-- A FINAL record ends with the SHA-256 of the journal, up to and including the declaration's line
-  ending, whichever version declared it. A PROVISIONAL record has none.
-- A count can be open in only one window. While its journal is missing, replaced or added to from
-  elsewhere, that window saves no key and no record. What's left of its own failed or torn write is
-  no such change. A journal is known by its bytes, so an exact copy counts as the same one.
+- A seat that's filled from its own list uses up no quotient.
+
+### Saving
+- While a tie is open, the record's "Minimum" names nobody. With ballots unsettled and no tie, the
+  record names people as the count stands.
+- The record is also saved when the result is declared, and whenever the program ends.
+- The record's time is in UTC.
 - A last line of the journal that was cut short isn't counted, and each start gives an alert until
   the next entry replaces it. Such a line is no longer than one entry, and lacks its end or holds
   zeros or garbage, as after a crash. Any other line that can't be read, or breaks a rule, stops the
