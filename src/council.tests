@@ -1,6 +1,6 @@
 import ./count { Action, Count }
 import ./model
-import ./samples { Terms, harbor_slates, nominate, with_people, with_votes }
+import ./samples { Terms, example_slates, nominate, with_people, with_votes }
 
 fn Count.seats(self) -> List<Size> { List.filled_by(3, list => @outcome().seats(list)) }
 
@@ -16,7 +16,7 @@ expect with_people([0, 0, 0]).elected() == ""
 
 test "a short list loses seats, but only once every list has a candidate" {
   var count = with_votes([3, 20, 2], 4)
-  for at, names in harbor_slates {
+  for at, names in example_slates {
     expect count.seats() == [0, 4, 0] and count.elected() is none
     count.apply(nominate(at + 1, names))
   }

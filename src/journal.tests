@@ -1,6 +1,6 @@
 import sim
 import system { FakeDisk, FakeLog }
-import ./samples { election, key, nominate }
+import ./samples { election, key, nominate, numbered_lists, reopened }
 
 with Fs, Disk, FileInfo, FileControl = FakeDisk.new()
 
@@ -12,8 +12,6 @@ fn started() -> Journal {
   journal.enter(key(1, :first_pass, :vote(2)))
   journal
 }
-
-fn reopened() -> Journal { open("count") else panic("the journal is missing") }
 
 test "a count reads back, from a file that a person can read" {
   expect open("count") is none
@@ -169,9 +167,9 @@ test "whatever stretch is overwritten, only a last line with a crash's marks is 
 }
 
 test "wherever a crash tears any kind of line, the count opens" {
-  lists = List.filled_by(each(3, 120), at => count.Name("List {at + 1}"))
+  lists = numbered_lists(each(3, 120))
   io.make_folders("count")
-  journal = create("count", Election { ..election(9, 1), lists })
+  journal = create("count", election(9, 1, lists))
   action: Action = each(
     key(999_999, :second_pass, :vote(lists.size)),
     key(999_999, :second_pass, :doubtful),

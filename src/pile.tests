@@ -1,7 +1,6 @@
 import io
 import system { FakeDisk }
-import ./count { Election, Name }
-import ./samples { counted, election, new_journal }
+import ./samples { counted, election, new_journal, numbered_lists }
 
 with Fs, Disk, FileInfo, FileControl = FakeDisk.new()
 
@@ -54,7 +53,7 @@ test "a run of entries can be erased" {
 }
 
 test "with more than nine lists, a vote takes two digits" {
-  many = Election { ..election(3, 1), lists: List.filled_by(12, at => Name("List {at + 1}")) }
+  many = election(3, 1, numbered_lists(12))
   var journal = new_journal(many), pile = Pile.new(journal.count, :first_pass)
   pile.type_all(edit journal, "01121")
   pile.undo(edit journal)

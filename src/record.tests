@@ -3,10 +3,24 @@ import sha256
 import system { FakeDisk }
 import ./ballot { Mark, Number }
 import ./model
-import ./samples { Terms, counted, election, key, new_journal, nominate, with_people, with_votes }
+import ./samples {
+  Terms, counted, election, key, new_journal, nominate, reopened, with_people, with_votes,
+}
 import ./seats { Seats, Votes }
 
 with Fs, Disk, FileInfo, FileControl = FakeDisk.new()
+
+// The rows of a section's table, without its heading, split into cells.
+fn rows(count: Count, title: Str) -> List<List<Text>> {
+  samples.section(findings(count), title)[1..].map(line => {
+    line.split_text("  ").map(cell => Text(cell.trim())).filter(cell => cell != "")
+  })
+}
+
+// The people in a section, who are indented under their lists.
+fn names_under(count: Count, title: Str) -> List<Text> {
+  samples.section(findings(count), title).filter_map(line => Text(try line.strip_prefix("  ")))
+}
 
 test "a final record shows how the result was reached" {
   var count = counted("1111112xd3", 4)
@@ -68,20 +82,6 @@ test "a tie is recorded, and so is the committee's decision" {
   decided = findings(count)
   expect decided.contains("tie for the last seat.\nThe committee decided for Office.")
   expect decided.contains("1  2 Office      1 / 1     1\n   -  1 Shop Floor  1 / 1     1")
-}
-
-// Returns the rows of the record's table with this title, without its heading, split into cells.
-fn rows(count: Count, title: Str) -> List<List<Text>> {
-  record = findings(count)
-  lines = record.lines()
-  start = lines.find_where(line => line.starts_with(title)) else panic("no such section")
-  var found = List<List<Text>>()
-  for line in lines[start + 3..] {
-    if line.is_empty() { break }
-    found.push(line.split_text("  ").map(cell => Text(cell.trim())).filter(cell => cell != ""))
-  }
-
-  found
 }
 
 // Writes the fraction with the smallest denominator that can hold it.
@@ -249,12 +249,6 @@ test "while any tie is open, nobody is named and the seats are those of rule 1" 
   expect names_under(count, "Elected") == ["S3*", "S4*", "O1"]
 }
 
-fn names_under(count: Count, title: Str) -> List<Text> {
-  record = findings(count)
-  body = record.cut_text("\n{title}\n").1 else panic("no such section")
-  body.cut_text("\n\n").0.lines().filter_map(line => Text(try line.strip_prefix("  ")))
-}
-
 test "each candidate is named once, where the model has them" (
   terms: Terms,
   votes: [SomeVotes; 3],
@@ -366,8 +360,6 @@ test "a final record that can't be read or kept is left alone" {
   Fs.denied.clear()
   expect io.read_text(file) == text(sample(:final)) and kept().is_empty()
 }
-
-fn reopened() -> Journal { journal.open("count") else panic("the journal is missing") }
 
 fn seal_for(bytes: [u8]) -> Text {
   "\nJournal fingerprint (SHA-256)\n{"-".repeat(29)}\n{codec.hex(sha256.sha256(bytes))}\n"

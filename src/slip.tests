@@ -1,22 +1,13 @@
-import ./ballot { Mark }
 import ./model
+import ./samples { mark_of }
 
-// A dot is a missing entry, as is any beyond the last key.
-fn entry(keys: Str, at: Size) -> Mark? {
-  match try keys.get(at) {
-    '.' => none
-    'x' => :invalid
-    'd' => :doubtful
-    digit => :vote(Int(digit - '0'))
-  }
-}
-
+// Beyond the last key, there are no entries.
 fn named(first: Str, second: Str, rechecks: Str = "") -> (Int, Int)? {
   slip = try find_slip(List.filled_by(first.size, at => {
     Ballot {
-      first_pass: entry(first, at),
-      second_pass: entry(second, at),
-      recheck: entry(rechecks, at),
+      first_pass: mark_of(first.get(at) else '.'),
+      second_pass: mark_of(second.get(at) else '.'),
+      recheck: mark_of(rechecks.get(at) else '.'),
     }
   }))
 

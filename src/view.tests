@@ -2,11 +2,13 @@
 import io
 import system { FakeDisk }
 import unicode
-import ./count { BoxSize, Election, ListNames, Name }
+import ./count { Election, ListNames, Name }
 import ./journal
 import ./model
 import ./record
-import ./samples { election, harbor_slates, new_journal, slate }
+import ./samples {
+  election, example_slates, letters_for, numbered_lists, slate, three_lists, two_lists,
+}
 import ./seats { Seats }
 
 with Fs, Disk, FileInfo, FileControl = FakeDisk.new()
@@ -24,19 +26,20 @@ const escape = "\x1b"
 
 type Desk { app: App, session: ui.Session }
 
-fn Desk.new(box: BoxSize, seats: Seats, lists: Size = 3) -> Desk {
-  var chosen = election(box, seats)
-  for list in chosen.lists.size..lists { chosen.lists.push(Name("List {list + 1}")) }
-  Desk.start(chosen)
+// Starts a count, in place of any that's in the folder, and presses the keys.
+fn Desk.new(chosen: Election, keys: Str = "", folder: Path = "count") -> Desk {
+  io.remove_tree(folder)
+  io.make_folders(folder)
+  app = App.new(journal.create(folder, chosen))
+  var desk = Desk { app, session: ui.Session.new((80, 24)) }
+  if not keys.is_empty() { _ = desk.press(keys) }
+  desk
 }
 
-// The election in README.md.
-fn Desk.harbor(lists: ListNames = ["Shop Floor", "Office"]) -> Desk {
-  Desk.start(Election { title: "Harbor Works", box: 6, seats: 2, lists })
-}
-
-fn Desk.start(chosen: Election) -> Desk {
-  Desk { app: App.new(new_journal(chosen)), session: ui.Session.new((80, 24)) }
+// Keys these ballots in both passes, and opens the result.
+fn Desk.counted(letters: Str, seats: Seats = 3, lists: ListNames = three_lists) -> Desk {
+  past_the_committee = if letters.has('d') { right } else { "" }
+  Desk.new(election(letters.size, seats, lists), "{letters}\r{letters}\r{past_the_committee}")
 }
 
 // Returns the screen after these keys. An Esc among them is pressed on its own, and isn't Alt.
@@ -50,7 +53,7 @@ fn Desk.frame(edit self) -> tui.Frame {
 }
 
 test "two passes, a recheck and a ruling settle the box" {
-  var desk = Desk.new(4, 1)
+  var desk = Desk.new(election(4, 1))
   expect desk.press("12xd").contains("Enter: Second pass, 4 ballots to do.")
 
   recheck = desk.press("\r13xd\r")
@@ -62,10 +65,9 @@ test "two passes, a recheck and a ruling settle the box" {
 }
 
 test "the second pass doesn't show the first" {
-  var desk = Desk.new(2, 1)
+  var desk = Desk.new(election(2, 1))
   after_one_pass = desk.press("12\r")
-  Fs.files.clear()
-  var other = Desk.new(2, 1)
+  var other = Desk.new(election(2, 1))
   expect other.press("dx\r") == after_one_pass
 }
 
@@ -82,16 +84,13 @@ fn Desk.screens(edit self, keys: [Text]) -> List<List<List<tui.Run>>> {
 
 test "the second pass doesn't show whether it agrees, until Enter" {
   keys: List<Text> = ["1", "1", "2", "2", "x", "d"]
-  var desk = Desk.harbor()
-  _ = desk.press("1121xd\r")
+  var desk = Desk.new(election(6, 2, two_lists), "1121xd\r")
   screens = desk.screens(keys)
   after = desk.press("\r")
   expect after.contains("Recheck (1)")
   expect after.contains("3 valid + 1 invalid + 2 unsettled = 6 in the box")
 
-  Fs.files.clear()
-  var other = Desk.harbor()
-  _ = other.press("222222\r")
+  var other = Desk.new(election(6, 2, two_lists), "222222\r")
   expect other.screens(keys) == screens
   other_after = other.press("\r")
   expect other_after.contains("Recheck (4)")
@@ -99,7 +98,7 @@ test "the second pass doesn't show whether it agrees, until Enter" {
 }
 
 test "the second pass shows the keys, its own entries and the numbers for both passes" {
-  var desk = Desk.harbor()
+  var desk = Desk.new(election(6, 2, two_lists))
   screen = desk.press("1xd21{right}1xd1")
   expect screen.lines()[1].words().list().join(" ")
     == "First pass (1) Second pass (1) Recheck Committee Result"
@@ -134,8 +133,7 @@ test "whatever the first pass keyed, the second looks the same" (
   ]
   keys = choices.first_items(30).map(choice => in_a_pile[choice % in_a_pile.size])
   seen = first_passes.map(marks => {
-    Fs.files.clear()
-    var desk = Desk.harbor()
+    var desk = Desk.new(election(6, 2, two_lists))
     _ = desk.press(marks.map(mark => "{Char("12xd"[mark])}").join("") + "\r")
     desk.screens(keys)
   })
@@ -144,7 +142,7 @@ test "whatever the first pass keyed, the second looks the same" (
 }
 
 test "after a wrong key, nothing counts until Esc" {
-  var desk = Desk.new(5, 1)
+  var desk = Desk.new(election(5, 1))
   wrong = each("7", "z", " ")
   expect desk.press("1{wrong}2\r2q{backspace}{delete}").contains("ballot 2.")
   expect desk.app.journal.count.awaiting(:first_pass) == 4 and not desk.session.has_quit()
@@ -152,26 +150,26 @@ test "after a wrong key, nothing counts until Esc" {
 }
 
 test "Ctrl-Z in a pile is a wrong key" {
-  var desk = Desk.new(5, 2)
+  var desk = Desk.new(election(5, 2))
   expect desk.press("11\x1a22").contains("carry on from ballot 3.")
   expect desk.app.journal.count.awaiting(:first_pass) == 3
 }
 
 test "F2 in place of 2 doesn't shift the later ballots" {
-  var desk = Desk.new(5, 1)
+  var desk = Desk.new(election(5, 1))
   expect desk.press("1\x1bOQ3").contains("carry on from ballot 2.")
   expect desk.app.journal.count.ballots[1].first_pass is none
 }
 
 test "with twelve lists, 1 and 2 with Enter after each aren't a vote for list 12" {
-  var desk = Desk.new(5, 1, lists: 12)
+  var desk = Desk.new(election(5, 1, numbered_lists(12)))
   expect desk.press("1\r2\r").contains("carry on from ballot 1.")
   _ = desk.press("{escape}01")
   expect desk.app.journal.count.ballots[0].first_pass == :vote(1)
 }
 
 test "a slip onto Tab doesn't settle another ballot" {
-  var desk = Desk.harbor()
+  var desk = Desk.new(election(6, 2, two_lists))
   expect desk.press("111222\r1x1{each("\t", shift_tab)}2").contains("That key has no use here.")
   expect desk.press(escape).contains("Ballot 4  (4 of 6)") and desk.app.step() == :second_pass
 
@@ -181,7 +179,7 @@ test "a slip onto Tab doesn't settle another ballot" {
 }
 
 test "on a ballot, q asks first" {
-  var desk = Desk.harbor()
+  var desk = Desk.new(election(6, 2, two_lists))
   asking = desk.press("12q21x")
   expect not desk.session.has_quit() and asking.contains("Quit?")
   expect desk.press(escape).contains("Ballot 3  (3 of 6)")
@@ -191,8 +189,7 @@ test "on a ballot, q asks first" {
 }
 
 test "q drops a half-typed list number" {
-  var desk = Desk.new(5, 1, lists: 12)
-  _ = desk.press("1q{escape}02")
+  var desk = Desk.new(election(5, 1, numbered_lists(12)), "1q{escape}02")
   expect desk.app.journal.count.ballots[0].first_pass == :vote(2)
 }
 
@@ -217,9 +214,7 @@ fn all_events(mods: tui.Mods) -> List<tui.Event> {
 
 test "every key that has no use stops the keying, and no other does" {
   for event in all_events(each(tui.Mods.all)) {
-    Fs.files.clear()
-    var desk = Desk.new(5, 1)
-    _ = desk.press("1")
+    var desk = Desk.new(election(5, 1), "1")
     before = copy desk.app.journal.count
     desk.session.send_event(event)
     is_stopped = desk.frame().text().contains("carry on from ballot 2.")
@@ -236,9 +231,7 @@ const to_the_result = "1d\r2d\r1\r1\r"
 test "wherever it's pressed, one key changes the step or quits only if it's meant to" {
   keys = each(to_a_ballot + [Text(to_the_end_of_a_pile), Text(to_the_result)])
   for event in all_events(each(tui.Mods.plain, :shift, :ctrl)) {
-    Fs.files.clear()
-    var desk = Desk.new(2, 1)
-    _ = desk.press(keys)
+    var desk = Desk.new(election(2, 1), keys)
     step = desk.app.step()
     desk.session.send_event(event)
     _ = desk.frame()
@@ -254,8 +247,7 @@ test "wherever it's pressed, one key changes the step or quits only if it's mean
 test "while it asks about quitting, only y, Esc and Ctrl-C do anything" {
   keys = each(to_a_ballot)
   for event in all_events(each(tui.Mods.plain, :shift, :ctrl)) {
-    Fs.files.clear()
-    var desk = Desk.new(2, 1)
+    var desk = Desk.new(election(2, 1))
     keying = desk.press(keys)
     before = copy desk.app.journal.count
     asking = desk.press("q")
@@ -271,7 +263,7 @@ test "while it asks about quitting, only y, Esc and Ctrl-C do anything" {
 }
 
 test "a full disk stops the keying" {
-  var desk = Desk.new(5, 1)
+  var desk = Desk.new(election(5, 1))
   Fs.free_bytes = 0
   expect desk.press("1").contains("couldn't be saved") and desk.app.current_ballot() == 1
 }
@@ -288,11 +280,8 @@ fn Desk.alert_text(edit self) -> Text {
 test "the alert for an entry that isn't saved fits, however long the folder's path is" {
   var folder: Path = "count"
   for _ in 0..each(0, 1, 30) { folder = "{folder}/{"a".repeat(100)}" }
-  io.make_folders(folder)
-  app = App.new(journal.create(folder, election(1, 1)))
-  var desk = Desk { app, session: ui.Session.new((80, 24)) }
   (saved, unsaved) = each(("", "1"), ("1", backspace), ("1\r1\r", "n2\r"), ("1\r1\r", "fy"))
-  _ = desk.press(saved)
+  var desk = Desk.new(election(1, 1), saved, folder)
   Fs.free_bytes = 0
   _ = desk.press(unsaved)
 
@@ -306,24 +295,24 @@ test "the alert for an entry that isn't saved fits, however long the folder's pa
 }
 
 test "a key too many doesn't spill into the second pass" {
-  var desk = Desk.new(2, 1)
+  var desk = Desk.new(election(2, 1))
   expect desk.press("111").contains("no more ballots")
   expect desk.app.journal.count.awaiting(:second_pass) == 2
 }
 
 test "the first pass can't be made to match the second" {
-  var desk = Desk.new(1, 1)
+  var desk = Desk.new(election(1, 1))
   expect desk.press("1\r2{left}{up}2").contains("later entry")
   expect desk.app.journal.count.awaiting(:recheck) == 1
 }
 
 test "Enter goes back to a ballot that was erased" {
-  var desk = Desk.new(3, 1)
+  var desk = Desk.new(election(3, 1))
   expect desk.press("111{up}{up}{delete}{end}\r").contains("Ballot 2  (2 of 3)")
 }
 
 test "each ruling updates whether a seat could move" {
-  var desk = Desk.new(5, 1)
+  var desk = Desk.new(election(5, 1))
   expect desk.press("112dd\r112dd\r").contains("The 2 doubtful ballots COULD move a seat.")
   expect desk.press("1").contains("The 1 doubtful ballot can't move a seat.")
   expect desk.press("{backspace}22").contains("Every ballot is settled.")
@@ -351,7 +340,7 @@ fn Desk.check_verdict(edit self, votes: [Int], open: Int, kind: Str) {
 test "the screen and the record follow the model, key by key" {
   (marks, seats) = (each("1111121311", "1212312312", "x3323x3231"), each(1..=4))
   rulings = each("111", "23x", "x33")
-  var desk = Desk.new(13, seats), votes = [0, 0, 0]
+  var desk = Desk.new(election(13, seats)), votes = [0, 0, 0]
   _ = desk.press("ddd{marks}\rddd")
   for at, key in (marks + rulings).bytes {
     if at == marks.size { _ = desk.press("\r") }
@@ -369,14 +358,14 @@ test "the screen and the record follow the model, key by key" {
 }
 
 test "the result can't be declared while a ballot is unsettled" {
-  var desk = Desk.new(2, 1)
+  var desk = Desk.new(election(2, 1))
   expect desk.press("1d\r1d\r{right}").contains("PROVISIONAL")
   expect desk.press(each("fy", "t")).contains("still unsettled")
   expect desk.app.journal.count.final_at is none
 }
 
 test "the committee decides a tie, and the result is declared and saved" {
-  var desk = Desk.new(2, 1)
+  var desk = Desk.new(election(2, 1))
   expect desk.press("12\r12\rf").contains("has to decide the tie first")
   expect desk.press("{escape}t {down} {down}\r").contains("Choose one of the tied lists")
   expect desk.press("{escape}{up}{up} {down}{down}\r").contains("The committee decided for Office.")
@@ -387,7 +376,7 @@ test "the committee decides a tie, and the result is declared and saved" {
 }
 
 test "a final result on the screen ends with the fingerprint" {
-  var desk = Desk.harbor()
+  var desk = Desk.new(election(6, 2, two_lists))
   expect not desk.press("1121xd\r1122xd\r1\r2\r{end}").contains("fingerprint")
   screen = desk.press("fy\r{end}")
   expect screen.contains("Journal fingerprint (SHA-256)")
@@ -397,8 +386,7 @@ test "a final result on the screen ends with the fingerprint" {
 }
 
 test "a record that can't be saved is reported, and can be saved later" {
-  var desk = Desk.new(1, 1)
-  _ = desk.press("1\r1\r")
+  var desk = Desk.new(election(1, 1), "1\r1\r")
   Fs.free_bytes = 0
   expect desk.press("s").contains("not its record")
   Fs.free_bytes = 1_000_000
@@ -406,38 +394,34 @@ test "a record that can't be saved is reported, and can be saved later" {
 }
 
 test "g goes to a ballot by its number" {
-  var desk = Desk.new(500, 1)
+  var desk = Desk.new(election(500, 1))
   expect desk.press("g501\r").contains("No ballot in this pile")
   expect desk.press("{escape}{backspace}\r2").contains("50  2 Office")
 }
 
 test "a box that was miscounted, and the seats, can be corrected" {
-  var desk = Desk.new(3, 1)
+  var desk = Desk.new(election(3, 1))
   expect desk.press("12{left}b0\r").contains("The box holds 1 to")
   expect desk.press("{escape}{backspace}2\r").contains("2 unsettled = 2 in the box")
   expect desk.press("n5\r").contains("Seats (5)")
 }
 
-// Keys both passes of these votes and doubtful ballots, and opens the result.
-fn Desk.counted(votes: [Int], seats: Seats = 3, doubtful: Size = 0) -> Desk {
-  var marks = "d".repeat(doubtful)
-  for at, count in votes { marks.add("{at + 1}".repeat(count)) }
-  var desk = Desk.new(marks.size, seats)
-  _ = desk.press("{marks}\r{marks}\r{if doubtful > 0 { right } else { "" }}")
-  desk
-}
-
 // Types in the candidates in README.md, for these lists.
 fn Desk.nominate(edit self, lists: [Int]) {
   for list in lists {
-    _ = @press("c{list}\r{harbor_slates[list - 1].replace(" ", "\r")}\t\r")
+    _ = @press("c{list}\r{example_slates[list - 1].replace(" ", "\r")}\t\r")
   }
 }
 
 fn pasted(text: Str) -> Text { "\x1b[200~{text}\x1b[201~" }
 
+// Pastes the names into a list's editor, and saves them. Returns the screen.
+fn Desk.paste_names(edit self, list: Int, names: Str) -> Text {
+  @press("c{list}\r{pasted(names)}\t\r")
+}
+
 test "a repeated or empty name is refused, and is still there to mend or cancel" {
-  var desk = Desk.counted([10, 7, 4])
+  var desk = Desk.counted(letters_for([10, 7, 4]))
   desk.nominate([1, 2, 3])
   (wrong, alert) = each(("s3", "Two candidates are called s3."), ("*", "A name can't be blank"))
   expect desk.press("c2\r\r{wrong}\t\r").contains(alert)
@@ -451,14 +435,14 @@ test "a repeated or empty name is refused, and is still there to mend or cancel"
 }
 
 test "candidates can be pasted, with any line ending" {
-  var desk = Desk.counted([1])
+  var desk = Desk.counted("1")
   names = " A\t||\u{a0}B*\t|C **|".replace("|", each("\n", "\r", "\r\n"))
-  _ = desk.press("c3\r{pasted(names)}\t\r")
+  _ = desk.paste_names(3, names)
   expect desk.app.journal.count.slates[2] == slate("A B* C*")
 }
 
 test "in the editor, no Alt key types its letter" {
-  var desk = Desk.counted([1])
+  var desk = Desk.counted("1")
   _ = desk.press("c1\r")
   for event in all_events(each(tui.Mods.alt, :ctrl_alt)) {
     if event is :key(_, _) { desk.session.send_event(event) }
@@ -469,13 +453,13 @@ test "in the editor, no Alt key types its letter" {
 }
 
 test "c needs a list's number" {
-  var desk = Desk.counted([1])
+  var desk = Desk.counted("1")
   expect desk.press("c{each("", "0", "4", "x", "-9223372036854775808")}\r")
     .contains("No list has that number.")
 }
 
 test "candidates that can't be saved don't count, and stay to be saved later" {
-  var desk = Desk.counted([1])
+  var desk = Desk.counted("1")
   Fs.free_bytes = 0
   expect desk.press("c1\rA\rB\t\r").contains("couldn't be saved")
   expect desk.app.journal.count.slates[0].is_empty()
@@ -485,7 +469,7 @@ test "candidates that can't be saved don't count, and stay to be saved later" {
 }
 
 test "the minimum is from 0 to the seats, which can't then go below it" {
-  var desk = Desk.counted([10, 7, 4])
+  var desk = Desk.counted(letters_for([10, 7, 4]))
   _ = desk.press("m3\r")
   expect desk.press(each("m4\r", "m-1\r", "m\r", "n2\r")).contains("The minimum ")
   expect desk.app.alert is not none
@@ -494,35 +478,27 @@ test "the minimum is from 0 to the seats, which can't then go below it" {
 
 // The lines of one section of the record, with single spaces.
 fn Desk.section(self, title: Str) -> List<Text> {
-  text = record.text(@app.journal)
-  body = text.cut_text("\n{title}\n{"-".repeat(title.size)}\n").1 else return []
-  body.cut_text("\n\n").0.lines().map(line => line.words().list().join(" "))
-}
-
-// Keys three votes for Shop Floor and two for Office, pastes Shop Floor's names, and is on the
-// result.
-fn Desk.five_votes(shop_floor: Str) -> Desk {
-  lists: ListNames = ["Shop Floor", "Office"]
-  var desk = Desk.start(Election { title: "Harbor Works", box: 5, seats: 2, lists })
-  _ = desk.press("11122\r11122\rc1\r{pasted(shop_floor)}\t\r")
-  desk
+  samples.section(record.text(@app.journal), title).map(line => line.words().list().join(" "))
 }
 
 test "spaces and invisible characters don't hide a closing *" {
-  var desk = Desk.five_votes("Sam\nAnna*")
+  var desk = Desk.counted("11122", 2, two_lists)
+  _ = desk.paste_names(1, "Sam\nAnna*")
   mark =
     each("*\u{200b}", "*\u{feff}", "*\u{2060}", "*\u{ad}", "*\u{fe0f}", "* \u{200b}", " *", "**")
-  _ = desk.press("m1\rc2\r{pasted("Olaf\nBea{mark}")}\t\r")
+  _ = desk.press("m1\r")
+  _ = desk.paste_names(2, "Olaf\nBea{mark}")
   expect desk.section("Elected")[..4] == ["1 Shop Floor", "Sam", "2 Office", "Bea*"]
   expect desk.section("Seats (2)")[1..] == ["1 Shop Floor 3 1", "2 Office 2 1"]
 }
 
 test "a * that doesn't close its line is refused by the line's number, and nothing is lost" {
-  var desk = Desk.five_votes("Sam\nAnna*")
+  var desk = Desk.counted("11122", 2, two_lists)
+  _ = desk.paste_names(1, "Sam\nAnna*")
   (above, number) = each(("Olaf\n", 2), ("\nOlaf\n \n", 4))
   typed = "{above}{each("Bea (*)", "*Bea", "Bea*,", "Bea*\u{2800}")}"
   entries = io.read("count/journal.jsonl")
-  _ = desk.press("c2\r{pasted(typed)}\t\r")
+  _ = desk.paste_names(2, typed)
   expect desk.alert_text().contains("The * on line {number} isn't at its end.")
   _ = desk.press(escape)
   expect desk.app.alert is none and desk.app.dialog == :edit_candidates(2, typed)
@@ -532,7 +508,8 @@ test "a * that doesn't close its line is refused by the line's number, and nothi
 const three_names = "Anna Meier\nAyşe Yılmaz\nİpek"
 
 test "a name is refused again, however it's spaced and whichever i it has" {
-  var desk = Desk.five_votes(three_names)
+  var desk = Desk.counted("11122", 2, two_lists)
+  _ = desk.paste_names(1, three_names)
   name = each(
     "Anna\u{a0}Meier",
     "Anna\u{202f}Meier",
@@ -543,14 +520,15 @@ test "a name is refused again, however it's spaced and whichever i it has" {
     "ipek",
   )
   entries = io.read("count/journal.jsonl")
-  expect desk.press("c2\r{pasted(name)}\t\r").contains("Two candidates are called")
+  expect desk.paste_names(2, name).contains("Two candidates are called")
   expect desk.app.journal.count.slates[1].is_empty() and io.read("count/journal.jsonl") == entries
 }
 
 test "another spelling is another person, and is shown as it was typed" {
-  var desk = Desk.five_votes(three_names)
+  var desk = Desk.counted("11122", 2, two_lists)
+  _ = desk.paste_names(1, three_names)
   name = each("Anna Meier (Stores)", "AnnaMeier", "Änna Meier", "Ol\u{ad}af  B\u{131}rk\u{200b}")
-  _ = desk.press("c2\r{pasted(name)}\t\r")
+  _ = desk.paste_names(2, name)
   expect record.text(desk.app.journal).contains("2 Office\n  {name}\nVacant seats: 0")
 }
 
@@ -559,7 +537,7 @@ const choose_first = " {down}{down}\r"
 const choose_second = "{down} {down}\r"
 
 test "t takes one tie at a time, says what being chosen means, and then starts over" {
-  var desk = Desk.counted([3, 3, 1])
+  var desk = Desk.counted(letters_for([3, 3, 1]))
   desk.nominate([1, 2, 3])
   expect desk.press("m2\rt").contains("A chosen list gets a seat.")
   expect desk.press("{choose_first}f").contains("has to decide the tie first")
@@ -589,7 +567,7 @@ test "t takes one tie at a time, says what being chosen means, and then starts o
 }
 
 test "forty long names can be pasted, the last edited, and each read whole" {
-  var desk = Desk.counted([10, 7, 4])
+  var desk = Desk.counted(letters_for([10, 7, 4]))
   desk.nominate([2, 3])
   var names = List.filled_by(40, at => unicode.pad_end("{at + 10} Zoë Müller de la Peña ", 60, 'é'))
   editing = desk.press("c1\r{pasted(names.join("\r"))}")
@@ -606,14 +584,13 @@ test "forty long names can be pasted, the last edited, and each read whole" {
 }
 
 test "the steps show the seats after rule 3, and the color follows every rule" {
-  var desk = Desk.counted([13, 7, 5], doubtful: 2)
+  var desk = Desk.counted("dd" + letters_for([13, 7, 5]))
   desk.nominate([1, 2, 3])
   _ = desk.press("m2\r{left}")
   expect desk.lists_panel()[1..4].map(row => row.words().list().join(" "))
     == ["1 Shop Floor 13 2", "2 Office 7 0", "3 Drivers 5 1"]
 
-  Fs.files.clear()
-  var other = Desk.counted([13, 7, 1], doubtful: 2)
+  var other = Desk.counted("dd" + letters_for([13, 7, 1]))
   other.nominate([1, 2, 3])
   _ = other.press("m1\r{left}")
   shown = other.frame().runs().flat_map(row => row.filter(run => run.text.contains("COULD")))
@@ -624,11 +601,7 @@ const box_of_twelve = "121322131231"
 const fourth_skipped = "12122131231x"
 
 // Keys both passes, and opens Recheck.
-fn Desk.keyed(first: Str, second: Str) -> Desk {
-  var desk = Desk.new(first.size, 3)
-  _ = desk.press("{first}\r{second}{right}")
-  desk
-}
+const to_the_slip = "{box_of_twelve}\r{fourth_skipped}{right}"
 
 // Returns the ballots in the warning, which has to be yellow, whole and alone under the steps.
 fn Desk.warning(edit self) -> (Int, Int)? {
@@ -647,13 +620,13 @@ fn Desk.warning(edit self) -> (Int, Int)? {
 }
 
 test "a skipped paper gives a warning on Recheck, Committee, the result and First pass" {
-  var desk = Desk.keyed(box_of_twelve, fourth_skipped)
+  var desk = Desk.new(election(12, 3), to_the_slip)
   expect desk.press(right.repeat(each(0..4))).contains("Recheck (8)")
   expect desk.warning() == (4, 11)
 }
 
 test "the warning stops no key, and stays until the slip's last recheck" {
-  var desk = Desk.keyed(box_of_twelve, fourth_skipped)
+  var desk = Desk.new(election(12, 3), to_the_slip)
   for at, key in "321312".chars.list() {
     expect desk.press("{key}").contains("Recheck ({7 - at})") and desk.warning() == (4, 11)
   }
@@ -670,30 +643,30 @@ test "Recheck names the slip, or has no warning" {
     ("2121213", "2212121", 6, (2, 7)),
   ]
   (first, second, waiting, expected) = each(cases)
-  var desk = Desk.keyed(first, second)
+  var desk = Desk.new(election(first.size, 3), "{first}\r{second}{right}")
   expect desk.press("").contains("Recheck ({waiting})") and desk.warning() == expected
 }
 
 test "the warning comes with the fourth difference, before the second pass is done" {
-  var desk = Desk.keyed(box_of_twelve, "1212213")
+  var desk = Desk.new(election(12, 3), "{box_of_twelve}\r1212213{right}")
   expect desk.press("").contains("Recheck (3)") and desk.warning() is none
   expect desk.press("{left}1{right}").contains("Recheck (4)") and desk.warning() == (4, 8)
 }
 
 test "an erased entry breaks the slip" {
-  var desk = Desk.keyed(box_of_twelve, fourth_skipped)
+  var desk = Desk.new(election(12, 3), to_the_slip)
   expect desk.press("{left}g8\r{delete}{right}").contains("Recheck (7)") and desk.warning() is none
 }
 
 test "once one slip is rechecked, the warning names the next" {
-  var desk = Desk.keyed("123121331232131", "231211331123213")
+  var desk = Desk.new(election(15, 3), "123121331232131\r231211331123213{right}")
   expect desk.warning() == (1, 5)
   _ = desk.press("12312")
   expect desk.warning() == (10, 15)
 }
 
 test "keying the slipped papers again, as README.md advises, leaves nothing to recheck" {
-  var desk = Desk.keyed(box_of_twelve, fourth_skipped)
+  var desk = Desk.new(election(12, 3), to_the_slip)
   _ = desk.press("{left}g4\r{"{delete}{down}".repeat(9)}g4\r{box_of_twelve[3..]}")
   expect desk.press("\r").contains("12 valid + 0 invalid + 0 unsettled") and desk.warning() is none
 }
@@ -701,9 +674,7 @@ test "keying the slipped papers again, as README.md advises, leaves nothing to r
 test "a slip doesn't show in the second pass, even on coming back to it" {
   keys = fourth_skipped.chars.map(key => "{key}") + ["{right}{left}"]
   seen = [box_of_twelve, fourth_skipped].map(first => {
-    Fs.files.clear()
-    var desk = Desk.new(12, 3)
-    _ = desk.press("{first}\r")
+    var desk = Desk.new(election(12, 3), "{first}\r")
     desk.screens(keys)
   })
 
@@ -712,8 +683,7 @@ test "a slip doesn't show in the second pass, even on coming back to it" {
 
 test "with the warning, everything else still fits, even beside long names" {
   names = List.filled_by(3, at => Name("{"Independent List Warehouse ".repeat(3)}{at + 1}"))
-  var desk = Desk.start(Election { title: "Harbor Works", box: 12, seats: 3, lists: names })
-  _ = desk.press("{box_of_twelve}\r{fourth_skipped}\rd")
+  var desk = Desk.new(election(12, 3, names), "{box_of_twelve}\r{fourth_skipped}\rd")
   (steps, in_the_panel) = each((0, " 6  _"), (1, " 4  _"), (2, "Seats (3)"), (3, "End of the pile"))
   screen = desk.press(right.repeat(steps))
   expect desk.warning() == (4, 11) and screen.contains(in_the_panel)
@@ -743,7 +713,7 @@ fn Desk.name_by_key(edit self, key: Str) -> Text {
 }
 
 test "two long names that start alike can be read in all four steps" {
-  var desk = Desk.harbor(["Independent List Warehouse", "Independent List Office"])
+  var desk = Desk.new(election(6, 2, ["Independent List Warehouse", "Independent List Office"]))
   _ = desk.press(right.repeat(each(0..4)))
   expect desk.name_by_key("1") == "IndependentListWarehouse"
   expect desk.name_by_key("2") == "IndependentListOffice"
@@ -754,7 +724,7 @@ test "scrolling shows the last list's name whole" {
   name =
     each("Independent List Warehouse", "Schwerbehindertenvertretung", "独立候选人名单仓库和办公室")
   lists = each(1, 5, 12, 40)
-  var desk = Desk.harbor(List.filled_by(lists, at => Name("{name} {at + 1}")))
+  var desk = Desk.new(election(6, 2, List.filled_by(lists, at => Name("{name} {at + 1}"))))
   _ = desk.press(right.repeat(each(0..4)) + page_down.repeat(lists))
   expect desk.name_by_key("{lists}") == name.replace(" ", "")
 }
@@ -762,14 +732,17 @@ test "scrolling shows the last list's name whole" {
 test "scrolling passes every word of every name, even one that's taller than the screen" {
   (lists, length) = (each(1, 12), each(1, 3, 8, 60))
   names = List.filled_by(lists, list => List.filled_by(length, word => "<{list}.{word}>"))
-  var desk = Desk.harbor(names.map(name => Name(name.join(" "))))
+  var desk = Desk.new(election(6, 2, names.map(name => Name(name.join(" ")))))
   var seen = desk.press(right.repeat(each(0..2)))
   for _ in 0..40 { seen.add(desk.press(page_down)) }
   for name in names { expect name.filter(word => not seen.contains(word)) == [] }
 }
 
 test "a recheck shows the ends of the names that the passes keyed" {
-  var desk = Desk.harbor(["Independent List Warehouse North", "Independent List Warehouse South"])
+  var desk = Desk.new(election(6, 2, [
+    "Independent List Warehouse North",
+    "Independent List Warehouse South",
+  ]))
   screen = desk.press("1{right}2{right}")
   pile = screen.lines().map(line => line.cut_text("││").0).join("\n")
   expect pile.contains("North") and pile.contains("South")
@@ -811,8 +784,7 @@ const moves: List<Text> = [
 ]
 
 test "whatever is pressed, the journal matches the screen's count" (choices: List<u8>) {
-  var desk = Desk.new(3, 1)
-  _ = desk.press(each("", "12d\r13d\r", "12x\r12x\r", "112\r112\r"))
+  var desk = Desk.new(election(3, 1), each("", "12d\r13d\r", "12x\r12x\r", "112\r112\r"))
   for choice in choices.first_items(40) {
     _ = desk.press(moves[choice % moves.size])
     count = desk.app.journal.count
@@ -832,7 +804,7 @@ test "whatever is pressed, the journal matches the screen's count" (choices: Lis
 type Cells = Int where 0 <= it <= 100
 
 test "a screen of any size can be drawn" (columns: Cells, rows: Cells) {
-  var desk = Desk.new(3, 1)
+  var desk = Desk.new(election(3, 1))
   desk.session.resize((columns, rows))
   for keys in ["12d", "\r13d\r", "2\r", "7", escape, "x\r", "c1\rA\rB", escape, "t"] {
     _ = desk.press(keys)
