@@ -6,50 +6,72 @@ import server/scenarios {
   HostProcess, becomes_true, read_file, remove_file, run_command, start_command, write_file,
 }
 
-fn screen(program: HostProcess) -> Text {
-  var pane = tui.Pane.new(80, 24, 0)
-  _ = pane.push(program.terminal_output().bytes)
-  pane.frame(0).text()
+// The program, in a terminal of 80 by 24.
+type Window { program: HostProcess, pane: tui.Pane, bytes_seen: Size = 0 }
+
+// Starts the program in the folder "count", and waits for the screen to show the text.
+fn Window.open(expected: Str) -> Window {
+  program = start_command("count", has_terminal: true)
+  var window = Window { program, pane: tui.Pane.new(80, 24, 0) }
+  window.press("", expected)
+  window
+}
+
+// The keys that fill in the form, and stop on its button.
+fn form(box: Int, seats: Int, lists: Str = "Shop Floor\rOffice") -> Text {
+  "Harbor Works\r{box}\r{seats}\r{lists}\t"
+}
+
+fn Window.new_count(box: Int = 5, seats: Int = 2, lists: Str = "Shop Floor\rOffice") -> Window {
+  var window = Window.open("New count")
+  window.press("{form(box, seats, lists)}\r", "{box} in the box")
+  window
+}
+
+// This goes through the program's output only once, so it stays quick after many keys.
+fn Window.screen(edit self) -> Text {
+  output = @program.terminal_output()
+  _ = @pane.push(output.bytes[@bytes_seen..])
+  @bytes_seen = output.size
+  @pane.frame(0).text()
 }
 
 // Types the keys, and waits for the screen to show the text.
-fn press(program: HostProcess, keys: Str, expected: Str) {
-  program.type_text(keys)
-  expect becomes_true(2s, () => screen(program).contains(expected))
+fn Window.press(edit self, keys: Str, expected: Str) {
+  @program.type_text(keys)
+  expect becomes_true(2s, () => @screen().contains(expected))
 }
 
-fn launch(expected: Str) -> HostProcess {
-  program = start_command("count", has_terminal: true)
-  press(program, "", expected)
-  program
+// Types a key with a pause after it, so that it can't be read together with the next. Returns the
+// screen.
+fn Window.tap(edit self, key: Str) -> Text {
+  @program.type_text(key)
+  scenarios.wait(100ms)
+  @screen()
 }
 
-// Starts a count of five ballots for two seats.
-fn new_count() -> HostProcess {
-  program = launch("New count")
-  press(program, "Harbor Works\r5\r2\rShop Floor\rOffice\t\r", "5 in the box")
-  program
+// Types the keys, which have to end the program with this exit code.
+fn Window.finish(self, keys: Str, code: Int = 0) {
+  @program.type_text(keys)
+  expect @program.wait_for_exit(1s) == code
 }
 
 test "a count is set up once, and then carries on" with scenarios {
   scenarios.run(main, autostart: false, () => {
-    first = new_count()
-    first.type_text("qy")
-    expect first.wait_for_exit(1s) == 0
+    var first = Window.new_count()
+    first.finish("qy")
 
-    second = launch("5 in the box")
-    second.type_text("\x03")
-    expect second.wait_for_exit(1s) == 130
+    var second = Window.open("5 in the box")
+    second.finish("\x03", code: 130)
   })
 }
 
 test "a slip onto q doesn't end the program, and y then does" with scenarios {
   scenarios.run(main, autostart: false, () => {
-    program = new_count()
-    press(program, "12q21x", "Quit?")
-    press(program, "\x1b", "Ballot 3")
-    program.type_text("qy")
-    expect program.wait_for_exit(1s) == 0
+    var window = Window.new_count()
+    window.press("12q21x", "Quit?")
+    window.press("\x1b", "Ballot 3")
+    window.finish("qy")
     expect read_file("count/journal.jsonl") is some(entries) and entries.lines().size == 3
     expect read_file("count/record.txt") is some(saved)
       and saved.contains("PROVISIONAL")
@@ -59,11 +81,9 @@ test "a slip onto q doesn't end the program, and y then does" with scenarios {
 
 test "a count can't be open twice" with scenarios {
   scenarios.run(main, autostart: false, () => {
-    first = new_count()
-    second = start_command("count", has_terminal: true)
-    expect second.wait_for_exit(1s) == 1 and screen(second).contains("open in another window")
-    first.type_text("qy")
-    expect first.wait_for_exit(1s) == 0
+    var first = Window.new_count()
+    Window.open("open in another window").finish("", code: 1)
+    first.finish("qy")
   })
 }
 
@@ -89,69 +109,62 @@ test "a start that fails doesn't use up the alert for a journal that was cut sho
     write_file("count/journal.jsonl", election + "\n" + `{"key":{"bal`)
     expect run_command("count").stderr.contains("can't use the terminal")
 
-    program = launch("cut short")
-    program.type_text("\x03")
-    expect program.wait_for_exit(1s) == 130
+    var window = Window.open("cut short")
+    window.finish("\x03", code: 130)
   })
 }
 
 test "however it's stopped, the record is saved and the terminal is put back" with scenarios {
   scenarios.run(main, autostart: false, () => {
-    program = new_count()
-    press(program, "11211\r1", "Second pass (4)")
+    var window = Window.new_count()
+    window.press("11211\r1", "Second pass (4)")
     match each(0..3) {
-      0 => program.type_text("qy")
-      1 => program.type_text("\x03")
-      else => program.signal(:term)
+      0 => window.program.type_text("qy")
+      1 => window.program.type_text("\x03")
+      else => window.program.signal(:term)
     }
 
-    expect program.wait_for_exit(1s) is not none
-    expect program.terminal_output().contains("\x1b[?1049l")  // This leaves the full screen.
+    expect window.program.wait_for_exit(1s) is not none
+    expect window.program.terminal_output().contains("\x1b[?1049l")  // This leaves the full screen.
     expect read_file("count/record.txt") is some(saved) and saved.contains("1 valid + 0 invalid")
   })
 }
 
 test "a count carries on after a kill or a power cut, to its final record" with scenarios {
   scenarios.run(main, autostart: false, () => {
-    first = new_count()
-    press(first, "1122d\r11", "Ballot 3")
-    if each(true, false) { first.signal(:kill) } else { scenarios.power_loss() }
+    var first = Window.new_count()
+    first.press("1122d\r11", "Ballot 3")
+    if each(true, false) { first.program.signal(:kill) } else { scenarios.power_loss() }
 
-    second = launch("Ballot 3")
-    press(second, "22d\r", "The 1 doubtful ballot can't move a seat.")
-    press(second, "x\rfy", "The count record is in")
-    second.signal(:kill)
+    var second = Window.open("Ballot 3")
+    second.press("22d\r", "The 1 doubtful ballot can't move a seat.")
+    second.press("x\rfy", "The count record is in")
+    second.program.signal(:kill)
     expect read_file("count/record.txt") is some(saved) and saved.contains("FINAL")
   })
 }
 
 fn file_text(name: Str) -> Text { read_file("count/{name}") else panic("the file is missing") }
 
-fn finish(program: HostProcess, keys: Str) {
-  program.type_text(keys)
-  expect program.wait_for_exit(1s) == 0
-}
-
 test "the warning of a slip is back after a kill, and isn't in the record" with scenarios {
   scenarios.run(main, autostart: false, () => {
     warning = "The passes may be out of step from ballot 4 to ballot 11."
-    first = launch("New count")
-    press(first, "Harbor Works\r12\r3\rA\rB\rC\t\r121322131231\r12122131231x\r", warning)
-    press(first, "\x1b[C\x1b[Cs", "The count record is in")
-    expect screen(first).contains(warning) and not file_text("record.txt").contains("out of step")
+    var first = Window.new_count(12, 3, "A\rB\rC")
+    first.press("121322131231\r12122131231x\r", warning)
+    first.press("\x1b[C\x1b[Cs", "The count record is in")
+    expect first.screen().contains(warning) and not file_text("record.txt").contains("out of step")
     (entries, saved) = (file_text("journal.jsonl"), file_text("record.txt"))
     expect entries.lines().size == 1 + 12 + 12
-    first.signal(:kill)
+    first.program.signal(:kill)
 
-    finish(launch(warning), "qy")
+    Window.open(warning).finish("qy")
     expect file_text("journal.jsonl") == entries and file_text("record.txt") == saved
   })
 }
 
 // Runs "A count in a minute" from README.md, and returns its record.
 fn readme_count() -> Text {
-  form = "Harbor Works\r6\r2\rShop Floor\rOffice\t\r"
-  finish(launch("New count"), "{form}1121xd\r1122xd\r1\r2\rfy\rq")
+  Window.new_count(6).finish("1121xd\r1122xd\r1\r2\rfy\rq")
   file_text("record.txt")
 }
 
@@ -159,7 +172,7 @@ test "a new count keeps the final record that's in its folder" with scenarios {
   scenarios.run(main, autostart: false, () => {
     declared = readme_count()
     remove_file("count/journal.jsonl")
-    finish(new_count(), "qy")
+    Window.new_count().finish("qy")
     expect read_file("count/record-1.txt") == declared
     expect file_text("record.txt").contains("PROVISIONAL")
   })
@@ -171,7 +184,7 @@ test "a final record that's saved again stays as it was" with scenarios {
   scenarios.run(main, autostart: false, () => {
     declared = readme_count()
     expect declared.ends_with("\n{journal_digest()}\n")
-    finish(launch("FINAL"), "s\rq")
+    Window.open("FINAL").finish("s\rq")
     expect file_text("record.txt") == declared and read_file("count/record-1.txt") is none
   })
 }
@@ -181,7 +194,7 @@ test "an edited journal has another fingerprint, and each final record is kept" 
     declared = readme_count()
     ruling = `"step":"committee","mark":{"vote":`
     write_file("count/journal.jsonl", file_text("journal.jsonl").replace("{ruling}2", "{ruling}1"))
-    finish(launch("FINAL"), "q")
+    Window.open("FINAL").finish("q")
     edited = file_text("record.txt")
     expect edited.contains("1 Shop Floor      4      2")
       and edited.ends_with("\n{journal_digest()}\n")
@@ -190,11 +203,11 @@ test "an edited journal has another fingerprint, and each final record is kept" 
     expect file_text("record-1.txt") == declared
 
     remove_file("count/journal.jsonl")
-    finish(new_count(), "qy")
+    Window.new_count().finish("qy")
     expect file_text("record-1.txt") == declared and file_text("record-2.txt") == edited
     expect file_text("record.txt").contains("PROVISIONAL")
 
-    finish(launch("Ballot 1"), "1qy")
+    Window.open("Ballot 1").finish("1qy")
     expect read_file("count/record-3.txt") is none
   })
 }
@@ -204,26 +217,26 @@ test "a count that was declared before there were fingerprints gets one" with sc
     declared = readme_count()
     unsealed = declared.cut_text("\nJournal fingerprint").0
     write_file("count/record.txt", unsealed)
-    finish(launch("FINAL"), "q")
+    Window.open("FINAL").finish("q")
     expect file_text("record.txt") == declared and file_text("record-1.txt") == unsealed
   })
 }
 
 test "candidates survive a kill, and can't change once the result is final" with scenarios {
   scenarios.run(main, autostart: false, () => {
-    first = new_count()
-    press(first, "11122\r11122\rc1\rS1\t\rc2\rO1\rO2\r\r  O3 * \t\rm", "minimum of seats")
-    if each(true, false) { first.signal(:kill) } else { scenarios.power_loss() }
+    var first = Window.new_count()
+    first.press("11122\r11122\rc1\rS1\t\rc2\rO1\rO2\r\r  O3 * \t\rm", "minimum of seats")
+    if each(true, false) { first.program.signal(:kill) } else { scenarios.power_loss() }
 
-    second = launch("PROVISIONAL")
-    press(second, "c2\r", "Candidates of 2 Office")
-    expect screen(second).contains("O3*")
-    tap(second, escape)
-    press(second, "fy", "The count record is in")
+    var second = Window.open("PROVISIONAL")
+    second.press("c2\r", "Candidates of 2 Office")
+    expect second.screen().contains("O3*")
+    _ = second.tap(escape)
+    second.press("fy", "The count record is in")
     (declared, entries) = (file_text("record.txt"), file_text("journal.jsonl"))
-    press(second, "\r{each("c2\rO4\t\r", "m1\r")}", "The result is final")
-    for _ in 0..2 { tap(second, escape) }
-    finish(second, "q")
+    second.press("\r{each("c2\rO4\t\r", "m1\r")}", "The result is final")
+    for _ in 0..2 { _ = second.tap(escape) }
+    second.finish("q")
     expect file_text("journal.jsonl") == entries and file_text("record.txt") == declared
     expect declared.ends_with("\n{journal_digest()}\n")
   })
@@ -283,7 +296,7 @@ test "a count that was declared before there were candidates keeps its record" w
 
     write_file("count/journal.jsonl", entries.join("\n") + "\n")
     write_file("count/record.txt", declared)
-    finish(launch("FINAL"), "q")
+    Window.open("FINAL").finish("q")
     expect file_text("record.txt") == declared and read_file("count/record-1.txt") is none
   })
 }
@@ -344,7 +357,7 @@ test "a count that was declared under the earlier rules for names keeps its reco
     entries = earlier_journal(lines + ["\{\"declare_final\":\"2027-01-07T08:34:{second}Z\"}"])
     write_file("count/journal.jsonl", entries)
     for _ in 0..2 {
-      finish(launch("FINAL"), "q")
+      Window.open("FINAL").finish("q")
       expect codec.hex(sha256.sha256(file_text("record.txt"))) == digest
     }
 
@@ -355,56 +368,50 @@ test "a count that was declared under the earlier rules for names keeps its reco
 test "a mark that was lost counts once its list is saved again" with scenarios {
   scenarios.run(main, autostart: false, () => {
     write_file("count/journal.jsonl", earlier_journal(with_unmarked_bea("Bea*\u{200b}")))
-    finish(launch("PROVISIONAL"), "q")
+    Window.open("PROVISIONAL").finish("q")
     expect file_text("record.txt").contains("1 Shop Floor\n  Sam\n  Anna*\nVacant seats: 0")
-    finish(launch("PROVISIONAL"), "c2\r\t\rq")
+    Window.open("PROVISIONAL").finish("c2\r\t\rq")
     expect file_text("record.txt")
       .contains("1 Shop Floor\n  Sam\n2 Office\n  Bea*\nVacant seats: 0")
   })
 }
 
-// Types a key with a pause after it, so that it can't be read together with the next.
-fn tap(program: HostProcess, key: Str) {
-  program.type_text(key)
-  scenarios.wait(100ms)
-}
-
 const escape = "\x1b"
 
-fn typing_candidates() -> HostProcess {
-  program = new_count()
-  press(program, "11122\r11122\rc1\rSam Berg\rAnna Lind*\rCarl", "Carl")
-  program
+fn typing_candidates() -> Window {
+  var window = Window.new_count()
+  window.press("11122\r11122\rc1\rSam Berg\rAnna Lind*\rCarl", "Carl")
+  window
 }
 
 test "Alt-F in the middle of a name doesn't declare the result" with scenarios {
   scenarios.run(main, autostart: false, () => {
-    program = typing_candidates()
-    tap(program, "{escape}f")
-    press(program, " Meyer", "Carl Meyer")
-    expect screen(program).contains("not final")
-    press(program, "\t\r", "No candidates have been entered for Office.")
+    var window = typing_candidates()
+    _ = window.tap("{escape}f")
+    window.press(" Meyer", "Carl Meyer")
+    expect window.screen().contains("not final")
+    window.press("\t\r", "No candidates have been entered for Office.")
     expect file_text("journal.jsonl").contains(`{"name":"Carl Meyer","is_marked":false}]`)
   })
 }
 
 test "Alt-B, Alt-Backspace and Alt-Enter keep the names, and Esc alone cancels" with scenarios {
   scenarios.run(main, autostart: false, () => {
-    program = typing_candidates()
+    var window = typing_candidates()
     entries = file_text("journal.jsonl")
-    tap(program, "{escape}{each("b", "\x7f", "\r")}")
+    _ = window.tap("{escape}{each("b", "\x7f", "\r")}")
     for text in ["Candidates of", "Sam Berg", "Anna Lind*"] {
-      expect screen(program).contains(text)
+      expect window.screen().contains(text)
     }
 
-    tap(program, escape)
-    expect not screen(program).contains("Candidates of") and file_text("journal.jsonl") == entries
+    _ = window.tap(escape)
+    expect not window.screen().contains("Candidates of") and file_text("journal.jsonl") == entries
   })
 }
 
 test "Alt-2 in a pile is a wrong key" with scenarios {
   scenarios.run(main, autostart: false, () => {
-    press(new_count(), "1{escape}2", "carry on from ballot 2.")
+    Window.new_count().press("1{escape}2", "carry on from ballot 2.")
     expect file_text("journal.jsonl").lines().size == 2
   })
 }
@@ -426,27 +433,11 @@ fn alt_keys() -> List<Text> {
 }
 
 const ctrl_z = "\x1a"
-const filled_form = "Harbor Works\r2\r1\rShop Floor\rOffice\t"
-
-// Unlike `screen`, this goes through the program's output only once, so it suits many keys.
-type Window { program: HostProcess, pane: tui.Pane, bytes_seen: Size = 0 }
-
-fn Window.new() -> Window {
-  Window { program: launch("New count"), pane: tui.Pane.new(80, 24, 0) }
-}
-
-// Returns the screen after the key.
-fn Window.tap(edit self, key: Str) -> Text {
-  tap(@program, key)
-  output = @program.terminal_output()
-  _ = @pane.push(output.bytes[@bytes_seen..])
-  @bytes_seen = output.size
-  @pane.frame(0).text()
-}
+const filled_form = form(2, 1)
 
 test "in a pile, each Alt key and Ctrl-Z is a wrong key" with scenarios {
   scenarios.run(main, autostart: false, () => {
-    var window = Window.new()
+    var window = Window.open("New count")
     before = window.tap("{filled_form}\r{each("1", "11", "1d\r2", "1d\r2d\r", "1d\r2d\r1\r")}")
     entries = read_file("count/journal.jsonl")
     for key in alt_keys() + [Text(ctrl_z)] {
@@ -469,7 +460,7 @@ test "in a text field, no Alt key or Ctrl-Z closes it or answers it" with scenar
       ("{to_a_winner}n2", "Correct the number of seats"),
       ("{to_a_winner}c1\rSam\rAnna", "Candidates of"),
     )
-    var window = Window.new()
+    var window = Window.open("New count")
     _ = window.tap(keys)
     entries = read_file("count/journal.jsonl")
     for key in alt_keys() + [Text(ctrl_z)] {
@@ -494,7 +485,7 @@ test "anywhere else, no Alt key or Ctrl-Z does anything" with scenarios {
       ("{to_a_winner}f", "Declare the result final?"),
       ("{to_a_winner}s", "Saved"),
     )
-    var window = Window.new()
+    var window = Window.open("New count")
     expect window.tap(keys).contains(title)
     (entries, bytes_drawn) = (read_file("count/journal.jsonl"), window.bytes_seen)
     for key in alt_keys() + [Text(ctrl_z)] {
@@ -510,11 +501,11 @@ test "a name that an earlier count has twice is refused when either list is save
   scenarios.run(main, autostart: false, () => {
     entries = earlier_journal(with_anna_twice())
     write_file("count/journal.jsonl", entries)
-    program = launch("PROVISIONAL")
-    press(program, "c{each(1, 2)}\r\t\r", "Two candidates are called")
+    var window = Window.open("PROVISIONAL")
+    window.press("c{each(1, 2)}\r\t\r", "Two candidates are called")
     expect file_text("journal.jsonl") == entries
-    tap(program, escape)
-    finish(program, " (Stores)\t\rq")
+    _ = window.tap(escape)
+    window.finish(" (Stores)\t\rq")
     expect file_text("record.txt").contains("Meier (Stores)\n")
   })
 }
@@ -529,48 +520,47 @@ fn files_in(folder: Str) -> List<(Text, List<u8>)> {
 }
 
 // Counts a box of six, and leaves the window on its final result.
-fn declared_count(votes: Str) -> HostProcess {
-  program = launch("New count")
-  form = "Harbor Works\r6\r2\rShop Floor\rOffice\t\r"
-  press(program, "{form}{votes}\r{votes}\rfy", "The count record is in")
-  tap(program, "\r")
-  program
+fn declared_count(votes: Str) -> Window {
+  var window = Window.new_count(6)
+  window.press("{votes}\r{votes}\rfy", "The count record is in")
+  _ = window.tap("\r")
+  window
 }
 
 test "an old window leaves a recount in its folder's place alone" with scenarios {
   scenarios.run(main, autostart: false, () => {
-    first = declared_count("111112")
+    var first = declared_count("111112")
     scenarios.main_host().run_function(() => io.rename("count", "count-first"))
-    finish(declared_count("111222"), "q")
+    declared_count("111222").finish("q")
     before = (files_in("count"), files_in("count-first"))
     expect before.0.size == 2 and before.1.size == 2
 
-    press(first, "s", "This count's journal is missing or has")
-    expect screen(first).contains("changed, so its record wasn't saved.")
-    tap(first, escape)
+    first.press("s", "This count's journal is missing or has")
+    expect first.screen().contains("changed, so its record wasn't saved.")
+    _ = first.tap(escape)
     ending = each("q", "\x03", "")
-    if ending == "" { first.signal(:hup) } else { first.type_text(ending) }
-    code = first.wait_for_exit(1s)
+    if ending == "" { first.program.signal(:hup) } else { first.program.type_text(ending) }
+    code = first.program.wait_for_exit(1s)
     expect code is not none and (code == 1 or ending == "")
-    expect first.terminal_output().contains(not_saved)
+    expect first.program.terminal_output().contains(not_saved)
     expect (files_in("count"), files_in("count-first")) == before
   })
 }
 
 test "once its journal is removed, a window writes nothing and says so" with scenarios {
   scenarios.run(main, autostart: false, () => {
-    program = new_count()
-    press(program, "11", "Ballot 3")
+    var window = Window.new_count()
+    window.press("11", "Ballot 3")
     removed = each("count/journal.jsonl", "count")
     scenarios.main_host().edit_disk(disk => {
       disk.files.clear()
       if removed == "count" { disk.folders.clear() }
     })
 
-    press(program, "1", "couldn't be saved")
-    tap(program, escape)
-    program.type_text("qy")
-    expect program.wait_for_exit(1s) == 1 and program.terminal_output().contains(not_saved)
+    window.press("1", "couldn't be saved")
+    _ = window.tap(escape)
+    window.finish("qy", code: 1)
+    expect window.program.terminal_output().contains(not_saved)
     expect scenarios.main_host().edit_disk(disk => disk.files.is_empty())
     expect scenarios.main_host().edit_disk(disk => disk.is_folder("count")) == (removed != "count")
   })
