@@ -1,0 +1,15 @@
+// What a terminal sends for the keys that the tests press.
+
+pub const up = "\x1b[A"
+pub const down = "\x1b[B"
+pub const left = "\x1b[D"
+pub const right = "\x1b[C"
+pub const shift_tab = "\x1b[Z"
+pub const end = "\x1b[F"
+pub const page_down = "\x1b[6~"
+pub const delete = "\x1b[3~"
+pub const backspace = "\x7f"
+pub const escape = "\x1b"
+pub const ctrl_z = "\x1a"
+
+pub fn pasted(text: Str) -> Text { "\x1b[200~{text}\x1b[201~" }
