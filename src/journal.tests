@@ -220,6 +220,34 @@ test "wherever a crash tears a long list of candidates, the count opens without 
   expect not reopened().was_torn and reopened().count == mended.count
 }
 
+test "an announcement changes nothing, wherever it stands and whatever its size" {
+  journal = started()
+  line = each(`{"announce_line":0}`, ` { "announce_line": 7 }`, "\u{feff}" + `{"announce_line":7}`)
+  next = each("", `{"set_minimum":0}`)
+  Fs.files[file].extend("{line}\n{line}\n{next}")
+  expect not reopened().was_torn and reopened().count == journal.count
+}
+
+test "an announcement that isn't just a size is damage" {
+  _ = started()
+  line = each(
+    `{"announce_line":-1}`,
+    `{"announce_line":"7"}`,
+    `"announce_line"`,
+    `{"announce_line":7,"set_minimum":0}`,
+    `{"set_minimum":0,"announce_line":7}`,
+  )
+  Fs.files[file].extend("{line}\n")
+  expect open("count") fails Damaged { line_number: 3 }
+}
+
+test "an announcement makes room for a tear only in the next line" {
+  _ = started()
+  Fs.files[file].extend(`{"announce_line":500}` + "\n" + `{"set_minimum":0}` + "\n")
+  Fs.files[file].grow_by(400, 0)
+  expect open("count") fails Damaged { line_number: 5 }
+}
+
 test "zeros that run from a list of candidates over a later entry aren't taken for a tear" {
   var journal = started()
   start = journal.contents.size

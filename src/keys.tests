@@ -5,6 +5,7 @@ pub const down = "\x1b[B"
 pub const left = "\x1b[D"
 pub const right = "\x1b[C"
 pub const shift_tab = "\x1b[Z"
+pub const home = "\x1b[H"
 pub const end = "\x1b[F"
 pub const page_down = "\x1b[6~"
 pub const delete = "\x1b[3~"

@@ -7,8 +7,8 @@ import ../main
 import ./window { Window, file_text }
 
 // The journal that the program wrote for `11122` in both passes and then these lines.
-fn earlier_journal(later_lines: [Text]) -> Text {
-  var lines = `{"title":"Harbor Works","box":5,"seats":2,"lists":["Shop Floor","Office"]}` + "\n"
+fn earlier_journal(later_lines: [Text], lists: Str = `["Shop Floor","Office"]`) -> Text {
+  var lines = `{"title":"Harbor Works","box":5,"seats":2,"lists":` + lists + "}\n"
   for step in ["first_pass", "second_pass"] {
     for at, list in [1, 1, 1, 2, 2] {
       lines.add(
@@ -150,5 +150,19 @@ test "a name that an earlier count has twice is refused when either list is save
     _ = window.tap(escape)
     window.finish(" (Stores)\t\rq")
     expect file_text("record.txt").contains("Meier (Stores)\n")
+  })
+}
+
+test "a name that an earlier count has twice stops only the lists that it's on" with scenarios {
+  scenarios.run(main.main, autostart: false, () => {
+    lists = "[\"Shop Floor\",\"Shop\u{a0}Floor\",\"Drivers\"]"
+    write_file("count/journal.jsonl", earlier_journal(with_anna_twice(), lists))
+    var window = Window.open("PROVISIONAL")
+    expect not window.tap("c3\rDora\t\r").contains("Stop")
+    entries = file_text("journal.jsonl")
+    expect entries.contains(`{"list":3,"candidates":[{"name":"Dora","is_marked":false}]}`)
+
+    window.press("c{each(1, 2)}\r\t\r", "Two candidates are called")
+    expect file_text("journal.jsonl") == entries
   })
 }

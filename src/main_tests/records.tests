@@ -80,6 +80,18 @@ test "a count that was declared before there were fingerprints gets one" with sc
   })
 }
 
+test "a record that can't be saved is reported on the screen, and at the end" with scenarios {
+  scenarios.run(main.main, autostart: false, () => {
+    var window = Window.new_count()
+    window.press("11122\r11122\r", "PROVISIONAL")
+    scenarios.main_host().run_function(() => io.make_folders("count/record.txt"))
+    window.press("s", "│ The count is saved, but not its record:")
+    _ = window.tap(escape)
+    window.finish("q", code: 1)
+    expect window.screen().starts_with("ballots: the count is saved, but not its record:")
+  })
+}
+
 test "an old window leaves a recount in its folder's place alone" with scenarios {
   scenarios.run(main.main, autostart: false, () => {
     var first = declared_count("111112")

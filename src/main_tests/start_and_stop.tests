@@ -31,6 +31,14 @@ test "a file that isn't a journal is left alone" with scenarios {
   })
 }
 
+test "it says so if the count's folder is a file" with scenarios {
+  scenarios.run(main.main, autostart: false, () => {
+    write_file("count", "shopping list")
+    refused = run_command("count")
+    expect refused.exit_code == 1 and refused.stderr.starts_with("ballots: can't make the folder:")
+  })
+}
+
 test "it says so if there's no terminal" with scenarios {
   scenarios.run(main.main, autostart: false, () => {
     refused = run_command("count")
@@ -109,6 +117,29 @@ test "candidates survive a kill, and can't change once the result is final" with
     second.finish("q")
     expect file_text("journal.jsonl") == entries and file_text("record.txt") == declared
     expect declared.ends_with("\n{journal_digest()}\n")
+  })
+}
+
+test "an announcement with no line after it is harmless, unless the count is final" with scenarios {
+  scenarios.run(main.main, autostart: false, () => {
+    Window.new_count().finish("11122\r11122\rc1\rSam\rAnna*\t\rq")
+    lines = file_text("journal.jsonl").lines().map(line => "{line}\n")
+    expect lines.size == 13 and lines[11] == `{"announce_line":111}` + "\n"
+    expect lines[12].starts_with(`{"set_candidates":`)
+
+    announced = lines[..12].join("")
+    write_file("count/journal.jsonl", announced)
+    var window = Window.open("PROVISIONAL")
+    expect not window.screen().contains("Stop") and not window.screen().contains("candidates have")
+    window.finish("fy\rq")
+    expect file_text("journal.jsonl").starts_with(announced)
+    expect file_text("record.txt").ends_with("\n{journal_digest()}\n")
+
+    added_to = file_text("journal.jsonl") + `{"announce_line":200}` + "\n"
+    write_file("count/journal.jsonl", added_to)
+    refused = run_command("count")
+    expect refused.stderr == "ballots: line 14 of journal.jsonl is damaged\n"
+    expect refused.exit_code == 1 and file_text("journal.jsonl") == added_to
   })
 }
 

@@ -73,6 +73,7 @@ test "the alert for an entry that isn't saved fits, however long the folder's pa
   )
   expect alert.contains("Press Esc.")
   expect alert.contains("carry on from ballot 1.") == saved.is_empty()
+  expect alert.contains("Press Esc. Then carry on") == saved.is_empty()
 }
 
 test "a screen of any size can be drawn" (columns: Cells, rows: Cells) {

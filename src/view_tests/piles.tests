@@ -1,9 +1,10 @@
 // Keying ballots, and going from step to step.
+import io
 import system { FakeDisk }
 import ../journal
-import ../keys { backspace, delete, down, end, escape, left, right, up }
+import ../keys { backspace, delete, down, end, escape, home, left, right, up }
 import ../record
-import ../samples { election }
+import ../samples { election, two_lists }
 import ./desk { Desk }
 
 with Fs, Disk, FileInfo, FileControl = FakeDisk.new()
@@ -24,6 +25,27 @@ test "g goes to a ballot by its number" {
   var desk = Desk.new(election(500, 1))
   expect desk.press("g501\r").contains("No ballot in this pile")
   expect desk.press("{escape}{backspace}\r2").contains("50  2 Office")
+}
+
+test "Backspace doesn't reach a key from before the step was opened, but Home does" {
+  var desk = Desk.new(election(5, 2, two_lists), "11{right}{left}{backspace}")
+  expect desk.alert_text()
+    .contains("There's no key to take back. Use Up and Delete for an older entry.")
+  expect desk.alert_text().contains("Press Esc, and carry on from ballot 3.")
+
+  expect desk.press("{escape}{home}2").contains("Ballot 3  (3 of 5)")
+  expect desk.app.journal.count.ballots.map(ballot => ballot.first_pass)
+    == [:vote(2), :vote(1), none, none, none]
+}
+
+test "in a new count, the later steps have nothing to key" {
+  var desk = Desk.new(election(5, 2, two_lists), "{right}1")
+  expect desk.alert_text().contains("This ballot hasn't been through the step before.")
+  expect io.read_text("count/journal.jsonl").lines().size == 1
+
+  recheck = desk.press("{escape}{right}")
+  expect desk.app.step() == :recheck and recheck.contains("No ballots here")
+  expect recheck.contains("Enter: First pass, 5 ballots to do.")
 }
 
 test "Enter goes back to a ballot that was erased" {

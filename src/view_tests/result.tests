@@ -26,6 +26,24 @@ test "the minimum is from 0 to the seats, which can't then go below it" {
   expect desk.app.journal.count.minimum == 3 and desk.app.journal.count.election.seats == 3
 }
 
+test "the result says why a tie, a smaller box or the declaration is refused" {
+  (keys, reason) = each(
+    ("t", "There's no tie to decide."),
+    ("b4\r", "A ballot with a higher number has been keyed. Erase its entries first."),
+    ("m1\rf", "Every list needs its candidates first. Press c to enter them."),
+    ("fy\rt", "The result is final, so nothing can be changed."),
+  )
+  var desk = Desk.counted("11122", 2, two_lists)
+  _ = desk.press(keys)
+  expect desk.alert_text().contains(reason)
+}
+
+test "a minimum waits for the candidates" {
+  var desk = Desk.counted("11122", 2, two_lists)
+  _ = desk.press("m1\r")
+  expect desk.section("Minimum").last() == "It takes effect once every list has a candidate."
+}
+
 test "the committee decides a tie, and the result is declared and saved" {
   var desk = Desk.new(election(2, 1))
   expect desk.press("12\r12\rf").contains("has to decide the tie first")
@@ -65,6 +83,33 @@ test "t takes one tie at a time, says what being chosen means, and then starts o
   _ = desk.press("c3\r{up}x\t\r")
   expect desk.app.journal.count.slates[2] == slate("D1x D2*")
   expect desk.section("Tie")[1..] == ["It hasn't been decided."]
+}
+
+test "two of three tied lists are chosen to step back" {
+  var desk = Desk.counted(letters_for([3, 3, 3]))
+  for at, names in ["S1\nS2*", "O1\nO2*", "D1\nD2*"] { _ = desk.paste_names(at + 1, names) }
+  _ = desk.press("m2\r")
+  expect desk.section("Tie")[0]
+    == "Shop Floor (S1, 3 / 1), Office (O1, 3 / 1) and Drivers (D1, 3 / 1) tie for being the last 2 to step back."
+
+  expect desk.press("t {down}{down}{down}\r").contains("Choose one of the tied lists")
+  _ = desk.press("{escape}{up} {down}\r")
+  expect desk.section("Elected")[..7]
+    == ["1 Shop Floor", "S2*", "2 Office", "O1", "3 Drivers", "D2*", "Vacant seats: 0"]
+}
+
+test "two of three tied lists are chosen for the freed seats" {
+  var desk =
+    Desk.counted(letters_for([6, 1, 1, 1]), 2, ["Shop Floor", "Office", "Drivers", "Stores"])
+  for at, names in ["S1\nS2", "O1*", "D1*", "T1*"] { _ = desk.paste_names(at + 1, names) }
+  _ = desk.press("m2\r")
+  expect desk.section("Tie")[0]
+    == "Office (1 / 1), Drivers (1 / 1) and Stores (1 / 1) tie for the last 2 freed seats."
+
+  _ = desk.press("t {down}{down} {down}\r")
+  expect desk.section("Elected")[..5] == ["2 Office", "O1*", "4 Stores", "T1*", "Vacant seats: 0"]
+  expect desk.section("Seats (2)")[1..]
+    == ["1 Shop Floor 6 0", "2 Office 1 1", "3 Drivers 1 0", "4 Stores 1 1"]
 }
 
 test "the result can't be declared while a ballot is unsettled" {
