@@ -31,11 +31,14 @@ pub type Action =
   | declare_final(Moment)
   | set_candidates(Nomination)
   | set_minimum(Minimum)
-  // This changes nothing. It tells a reader of the journal the bytes in a long line that's to come.
-  | announce_line(Size)
 
 pub Election is Json { is_saved = true }
-pub Action is Json { is_saved = true }
+
+// The journal uses this name for lines of its own.
+pub Action is Json {
+  is_saved = true
+  removed = ["announce_line"]
+}
 
 pub type Refusal =
   | no_such_ballot
@@ -255,7 +258,6 @@ pub spec fn Count.allows(self, action: Action, outcome: Outcome) -> Bool {
     :set_minimum(minimum) => minimum <= @election.seats
     :set_candidates(Nomination { list, candidates }) =>
       list <= @election.lists.size and fits_in(@slates, list - 1, candidates, :earlier)
-    :announce_line(_) => true
     :decide_tie(winners) => decides_tie(outcome, winners)
     :declare_final(_) =>
       outcome.tally.unsettled == 0 and not outcome.has_open_tie() and is_complete(@slates, @minimum)
@@ -282,7 +284,6 @@ pub fn Count.refusal(self, action: Action) -> Refusal? {
     :correct_seats(seats) => minimum_refusal(@minimum, seats)
     :set_minimum(minimum) => minimum_refusal(minimum, @election.seats)
     :set_candidates(nomination) => @candidates_refusal(nomination, :earlier)
-    :announce_line(_) => none
     :decide_tie(winners) => tie_refusal(@outcome(), winners)
     :declare_final(_) if @lacks_candidates() => :candidates_lacking
     :declare_final(_) => final_refusal(@outcome())
@@ -358,7 +359,7 @@ pub fn Count.apply(edit self, action: Action) {
   claim never panics
   claim terminates
   claim succeeds == (old self).allows(action, (old self).outcome())
-  claim if fails or action is :announce_line(_) { identical(self, old self) }
+  claim if fails { identical(self, old self) }
 
   // No ballot gets stuck. The step that it awaits takes any list or "invalid", and is then done.
   claim if action is :key(entry)
@@ -417,7 +418,7 @@ pub fn Count.apply(edit self, action: Action) {
   }
 
   // The committee's decision stands only for the ballots and seats that it was made on.
-  claim if succeeds and action is not :decide_tie(_) | :declare_final(_) | :announce_line(_) {
+  claim if succeeds and action is not :decide_tie(_) | :declare_final(_) {
     @decisions == Decisions {}
   }
 
@@ -471,7 +472,6 @@ pub fn Count.apply(edit self, action: Action) {
     }
     :decide_tie(winners) => @decisions = @decisions_with(winners)
     :declare_final(at) => @final_at = at
-    :announce_line(_) => {}
   }
 }
 

@@ -1,10 +1,11 @@
 // Keeps a count in its folder. The journal's first line is the election, and each line after that
-// is an action, in JSON. So a key costs one short write, and a correction leaves a trace.
+// is an action, or announces a long one, in JSON. So a key costs one short write, and a correction
+// leaves a trace.
 import codec
 import io
-import json
+import json { Json }
 import sha256
-import ./count { Action, Count, Election, Entry }
+import ./count { Action, Count, Election, Entry, Refusal }
 import ./seats { max_ballots }
 
 pub type Journal {
@@ -22,12 +23,24 @@ pub type Journal {
 
 pub data Damaged { line_number: Int }
 
+// Gives the bytes in the next line. A list's candidates can fill a line of any length, and without
+// this, what a crash left of it couldn't be told from many entries that have been overwritten.
+type Announcement = announce_line(Size)
+
+Announcement is Json { is_saved = true }
+
 fn journal_path(folder: Path) -> Path { "{folder}/journal.jsonl" }
 
 // Whether these bytes are just one line, which reads as the value.
-spec fn is_line_for<T: json.Json>(bytes: [u8], value: T) -> Bool {
+spec fn is_line_for<T: Json>(bytes: [u8], value: T) -> Bool {
   bytes.last() == '\n' and json.spells(bytes[..bytes.size - 1], value)
 }
+
+spec fn is_announcement(bytes: [u8]) -> Bool {
+  any size: Size { is_line_for(bytes, Announcement.announce_line(size)) }
+}
+
+fn line_for<T: Json>(value: T) -> List<u8> { concat([json.encode(value), "\n"]) }
 
 pub fn create(folder: Path, election: Election) -> Journal {
   claim if succeeds {
@@ -38,7 +51,7 @@ pub fn create(folder: Path, election: Election) -> Journal {
     }
   }
 
-  contents = concat([json.encode(election), "\n"])
+  contents = line_for(election)
   io.save_new(journal_path(folder), contents)
   Journal { folder, count: Count.new(election), contents }
 }
@@ -61,9 +74,7 @@ pub fn open(folder: Path) -> Journal? {
 
   var count = Count.new(election)
   for at in 1..lines.size {
-    count.apply(json.decode_saved<Action>(lines[at])) catch _ {
-      fail Damaged { line_number: at + 1 }
-    }
+    replay(edit count, lines[at]) catch _ { fail Damaged { line_number: at + 1 } }
   }
 
   counted_size = lines.sum(line => line.size + 1)
@@ -76,12 +87,23 @@ pub fn open(folder: Path) -> Journal? {
   Journal { folder, count, was_torn: torn > 0, contents, leftover }
 }
 
+// Fails if the line can't be read, or can't come next. Nothing comes after a declaration.
+fn replay(edit count: Count, line: [u8]) {
+  action = json.decode_saved<Action>(line) catch _ {
+    _ = json.decode_saved<Announcement>(line)
+    if count.final_at is not none { fail Refusal.already_final }
+    return
+  }
+
+  count.apply(action)
+}
+
 // Returns how many of the last lines are what a crash left of one action. There can be several,
 // since the garbage in a long line may have line endings in it.
 fn torn_pieces(lines: [[u8]], has_ending: Bool, election: Election) -> Size {
-  if lines.find_last_where(line => action_in(line) is not none) is some(at)
+  if lines.find_last_where(line => is_readable(line)) is some(at)
       and at + 1 < lines.size
-      and action_in(lines[at]) is some(:announce_line(size))
+      and read_as<Announcement>(lines[at]) is some(:announce_line(size))
       and is_torn(lines[at + 1..].join("\n"), has_ending, size) {
     return lines.size - at - 1
   }
@@ -89,7 +111,11 @@ fn torn_pieces(lines: [[u8]], has_ending: Bool, election: Election) -> Size {
   Int(lines.last() is some(last) and is_torn(last, has_ending, longest_line(election)))
 }
 
-fn action_in(line: [u8]) -> Action? { json.try_decode<Action>(try line.utf8()) }
+fn read_as<T: Json + Owned>(line: [u8]) -> T? { json.try_decode<T>(try line.utf8()) }
+
+fn is_readable(line: [u8]) -> Bool {
+  read_as<Action>(line) is not none or read_as<Announcement>(line) is not none
+}
 
 // Whether a crash could have left this of one action's line. It then lacks its ending, or has zeros
 // or garbage where a part never reached the disk.
@@ -133,46 +159,64 @@ pub fn Journal.is_in_its_folder(self) -> Bool {
 // with it.
 pub fn Journal.fingerprint(self) -> Text { codec.hex(sha256.sha256(@contents)) }
 
-// Saves the action, and then applies it. A list's candidates can fill a line of any length, so such
-// a line is announced first. Otherwise, what a crash left of it couldn't be told from many entries
-// that have been overwritten.
+// Saves the action, and then applies it.
 pub fn Journal.enter(edit self, action: Action) {
   claim never uses files except [Journal.append]
-  claim never uses Count.apply except [Journal.append]
-  claim before Journal.append(_, added) {
-    (old @count).refusal(action) is none
-      and (old @count).has_distinct_names(action)
-      and (added == action or added is :announce_line(_))
-  }
 
+  // An action that's refused never reaches the file, where it would stop the count from opening.
   claim before Journal.append(_, _) {
-    action is :announce_line(_) or Journal.append(action: action) never called
+    (old @count).refusal(action) is none and (old @count).has_distinct_names(action)
   }
 
+  // Only the action's own line and announcements are added, and nothing follows its own.
+  claim before Journal.append(_, line) { is_line_for(line, action) or is_announcement(line) }
+  claim before Journal.append(_, _) {
+    Journal.append never failed
+      and every Journal.append(_, earlier) returned _ { is_announcement(earlier) }
+  }
+
+  // An action counts only once its own line, and nothing else, has been added to this folder's
+  // journal and then synced.
+  claim before Count.apply(_, applied) {
+    applied == action and any io.Appender.sync(log) returned _ {
+      log.file.name == journal_path(old @folder).display() and is_line_for(log.added, action)
+    }
+  }
+
+  // It counts just once if this succeeds, and otherwise not at all.
   claim if succeeds {
-    Journal.append(action: action) returned _
+    Count.apply.calls.size == 1
+      and Count.apply returned _
+      and any Journal.append(_, line) returned _ {
+        is_line_for(line, action) and @contents.ends_with(line)
+      }
   } else {
     identical(@count, old @count)
   }
 
+  claim (old @contents).is_prefix_of(@contents)
+
+  // Only the rules or the disk can stop it.
   claim if (old @count).refusal(action) is none and (old @count).has_distinct_names(action) {
     succeeds or fails io.Error
   }
 
   if @count.refusal(action) is some(refusal) { fail refusal }
   if @count.names_refusal(action) is some(refusal) { fail refusal }
-  size = json.encode(action).size + 1
-  if size > longest_line(@count.election) { @append(:announce_line(size)) }
-  @append(action)
+  line = line_for(action)
+  if line.size > longest_line(@count.election) {
+    @append(line_for(Announcement.announce_line(line.size)))
+  }
+
+  @append(line)
+  @count.apply(action)
 }
 
-// Saves the action as one line, and then applies it.
-fn Journal.append(edit self, action: Action) {
-  // An action counts only once its own line, and nothing else, has been added to this folder's
-  // journal and then synced.
-  claim before Count.apply(_, applied) {
-    applied == action and any io.Appender.sync(log) returned _ {
-      log.file.name == journal_path(old @folder).display() and is_line_for(log.added, action)
+// Adds the line to the file, and syncs it.
+fn Journal.append(edit self, line: [u8]) {
+  claim if succeeds {
+    any io.Appender.sync(log) returned _ {
+      log.file.name == journal_path(old @folder).display() and log.added == line
     }
   }
 
@@ -206,26 +250,10 @@ fn Journal.append(edit self, action: Action) {
     io.Appender.into_bookmark,
   ]
 
-  // An action that's refused never reaches the file, where it would stop the count from opening.
-  claim before io.open_appender(_, _, _, _) { (old @count).refusal(action) is none }
+  // The line is in the fingerprint just if this succeeds.
+  claim @contents == if succeeds { old @contents + line } else { old @contents }
+  claim identical(@count, old @count)
 
-  // It counts just once if this succeeds, and otherwise not at all.
-  claim if succeeds {
-    Count.apply.calls.size == 1
-      and Count.apply returned _
-      and (old @contents).is_prefix_of(@contents)
-      and is_line_for(@contents[(old @contents).size..], action)
-  } else {
-    identical(@count, old @count) and @contents == old @contents
-  }
-
-  claim if action is :announce_line(_) { identical(@count, old @count) }
-
-  // Only the rules or the disk can stop it.
-  claim if (old @count).refusal(action) is none { succeeds or fails io.Error }
-
-  if @count.refusal(action) is some(refusal) { fail refusal }
-  line = concat([json.encode(action), "\n"])
   _ = io.open(journal_path(@folder))  // If it's missing, the appender would create it.
   var log = io.open_appender(journal_path(@folder), @bookmark.take())
   if log.change is not :same {
@@ -240,5 +268,4 @@ fn Journal.append(edit self, action: Action) {
   @leftover.clear()
   @bookmark = log.into_bookmark()
   @contents.extend(line)
-  @count.apply(action)
 }
