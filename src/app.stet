@@ -183,7 +183,7 @@ pub fn App.ask_about_quitting(edit self) {
 
 pub fn App.ask_about_tie(edit self) {
   // Nobody has been chosen yet, so only the other refusals apply.
-  if @journal.count.refusal(:decide_tie([])) is some(refusal) and refusal != :wrong_winners {
+  if @journal.count.refusal_of_new(:decide_tie([])) is some(refusal) and refusal != :wrong_winners {
     @alert = :message(words.reason(refusal))
     return
   }
@@ -202,7 +202,7 @@ pub fn App.decide_tie(edit self, choices: [Choice]) {
 }
 
 pub fn App.ask_about_final(edit self, now: Moment) {
-  if @journal.count.refusal(:declare_final(now)) is some(refusal) {
+  if @journal.count.refusal_of_new(:declare_final(now)) is some(refusal) {
     @alert = :message(words.reason(refusal))
   } else {
     @dialog = :confirm_final

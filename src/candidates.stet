@@ -12,66 +12,82 @@ pub type Slate = List<Candidate>
 
 pub fn Candidate.label(self) -> Text { "{@name}{if @is_marked { "*" } else { "" }}" }
 
-// Journals that were written under the `earlier` rules for names still have to open. So those are
-// all that a count is held to, and a list has to meet the `current` ones when it's saved.
-pub type NameRules = earlier | current
-
-// Two candidates with the same key are taken for the same person.
-pub fn Candidate.key(self, rules: NameRules) -> Text {
+// Two candidates in a journal are the same person if this is the same. It's what the first version
+// with candidates compared, and it can't get stricter, since that version's counts have to open.
+pub fn saved_key(candidate: Candidate) -> Text {
   claim never panics
   claim terminates
 
-  name = @name.replace("*", "")
-  match rules {
-    :earlier => unicode.name_key(name)
-    :current => names.key(name)
-  }
+  unicode.name_key(candidate.name.replace("*", ""))
 }
 
-// Whether this slate can replace the one at `list` with nobody standing twice.
-pub spec fn fits_in(slates: [Slate], list: Int, slate: [Candidate], rules: NameRules) -> Bool {
+// When a list is entered, two candidates are also the same person if this is the same.
+pub fn new_key(candidate: Candidate) -> Text {
+  claim never panics
+  claim terminates
+
+  names.key(candidate.name.replace("*", ""))
+}
+
+// Whether this slate can replace the one at `list`, and share no key within it or with another.
+pub spec fn fits_in(
+  slates: [Slate],
+  list: Int,
+  slate: [Candidate],
+  key: fn(Candidate) -> Text,
+) -> Bool {
   every at in 0..slate.size {
-    (every earlier in 0..at { slate[earlier].key(rules) != slate[at].key(rules) })
-      and not stands_elsewhere(slates, list, slate[at].key(rules), rules)
+    (every earlier in 0..at { key(slate[earlier]) != key(slate[at]) })
+      and not stands_elsewhere(slates, list, key(slate[at]), key)
   }
 }
 
-spec fn stands_elsewhere(slates: [Slate], list: Int, key: Text, rules: NameRules) -> Bool {
+spec fn stands_elsewhere(
+  slates: [Slate],
+  list: Int,
+  wanted: Text,
+  key: fn(Candidate) -> Text,
+) -> Bool {
   any other in 0..slates.size {
-    other != list and any candidate in slates[other] { candidate.key(rules) == key }
+    other != list and any candidate in slates[other] { key(candidate) == wanted }
   }
 }
 
 // Returns the first name in the slate that's also earlier in it, or on a list other than `list`.
-pub fn repeated_name(slates: [Slate], list: Size, slate: [Candidate], rules: NameRules) -> Name? {
+pub fn repeated_name(
+  slates: [Slate],
+  list: Size,
+  slate: [Candidate],
+  key: fn(Candidate) -> Text,
+) -> Name? {
   claim never panics
   claim terminates
-  claim (result is none) == fits_in(slates, list, slate, rules)
+  claim (result is none) == fits_in(slates, list, slate, key)
 
-  var seen = keys_elsewhere(slates, list, rules)
+  var seen = keys_elsewhere(slates, list, key)
   for at, candidate in slate {
-    invariant fits_in(slates, list, slate[..at], rules)
-    invariant every key: Text {
-      seen.has(key)
-        == (stands_elsewhere(slates, list, key, rules)
-          or any i in 0..at { slate[i].key(rules) == key })
+    invariant fits_in(slates, list, slate[..at], key)
+    invariant every wanted: Text {
+      seen.has(wanted)
+        == (stands_elsewhere(slates, list, wanted, key)
+          or any i in 0..at { key(slate[i]) == wanted })
     }
 
-    if not seen.add(candidate.key(rules)) { return candidate.name }
+    if not seen.add(key(candidate)) { return candidate.name }
   }
 
   none
 }
 
-fn keys_elsewhere(slates: [Slate], list: Size, rules: NameRules) -> Set<Text> {
-  claim every key: Text {
-    result.has(key) == stands_elsewhere(slates, list, key, rules)
+fn keys_elsewhere(slates: [Slate], list: Size, key: fn(Candidate) -> Text) -> Set<Text> {
+  claim every wanted: Text {
+    result.has(wanted) == stands_elsewhere(slates, list, wanted, key)
   }
 
   var keys = Set<Text>()
   for other, slate in slates {
     if other == list { continue }
-    for candidate in slate { keys.add(candidate.key(rules)) }
+    for candidate in slate { keys.add(key(candidate)) }
   }
 
   keys

@@ -51,7 +51,7 @@ fn check_decisions(count: Count, terms: Terms, votes: [Int], decisions: [List<In
   for lists in choices {
     decision: Action = :decide_tie(lists.map(list => Number(list + 1)))
     is_valid = lists.size == cut.open and lists.all(list => cut.tied.any(tied => tied.0 == list))
-    expect (count.refusal(decision) is none) == is_valid
+    expect (count.refusal_of_new(decision) is none) == is_valid
     if not is_valid { continue }
     var decided = copy count
     decided.apply(decision)

@@ -1,7 +1,7 @@
 // The state of a count. It changes only by `Count.apply`, one action at a time.
 import json { Json }
 import ./ballot { Ballot, Mark, Number, Step, is_on_the_paper }
-import ./candidates { NameRules, Slate, fits_in, repeated_name }
+import ./candidates { Slate, fits_in, new_key, repeated_name, saved_key }
 import ./council {
   Council, Decisions, are_in_effect, elect, no_quotient_is_passed_over, people_fill_the_council,
   revision_is_current, shown_seats_add_up,
@@ -71,7 +71,7 @@ pub type Count {
   claim @minimum <= @election.seats
 
   // Nobody stands twice, by the rules for names that every journal has kept to.
-  claim every list in 0..@slates.size { fits_in(@slates, list, @slates[list], :earlier) }
+  claim every list in 0..@slates.size { fits_in(@slates, list, @slates[list], saved_key) }
 
   // The committee's decisions, if there are any, are about the ties as they stand now.
   claim if outcome_of(@election, @ballots, @slates, @minimum, @decisions) returns outcome {
@@ -249,15 +249,24 @@ pub proof fn seats_follow_the_votes(count: Count, outcome: Outcome, a: Size, b: 
   people_fill_the_council(outcome.council, votes, count.slates, count.election.seats, count.minimum)
 }
 
-// The actions that have to be accepted. All others have to be refused.
-pub spec fn Count.allows(self, action: Action, outcome: Outcome) -> Bool {
+// The new actions that have to be accepted. All others have to be refused.
+pub spec fn Count.allows_new(self, action: Action, outcome: Outcome) -> Bool {
+  @allows_saved(action, outcome)
+    and if action is :set_candidates(Nomination { list, candidates }) {
+      fits_in(@slates, list - 1, candidates, new_key)
+    }
+}
+
+// The same for an action that's read back from a journal. An earlier version may have saved it, so
+// a stricter rule belongs in `allows_new`.
+pub spec fn Count.allows_saved(self, action: Action, outcome: Outcome) -> Bool {
   @final_at is none and match action {
     :key(entry) => @allows_entry(entry)
     :correct_box(box) => every at, ballot in @ballots { at < box or ballot == Ballot {} }
     :correct_seats(seats) => seats >= @minimum
     :set_minimum(minimum) => minimum <= @election.seats
     :set_candidates(Nomination { list, candidates }) =>
-      list <= @election.lists.size and fits_in(@slates, list - 1, candidates, :earlier)
+      list <= @election.lists.size and fits_in(@slates, list - 1, candidates, saved_key)
     :decide_tie(winners) => decides_tie(outcome, winners)
     :declare_final(_) =>
       outcome.tally.unsettled == 0 and not outcome.has_open_tie() and is_complete(@slates, @minimum)
@@ -274,8 +283,16 @@ spec fn Count.allows_entry(self, entry: Entry) -> Bool {
     and not (entry.step == :committee and entry.mark == :doubtful)
 }
 
-pub fn Count.refusal(self, action: Action) -> Refusal? {
-  claim (result is none) == @allows(action, @outcome())
+pub fn Count.refusal_of_new(self, action: Action) -> Refusal? {
+  claim (result is none) == @allows_new(action, @outcome())
+
+  if @refusal_of_saved(action) is some(refusal) { return refusal }
+  :set_candidates(Nomination { list, candidates }) = action else return none
+  :repeated_name(try repeated_name(@slates, list - 1, candidates, new_key))
+}
+
+fn Count.refusal_of_saved(self, action: Action) -> Refusal? {
+  claim (result is none) == @allows_saved(action, @outcome())
 
   if @final_at is not none { return :already_final }
   match action {
@@ -283,34 +300,20 @@ pub fn Count.refusal(self, action: Action) -> Refusal? {
     :correct_box(box) => @box_refusal(box)
     :correct_seats(seats) => minimum_refusal(@minimum, seats)
     :set_minimum(minimum) => minimum_refusal(minimum, @election.seats)
-    :set_candidates(nomination) => @candidates_refusal(nomination, :earlier)
+    :set_candidates(nomination) => @candidates_refusal(nomination)
     :decide_tie(winners) => tie_refusal(@outcome(), winners)
     :declare_final(_) if @lacks_candidates() => :candidates_lacking
     :declare_final(_) => final_refusal(@outcome())
   }
 }
 
-// A list that's about to be saved, and not read back, also has to meet the current rules for names.
-pub spec fn Count.has_distinct_names(self, action: Action) -> Bool {
-  if action is :set_candidates(Nomination { list, candidates }) {
-    list <= @slates.size and fits_in(@slates, list - 1, candidates, :current)
-  }
-}
-
-pub fn Count.names_refusal(self, action: Action) -> Refusal? {
-  claim (result is none) == @has_distinct_names(action)
-
-  :set_candidates(nomination) = action else return none
-  @candidates_refusal(nomination, :current)
-}
-
 fn minimum_refusal(minimum: Minimum, seats: Seats) -> Refusal? {
   if minimum > seats { :minimum_above_seats } else { none }
 }
 
-fn Count.candidates_refusal(self, nomination: Nomination, rules: NameRules) -> Refusal? {
+fn Count.candidates_refusal(self, nomination: Nomination) -> Refusal? {
   if nomination.list > @slates.size { return :no_such_list }
-  :repeated_name(try repeated_name(@slates, nomination.list - 1, nomination.candidates, rules))
+  :repeated_name(try repeated_name(@slates, nomination.list - 1, nomination.candidates, saved_key))
 }
 
 // Once every ballot is settled, the committee decides one tie at a time.
@@ -355,10 +358,11 @@ fn Count.entry_refusal(self, entry: Entry) -> Refusal? {
   if entry.step == :committee and entry.mark == :doubtful { :doubt_is_no_ruling } else { none }
 }
 
+// Applies an action that has been saved. Ask `refusal_of_new` before saving one.
 pub fn Count.apply(edit self, action: Action) {
   claim never panics
   claim terminates
-  claim succeeds == (old self).allows(action, (old self).outcome())
+  claim succeeds == (old self).allows_saved(action, (old self).outcome())
   claim if fails { identical(self, old self) }
 
   // No ballot gets stuck. The step that it awaits takes any list or "invalid", and is then done.
@@ -445,7 +449,7 @@ pub fn Count.apply(edit self, action: Action) {
     @final_at == old @final_at
   }
 
-  if @refusal(action) is some(refusal) { fail refusal }
+  if @refusal_of_saved(action) is some(refusal) { fail refusal }
   match action {
     :key(entry) => {
       at = entry.ballot - 1

@@ -164,9 +164,7 @@ pub fn Journal.enter(edit self, action: Action) {
   claim never uses files except [Journal.append]
 
   // An action that's refused never reaches the file, where it would stop the count from opening.
-  claim before Journal.append(_, _) {
-    (old @count).refusal(action) is none and (old @count).has_distinct_names(action)
-  }
+  claim before Journal.append(_, _) { (old @count).refusal_of_new(action) is none }
 
   // Only the action's own line and announcements are added, and nothing follows its own.
   claim before Journal.append(_, line) { is_line_for(line, action) or is_announcement(line) }
@@ -197,12 +195,9 @@ pub fn Journal.enter(edit self, action: Action) {
   claim (old @contents).is_prefix_of(@contents)
 
   // Only the rules or the disk can stop it.
-  claim if (old @count).refusal(action) is none and (old @count).has_distinct_names(action) {
-    succeeds or fails io.Error
-  }
+  claim if (old @count).refusal_of_new(action) is none { succeeds or fails io.Error }
 
-  if @count.refusal(action) is some(refusal) { fail refusal }
-  if @count.names_refusal(action) is some(refusal) { fail refusal }
+  if @count.refusal_of_new(action) is some(refusal) { fail refusal }
   line = line_for(action)
   if line.size > longest_line(@count.election) {
     @append(line_for(Announcement.announce_line(line.size)))
