@@ -5,6 +5,7 @@ import ./count { Action, Count, Nomination, Refusal }
 import ./journal { Journal }
 import ./pile { NothingToUndo, Pile, PileEnded, StrayKey, UnknownKey }
 import ./record
+import ./record_file
 import ./round { Round }
 import ./setup
 import ./words
@@ -214,9 +215,9 @@ pub fn App.declare_final(edit self, now: Moment) {
 }
 
 pub fn App.save_record(edit self) {
-  record.save(@journal) catch e {
+  record_file.save(@journal) catch e {
     @alert = match e {
-      record.JournalChanged(_) => :message(record.journal_changed)
+      record_file.JournalChanged(_) => :message(record_file.journal_changed)
       io.Error(problem) => :message("The count is saved, but not its record: {problem}")
     }
 

@@ -4,7 +4,7 @@ import extra/term_ui as ui
 import extra/tui { Style }
 import ./app { Alert, App, Choice, Question }
 import ./ballot { Number }
-import ./record
+import ./record_file
 import ./round { Round, Rule }
 import ./words
 
@@ -96,7 +96,7 @@ fn quit_dialog(edit app: App) {
 
 fn saved_dialog(edit app: App) {
   ui.dialog("saved", "Saved", gap: 1, () => {
-    ui.text("The count record is in {app.journal.folder.display()}/{record.file_name}.")
+    ui.text("The count record is in {app.journal.folder.display()}/{record_file.file_name}.")
     if ui.is_pressed(:escape, help: "close") or ui.is_pressed(:enter) { app.dialog = none }
     ui.key_help()
   })

@@ -12,7 +12,7 @@ import ./app { App }
 import ./count
 import ./journal
 import ./keyboard
-import ./record
+import ./record_file
 import ./setup
 import ./slip
 import ./view
@@ -27,7 +27,7 @@ claim never uses files except [
   journal.create,
   journal.open,
   journal.Journal.enter,
-  record.save,
+  record_file.save,
 ]
 
 // A slip is looked for only to draw its warning, which can read the count but not change it.
@@ -106,10 +106,10 @@ fn run(folder: Path) -> ui.Ending {
   var current = load(folder)
   ending = run_on_screen(folder, edit current)
   if current is some(counted) {
-    record.save(counted.journal) catch e {
+    record_file.save(counted.journal) catch e {
       fail Failure {
         message: match e {
-          record.JournalChanged(_) => record.journal_changed
+          record_file.JournalChanged(_) => record_file.journal_changed
           io.Error(problem) => "the count is saved, but not its record: {problem}"
         },
       }

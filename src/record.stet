@@ -1,82 +1,15 @@
 // The count record: the result, and how it was reached, as text to print and sign.
 part proofs/record
 
-import io
 import time
 import unicode
 import ./ballot { Step }
-import ./count { Count, Election, Outcome, seats_follow_the_votes }
 import ./council { Council, Person, are_in_effect }
+import ./count { Count, Election, Outcome, seats_follow_the_votes }
 import ./journal { Journal }
 import ./round { Round }
 import ./seats { Quotient, max_seats }
 import ./words
-
-pub const file_name = "record.txt"
-
-spec fn says_provisional_on_line_two(record: [u8]) -> Bool {
-  any end in 0..record.size {
-    record[end] == '\n'
-      and (every at in 0..end { record[at] != '\n' })
-      and "PROVISIONAL".is_prefix_of(record[end + 1..])
-  }
-}
-
-pub data JournalChanged {}
-
-pub const journal_changed =
-  "This count's journal is missing or has changed, so its record wasn't saved."
-
-pub fn save(journal: Journal) {
-  // Nothing is written unless the folder has been found to hold this count's own journal.
-  claim before io.save(_, _) {
-    any io.read(from, _) returned found { journal.has_left(from.display(), found) }
-  }
-
-  claim before io.save_new(_, _) {
-    any io.read(from, _) returned found { journal.has_left(from.display(), found) }
-  }
-
-  // A file is replaced only if it's provisional, or once all of it has been saved under a new name.
-  claim before io.save(to, _) {
-    (any io.read(from, _) failed problem { from == to and problem.reason == :missing })
-      or any io.read(from, _) returned found {
-        from == to
-          and (says_provisional_on_line_two(found)
-            or any io.save_new(_, kept) returned _ { kept == found })
-      }
-  }
-
-  claim never uses files except [files.read, io.save, io.save_new, io.sync, io.sync_parent]
-
-  path: Path = "{journal.folder}/{file_name}"
-  record = text(journal)
-  if not journal.is_in_its_folder() { fail JournalChanged {} }
-  earlier = io.read(path) catch io.Error { reason: :missing, .. } { return io.save(path, record) }
-  if earlier == record.bytes {
-    // The save that wrote it may have been cut short before it reached the disk.
-    io.sync(path)
-    return io.sync_parent(path)
-  }
-
-  if not is_provisional(earlier) { keep(journal.folder, earlier) }
-  io.save(path, record)
-}
-
-// Anything else may be a final record that an editor has changed, so it's treated as one.
-fn is_provisional(record: [u8]) -> Bool {
-  end = record.find('\n') else return false
-  record[end + 1..].starts_with("PROVISIONAL")
-}
-
-// Saves the record under the lowest unused number.
-fn keep(folder: Path, record: [u8]) {
-  var number = 1
-  while io.exists(kept_path(folder, number)) { number += 1 }
-  io.save_new(kept_path(folder, number), record)
-}
-
-fn kept_path(folder: Path, number: Int) -> Path { "{folder}/record-{number}.txt" }
 
 pub fn text(journal: Journal) -> Text {
   if journal.count.final_at is none { return findings(journal.count) }
