@@ -1,14 +1,13 @@
 // The count record: the result, and how it was reached, as text to print and sign.
-part proofs/record
-
 import time
 import unicode
 import ./ballot { Step }
 import ./council { Council, Person, are_in_effect }
-import ./count { Count, Election, Outcome, seats_follow_the_votes }
+import ./count { Count, Election, Outcome }
 import ./journal { Journal }
+import ./ranking { highest_quotients }
 import ./round { Round }
-import ./seats { Quotient, max_seats }
+import ./seats { Quotient }
 import ./words
 
 pub fn text(journal: Journal) -> Text {
@@ -109,14 +108,14 @@ fn minimum_findings(count: Count, council: Council) -> Text {
   people = council.people else return not_named
   filling = council.filling else panic("people are named only after the last round")
 
-  var findings = table_of("Stepped back", stepped_back(count.election, people, council.first))
-  if findings.is_empty() { findings = "Nobody stepped back.\n" }
-  findings.add(table_of("Came in", came_in(count.election, people, filling)))
-  findings.add(table_of("Next in line", next_in_line(count.election, people, filling)))
+  var moves = table_of("Stepped back", stepped_back(count.election, people, council.first))
+  if moves.is_empty() { moves = "Nobody stepped back.\n" }
+  moves.add(table_of("Came in", came_in(count.election, people, filling)))
+  moves.add(table_of("Next in line", next_in_line(count.election, people, filling)))
   if council.shortfall() is some(shortfall) and shortfall > 0 {
-    "{findings}The minimum is missed by {shortfall}.\n"
+    "{moves}The minimum is missed by {shortfall}.\n"
   } else {
-    "{findings}The minimum is met.\n"
+    "{moves}The minimum is met.\n"
   }
 }
 
@@ -188,93 +187,11 @@ fn tie_decision(count: Count, tie: Round) -> Text {
   "{words.tie(count, tie)}\n{decision}\n"
 }
 
-data Place { list: Size, quotient: Quotient, is_seat: Bool }
-
-// A tied seat that the committee has given comes before the equal quotients that lost.
-fn Place.outranks(self, other: Place) -> Bool {
-  @quotient.beats(other.quotient)
-    or (@is_seat and not other.is_seat and not other.quotient.beats(@quotient))
-}
-
-spec fn Place.is_right_for(self, round: Round) -> Bool {
-  @list < round.sharing.shares.size
-    and 0 < @quotient.votes == round.sharing.shares[@list].votes
-    and @quotient.divisor <= round.seats_of(@list) + 1
-    and @quotient.divisor <= round.sharing.shares[@list].divisors.size()
-    and @is_seat == (@quotient.divisor <= round.seats_of(@list))
-}
-
-// Whether these are just the quotients that won a seat, and each list's best that didn't.
-spec fn are_the_places(places: [Place], round: Round) -> Bool {
-  (every place in places { place.is_right_for(round) })
-    and every list, share in round.sharing.shares {
-      every divisor in 1..=min(round.seats_of(list) + 1, share.divisors.size()) {
-        share.votes == 0
-          or any place in places { place.list == list and place.quotient.divisor == divisor }
-      }
-    }
-}
-
-fn places_of(round: Round) -> List<Place> {
-  claim are_the_places(result, round)
-
-  var places = List<Place>()
-  for list, share in round.sharing.shares {
-    if share.votes == 0 { continue }
-    for divisor in 1..=min(round.seats(list) + 1, share.divisors.size()) {
-      quotient = Quotient { votes: share.votes, divisor }
-      places.push(Place { list, quotient, is_seat: divisor <= round.seats(list) })
-    }
-  }
-
-  places
-}
-
-fn ranking(count: Count, outcome: Outcome) -> List<Place> {
-  proved require count.has_outcome(outcome)
-
-  claim are_the_places(result, outcome.council.first)
-
-  // The highest come first, and no seat comes after a quotient that lost.
-  claim every i in 0..result.size {
-    every j in 0..i { result[j].quotient.is_at_least(result[i].quotient) }
-  }
-
-  claim every i in 0..result.size {
-    every j in 0..i { result[j].is_seat or not result[i].is_seat }
-  }
-
-  places = ranked(places_of(outcome.council.first))
-  prove every won in places {
-    every lost in places {
-      if won.is_seat and not lost.is_seat { won.quotient.is_at_least(lost.quotient) }
-    }
-  } by {
-    seats_rank_first(count, outcome, won, lost)
-  }
-
-  places
-}
-
-fn ranked(take places: List<Place>) -> List<Place> {
-  proved require every place in places { place.quotient.divisor <= max_seats + 2 }
-
-  claim every place in result { (old places).has(place) }
-  claim every place in old places { result.has(place) }
-  claim every i in 0..result.size {
-    every j in 0..i { not result[i].outranks(result[j]) }
-  }
-
-  prove is_strict_weak_order(places, (a, b) => a.outranks(b))
-  places.sort_with((a, b) => a.outranks(b))
-  places
-}
-
 // Anyone can check the result by hand from this.
 fn quotients_table(count: Count, outcome: Outcome) -> Text {
   proved require count.has_outcome(outcome)
 
-  places = ranking(count, outcome)
+  places = highest_quotients(count, outcome)
   if places.is_empty() { return "" }
 
   var rows: List<List<Text>> = [["Seat", "List", "Division", "Exactly"]]

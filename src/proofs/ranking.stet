@@ -1,5 +1,5 @@
-// The steps that prove `ranking`.
-part of record
+// The steps that prove `highest_quotients`.
+part of ranking
 
 proof fn seats_rank_first(count: Count, outcome: Outcome, won: Place, lost: Place) {
   require count.has_outcome(outcome)
