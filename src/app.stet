@@ -2,12 +2,12 @@
 import io
 import ./ballot { Number, Step }
 import ./count { Action, Count, Nomination, Refusal }
+import ./input
 import ./journal { Journal }
 import ./pile { NothingToUndo, Pile, PileEnded, StrayKey, UnknownKey }
 import ./record
 import ./record_file
 import ./round { Round }
-import ./setup
 import ./words
 
 // The result tab shows the lines of the count record.
@@ -127,9 +127,9 @@ pub fn App.answer(edit self, question: Question, typed: Str) {
   {
     match question {
       :go_to => @go_to(typed)
-      :box => _ = @confirm(:correct_box(setup.parse_box(typed)))
-      :seats => _ = @confirm(:correct_seats(setup.parse_seats(typed)))
-      :minimum => _ = @confirm(:set_minimum(setup.parse_minimum(typed)))
+      :box => _ = @confirm(:correct_box(input.parse_box(typed)))
+      :seats => _ = @confirm(:correct_seats(input.parse_seats(typed)))
+      :minimum => _ = @confirm(:set_minimum(input.parse_minimum(typed)))
       :list => @open_candidates(typed)
     }
   } catch mistake {
@@ -168,7 +168,7 @@ fn App.open_candidates(edit self, typed: Str) {
 }
 
 pub fn App.save_candidates(edit self, list: Number, typed: Str) {
-  candidates = setup.parse_candidates(typed) catch mistake {
+  candidates = input.parse_candidates(typed) catch mistake {
     @alert = :message(mistake.message)
     return
   }
