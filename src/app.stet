@@ -31,7 +31,7 @@ pub type Dialog =
   | confirm_quit
   | record_saved
 
-pub type Alert = message(Text) | not_saved(io.Error)
+pub type Alert = message(Text) | refused(Refusal) | not_saved(io.Error)
 
 pub data App {
   journal: Journal,
@@ -83,38 +83,42 @@ pub fn App.go_on(edit self) { @tab = new_tab(@journal, next_step(@journal.count)
 pub type Keystroke = char(Char) | erase | undo | stray
 
 pub fn App.key(edit self, keystroke: Keystroke) {
-  if edit @tab is :keying(pile) {
-    {
-      match keystroke {
-        :char(char) => pile.type_char(edit @journal, char)
-        :erase => pile.erase(edit @journal)
-        :undo => pile.undo(edit @journal)
-        :stray => pile.refuse_stray_key()
-      }
-    } catch e {
-      @alert = match e {
-        Refusal(refusal) => :message(words.reason(refusal))
-        io.Error(problem) => :not_saved(problem)
-        UnknownKey(key) =>
-          :message("\"{key.typed}\" isn't a list's number, x for invalid or d for doubtful.")
-        StrayKey(_) =>
-          :message("That key has no use here. Key a list's number, x or d, with no Enter.")
-        PileEnded(_) => :message("There are no more ballots in this pile.")
-        NothingToUndo(_) =>
-          :message("There's no key to take back. Use Up and Delete for an older entry.")
-      }
+  :keying(pile) = edit @tab else return
+  problem = attempt(() => match keystroke {
+    :char(char) => pile.type_char(edit @journal, char)
+    :erase => pile.erase(edit @journal)
+    :undo => pile.undo(edit @journal)
+    :stray => pile.refuse_stray_key()
+  })
+
+  if problem is some(alert) { @alert = alert }
+}
+
+// Makes a change, or returns the alert that says why it wasn't made.
+fn attempt(
+  change: fn() fails Refusal | io.Error | UnknownKey | StrayKey | PileEnded | NothingToUndo,
+) -> Alert? {
+  change() catch e {
+    return match e {
+      Refusal(refusal) => :refused(refusal)
+      io.Error(problem) => :not_saved(problem)
+      UnknownKey(key) =>
+        :message("\"{key.typed}\" isn't a list's number, x for invalid or d for doubtful.")
+      StrayKey(_) =>
+        :message("That key has no use here. Key a list's number, x or d, with no Enter.")
+      PileEnded(_) => :message("There are no more ballots in this pile.")
+      NothingToUndo(_) =>
+        :message("There's no key to take back. Use Up and Delete for an older entry.")
     }
   }
+
+  none
 }
 
 // Carries out what a dialog asked for, and closes it. Returns false after an alert.
 fn App.confirm(edit self, action: Action) -> Bool {
-  @journal.enter(action) catch e {
-    @alert = match e {
-      Refusal(refusal) => :message(words.reason(refusal))
-      io.Error(problem) => :not_saved(problem)
-    }
-
+  if attempt(() => @journal.enter(action)) is some(alert) {
+    @alert = alert
     return false
   }
 
@@ -153,7 +157,7 @@ pub fn App.ask_about_candidates(edit self) {
   if @journal.count.final_at is none {
     @dialog = :ask_number(:list, "")
   } else {
-    @alert = :message(words.reason(:already_final))
+    @alert = :refused(:already_final)
   }
 }
 
@@ -163,7 +167,7 @@ fn App.open_candidates(edit self, typed: Str) {
     @dialog =
       :edit_candidates(list, slates[list - 1].map(candidate => candidate.label()).join("\n"))
   } else {
-    @alert = :message(words.reason(:no_such_list))
+    @alert = :refused(:no_such_list)
   }
 }
 
@@ -185,7 +189,7 @@ pub fn App.ask_about_quitting(edit self) {
 pub fn App.ask_about_tie(edit self) {
   // Nobody has been chosen yet, so only the other refusals apply.
   if @journal.count.refusal_of_new(:decide_tie([])) is some(refusal) and refusal != :wrong_winners {
-    @alert = :message(words.reason(refusal))
+    @alert = :refused(refusal)
     return
   }
 
@@ -204,7 +208,7 @@ pub fn App.decide_tie(edit self, choices: [Choice]) {
 
 pub fn App.ask_about_final(edit self, now: Moment) {
   if @journal.count.refusal_of_new(:declare_final(now)) is some(refusal) {
-    @alert = :message(words.reason(refusal))
+    @alert = :refused(refusal)
   } else {
     @dialog = :confirm_final
   }
@@ -215,12 +219,8 @@ pub fn App.declare_final(edit self, now: Moment) {
 }
 
 pub fn App.save_record(edit self) {
-  record_file.save(@journal) catch e {
-    @alert = match e {
-      record_file.JournalChanged(_) => :message(record_file.journal_changed)
-      io.Error(problem) => :message("The count is saved, but not its record: {problem}")
-    }
-
+  record_file.save_or_explain(@journal) catch failure {
+    @alert = :message(words.capitalized("{failure.message}"))
     return
   }
 

@@ -106,31 +106,37 @@ const warning = Style { color: :red, bold: true }
 
 // Enter doesn't dismiss it, since that may be pressed without looking.
 fn alert_dialog(edit app: App, alert: Alert) {
-  ballot = if app.dialog is none { app.current_ballot() } else { none }
   ui.dialog("alert", "Stop", gap: 1, () => {
-    match alert {
-      :message(message) => message_alert(message, ballot)
-      :not_saved(problem) => not_saved_alert(problem, ballot)
+    ui.text(what_went_wrong(alert), style: warning)
+    if alert is :not_saved(_) {
+      ui.text(
+        "If the program ends before another key is saved, check this entry at the next start."
+      )
     }
 
+    ui.text(way_back(alert, if app.dialog is none { app.current_ballot() } else { none }))
     if ui.is_pressed(:escape) { app.alert = none }
   })
 }
 
-fn message_alert(message: Str, ballot: Size?) {
-  ui.text(message, style: warning)
-  number = ballot else return ui.text("Press Esc.")
-  ui.text("Keys aren't being counted. Press Esc, and carry on from ballot {number}.")
+fn what_went_wrong(alert: Alert) -> Text {
+  match alert {
+    :message(message) => message
+    :refused(refusal) => words.reason(refusal)
+    :not_saved(problem) => "That couldn't be saved, so it isn't counted: {shortened(problem)}"
+  }
 }
 
 // A longer path loses its start, so that the whole alert fits at 80 by 24.
 const max_path_bytes = 120
 
-fn not_saved_alert(problem: io.Error, ballot: Size?) {
+fn shortened(problem: io.Error) -> io.Error {
   ellipsis = if problem.path.size > max_path_bytes { "…" } else { "" }
-  shown = io.Error { ..problem, path: "{ellipsis}{problem.path.last_bytes(max_path_bytes)}" }
-  ui.text("That couldn't be saved, so it isn't counted: {shown}", style: warning)
-  ui.text("If the program ends before another key is saved, check this entry at the next start.")
-  number = ballot else return ui.text("Press Esc.")
-  ui.text("Keys aren't being counted. Press Esc. Then carry on from ballot {number}.")
+  io.Error { ..problem, path: "{ellipsis}{problem.path.last_bytes(max_path_bytes)}" }
+}
+
+fn way_back(alert: Alert, ballot: Number?) -> Text {
+  number = ballot else return "Press Esc."
+  press_esc = if alert is :not_saved(_) { "Press Esc. Then" } else { "Press Esc, and" }
+  "Keys aren't being counted. {press_esc} carry on from ballot {number}."
 }

@@ -106,14 +106,7 @@ fn run(folder: Path) -> ui.Ending {
   var current = load(folder)
   ending = run_on_screen(folder, edit current)
   if current is some(counted) {
-    record_file.save(counted.journal) catch e {
-      fail Failure {
-        message: match e {
-          record_file.JournalChanged(_) => record_file.journal_changed
-          io.Error(problem) => "the count is saved, but not its record: {problem}"
-        },
-      }
-    }
+    record_file.save_or_explain(counted.journal) catch e { fail Failure { message: e.message } }
   }
 
   ending

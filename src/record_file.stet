@@ -15,8 +15,20 @@ spec fn says_provisional_on_line_two(saved: [u8]) -> Bool {
 
 pub data JournalChanged {}
 
-pub const journal_changed =
-  "This count's journal is missing or has changed, so its record wasn't saved."
+// The message is worded to follow the program's name. The screen gives it a capital.
+pub data NotSaved { message: LogLine }
+
+pub fn save_or_explain(journal: Journal) {
+  save(journal) catch e {
+    fail NotSaved {
+      message: match e {
+        JournalChanged(_) =>
+          "This count's journal is missing or has changed, so its record wasn't saved."
+        io.Error(problem) => "the count is saved, but not its record: {problem}"
+      },
+    }
+  }
+}
 
 pub fn save(journal: Journal) {
   // Nothing is written unless the folder has been found to hold this count's own journal.

@@ -2,8 +2,8 @@
 part proofs/words
 
 import ./ballot { Ballot, Mark, Step }
-import ./count { Count, Election, Outcome, Refusal, Tally }
 import ./council { are_in_effect, could_change, safe_people_stay }
+import ./count { Count, Election, Outcome, Refusal, Tally }
 import ./outlook { challenge }
 import ./round { Round }
 import ./seats { Quotient }
@@ -160,6 +160,11 @@ pub fn tie(count: Count, round: Round) -> Text {
 pub fn series(names: [Text], conjunction: Str = "and") -> Text {
   if names.size < 2 { return names.join("") }
   "{names[..names.size - 1].join(", ")} {conjunction} {names[names.size - 1]}"
+}
+
+pub fn capitalized(text: Str) -> Text {
+  first = text.first_bytes(1)
+  "{first.upper_ascii()}{text[first.size..]}"
 }
 
 pub fn reason(refusal: Refusal) -> Text {
