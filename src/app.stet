@@ -187,13 +187,11 @@ pub fn App.ask_about_quitting(edit self) {
 }
 
 pub fn App.ask_about_tie(edit self) {
-  // Nobody has been chosen yet, so only the other refusals apply.
-  if @journal.count.refusal_of_new(:decide_tie([])) is some(refusal) and refusal != :wrong_winners {
+  tie = @journal.count.tie_to_decide() catch refusal {
     @alert = :refused(refusal)
     return
   }
 
-  tie = @journal.count.outcome().council.next_tie() else panic("with no tie, it's refused")
   var choices = List<Choice>()
   for at, share in tie.sharing.shares {
     if share.is_tied { choices.push(Choice { list: at + 1 }) }

@@ -94,6 +94,11 @@ pub data Outcome { tally: Tally, council: Council }
 
 pub fn Outcome.has_open_tie(self) -> Bool { @council.open_tie() is not none }
 
+// Whether the list at this position is in a tie under rule 1 that the committee has yet to decide.
+pub fn Outcome.is_tied_for_a_seat(self, list: Size) -> Bool {
+  @council.first.sharing.shares[list].is_tied and @council.first.has_open_tie()
+}
+
 pub fn Outcome.seats(self, list: Size) -> Size {
   claim result == @council.seats_of(list)
 
@@ -301,7 +306,7 @@ fn Count.refusal_of_saved(self, action: Action) -> Refusal? {
     :correct_seats(seats) => minimum_refusal(@minimum, seats)
     :set_minimum(minimum) => minimum_refusal(minimum, @election.seats)
     :set_candidates(nomination) => @candidates_refusal(nomination)
-    :decide_tie(winners) => tie_refusal(@outcome(), winners)
+    :decide_tie(winners) => @tie_refusal(winners)
     :declare_final(_) if @lacks_candidates() => :candidates_lacking
     :declare_final(_) => final_refusal(@outcome())
   }
@@ -327,11 +332,18 @@ spec fn are_current(decisions: Decisions, outcome: Outcome) -> Bool {
   outcome.tally.unsettled == 0 and outcome.council.rests_on(decisions)
 }
 
-fn tie_refusal(outcome: Outcome, winners: [Number]) -> Refusal? {
-  claim (result is none) == decides_tie(outcome, winners)
+// Returns the tie that the committee can decide now, or fails with the reason why there's none.
+pub fn Count.tie_to_decide(self) -> Round {
+  if @final_at is not none { fail Refusal.already_final }
+  outcome = @outcome()
+  if outcome.tally.unsettled > 0 { fail Refusal.ballots_unsettled }
+  outcome.council.next_tie() else fail Refusal.no_tie
+}
 
-  if outcome.tally.unsettled > 0 { return :ballots_unsettled }
-  tie = outcome.council.next_tie() else return :no_tie
+fn Count.tie_refusal(self, winners: [Number]) -> Refusal? {
+  claim (result is none) == (@final_at is none and decides_tie(@outcome(), winners))
+
+  tie = @tie_to_decide() catch refusal { return refusal }
   if tie.accepts(winners) { none } else { :wrong_winners }
 }
 

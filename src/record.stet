@@ -48,13 +48,9 @@ fn section(title: Str, body: Str) -> Text {
 
 fn seats_table(election: Election, outcome: Outcome) -> Text {
   var rows: List<List<Text>> = [["List", "Votes", "Seats"]]
-  for list, share in outcome.council.first.sharing.shares {
-    var row: List<Text> = [
-      words.list_name(election, list),
-      "{share.votes}",
-      "{outcome.seats(list)}",
-    ]
-    if share.is_tied and outcome.council.first.has_open_tie() { row.push("and tied for one more") }
+  for list, votes in outcome.tally.votes {
+    var row: List<Text> = [words.list_name(election, list), "{votes}", "{outcome.seats(list)}"]
+    if outcome.is_tied_for_a_seat(list) { row.push("and tied for one more") }
     rows.push(row)
   }
 

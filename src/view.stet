@@ -245,9 +245,8 @@ fn lists_panel(count: Count, outcome: Outcome) {
   ui.panel("Settled so far", width: lists_width, padding: (1, 0), () => {
     list_row("Key", "", "Votes", "Seats", style: dim)
     ui.scroll_list("lists", lists.size, takes_focus: false, at => {
-      share = outcome.council.first.sharing.shares[at]
-      tie = if share.is_tied and outcome.council.first.has_open_tie() { "+?" } else { "" }
-      list_row(list_key(at + 1, lists.size), lists[at], "{share.votes}", "{outcome.seats(at)}{tie}")
+      seats = "{outcome.seats(at)}{if outcome.is_tied_for_a_seat(at) { "+?" } else { "" }}"
+      list_row(list_key(at + 1, lists.size), lists[at], "{outcome.tally.votes[at]}", seats)
     })
 
     list_row("x", "invalid", "{outcome.tally.invalid}", "")
