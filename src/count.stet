@@ -2,12 +2,9 @@
 import json { Json }
 import ./ballot { Ballot, Mark, Number, Step, is_on_the_paper }
 import ./candidates { Slate, fits_in, new_key, repeated_name, saved_key }
-import ./council {
-  Council, Decisions, are_in_effect, elect, no_quotient_is_passed_over, people_fill_the_council,
-  revision_is_current, shown_seats_add_up,
-}
-import ./round { Round, seats_add_up }
-import ./seats { Minimum, Seats, Votes, max_ballots, max_seats }
+import ./council { Council, Decisions, elect, revision_is_current }
+import ./round { Round }
+import ./seats { Minimum, Seats, Votes, max_ballots }
 
 pub type BoxSize = Int where 1 <= it <= max_ballots
 pub type Name = Text where not it.is_blank() and not it.chars.any(char => char.is_unsafe_to_print())
@@ -202,56 +199,6 @@ fn outcome_of(
 
   tally = tally_of(ballots, election.lists.size)
   Outcome { tally, council: elect(tally.votes, slates, election.seats, minimum, decisions) }
-}
-
-// The seats that users read, with the committee's tied seats and the vacant ones, are all of the
-// council's.
-pub proof fn seats_fill_the_council(count: Count, outcome: Outcome) {
-  require count.has_outcome(outcome)
-
-  spec first = outcome.council.first
-  spec given = range_list(0, count.election.lists.size).sum(list => outcome.council.seats_of(list))
-  claim if count.final_at is not none { given + first.sharing.vacant_seats == count.election.seats }
-
-  // A final result has every tie decided, and names the people if any were entered.
-  claim if count.final_at is not none {
-    outcome.council.is_closed()
-      and (outcome.council.people is not none or every slate in count.slates { slate.size == 0 })
-  }
-
-  // Before it's final too, only the seats in an undecided tie are held back.
-  spec held_back = if first.has_open_tie() { first.sharing.tied_seats } else { 0 }
-  claim given + held_back + first.sharing.vacant_seats == count.election.seats
-
-  // With no votes every seat is vacant. With some, none is unless the candidates have run out.
-  claim if outcome.tally.votes.sum() == 0 { given + held_back == 0 }
-  claim first.sharing.vacant_seats == 0 or every list, votes in outcome.tally.votes {
-    votes == 0 or (are_in_effect(count.slates) and first.seats_of(list) == count.slates[list].size)
-  }
-
-  seats_add_up(first, count.election.seats)
-  shown_seats_add_up(
-    outcome.council, outcome.tally.votes, count.slates, count.election.seats, count.minimum,
-  )
-}
-
-// However the committee decides a tie, no list is cheated under rule 1.
-pub proof fn seats_follow_the_votes(count: Count, outcome: Outcome, a: Size, b: Size) {
-  require count.has_outcome(outcome)
-  require a < count.election.lists.size and b < count.election.lists.size
-
-  spec votes = outcome.tally.votes
-  spec first = outcome.council.first
-  spec has_nobody_left = are_in_effect(count.slates) and first.seats_of(b) == count.slates[b].size
-
-  // No quotient that got a seat is below one that didn't.
-  claim has_nobody_left or votes[a] * (first.seats_of(b) + 1) >= votes[b] * first.seats_of(a)
-
-  claim if votes[b] > votes[a] { has_nobody_left or first.seats_of(b) >= first.seats_of(a) }
-  claim if votes[a] == 0 { first.seats_of(a) == 0 and outcome.council.seats_of(a) == 0 }
-
-  no_quotient_is_passed_over(first, votes, count.slates, count.election.seats, a, b)
-  people_fill_the_council(outcome.council, votes, count.slates, count.election.seats, count.minimum)
 }
 
 // The new actions that have to be accepted. All others have to be refused.

@@ -1,9 +1,10 @@
 // Ranks the quotients of rule 1, for the record's table.
 part proofs/ranking
 
-import ./count { Count, Outcome, seats_follow_the_votes }
+import ./count { Count, Outcome }
 import ./round { Round }
 import ./seats { Quotient, max_seats }
+import ./theorems { seats_follow_the_votes }
 
 pub data Place { list: Size, quotient: Quotient, is_seat: Bool }
 

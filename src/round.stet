@@ -2,7 +2,7 @@
 part proofs/round
 
 import ./ballot { Number }
-import ./seats { Share, Sharing, Votes, is_fair }
+import ./seats { Sharing, Votes, is_fair }
 
 // Under `stepping_back`, the unmarked winners compete for the seats that they may keep.
 pub type Rule = seats | stepping_back | filling
@@ -61,6 +61,11 @@ pub spec fn Round.seats_of(self, list: Int) -> Int {
   is_chosen = is_among(@chosen, list)
   wins_tie = if @rule == :stepping_back { @chosen.size > 0 and not is_chosen } else { is_chosen }
   share.seats + Int(share.is_tied and wins_tie)
+}
+
+// Lists are chosen by their numbers, which count from 1.
+spec fn is_among(chosen: [Number], position: Int) -> Bool {
+  any list in chosen { list == position + 1 }
 }
 
 // Whether it shares this many seats fairly, among lists with these votes.

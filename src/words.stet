@@ -1,8 +1,6 @@
 // The wording that the screen and the count record share.
-part proofs/words
-
-import ./ballot { Ballot, Mark, Step }
-import ./council { are_in_effect, could_change, safe_people_stay }
+import ./ballot { Mark, Step }
+import ./council { are_in_effect, could_change }
 import ./count { Count, Election, Outcome, Refusal, Tally }
 import ./outlook { challenge }
 import ./round { Round }
@@ -66,39 +64,6 @@ pub fn prospect(count: Count, outcome: Outcome) -> Text {
   ballots = unsettled.with_noun("{kind} ballot", "{kind} ballots")
   verb = if could_change(outcome.council, unsettled) { "COULD" } else { "can't" }
   "The {ballots} {verb} move a seat.{closest_race(count, outcome)}"
-}
-
-// Once users have read "can't move a seat", the same people are elected, no list's seats change and
-// no tie arises, whatever becomes of the ballots that were unsettled.
-pub proof fn cant_move_is_true(now: Count, before: Outcome, later: Count, after: Outcome) {
-  require now.has_outcome(before) and later.has_outcome(after)
-  require before.tally.unsettled > 0 and later.election == now.election
-  require later.slates == now.slates and later.minimum == now.minimum
-  require every at, ballot in now.ballots {
-    ballot.standing() is :awaits(_) or later.ballots[at].standing() == ballot.standing()
-  }
-
-  claim if prospect(now, before) returns text and says(text, now, "can't move a seat.") {
-    after.council.has_no_tie()
-      and after.council.people == before.council.people
-      and every list in 0..now.election.lists.size {
-        after.council.seats_of(list) == before.council.seats_of(list)
-      }
-  }
-
-  (votes, unsettled) = (before.tally.votes, before.tally.unsettled)
-  prove every list in 0..votes.size {
-    votes[list] <= after.tally.votes[list] <= votes[list] + unsettled
-  } by {
-    gains_only_unsettled(now.ballots, later.ballots, list + 1)
-  }
-
-  if could_change(before.council, unsettled) returns moves and not moves {
-    safe_people_stay(
-      before.council, after.council, votes, after.tally.votes, now.slates, now.election.seats,
-      now.minimum, unsettled,
-    )
-  }
 }
 
 fn closest_race(count: Count, outcome: Outcome) -> Text {

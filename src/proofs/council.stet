@@ -1,4 +1,4 @@
-// The steps that prove `elect`, and what follows from its rules.
+// The steps that prove `elect` and council_theorems.stet.
 part of council
 
 // Enough winners are unmarked for rule 2, since nobody is in reserve while a seat is vacant.
@@ -332,65 +332,6 @@ proof fn names_stay(
   require give_the_same(second, new_second) and give_the_same(third, new_third)
 
   claim new_people == people
-}
-
-// The minimum moves seats between lists, but leaves their total alone.
-pub proof fn shown_seats_add_up(
-  council: Council,
-  votes: [Votes],
-  slates: [Slate],
-  seats: Int,
-  minimum: Int,
-) {
-  require council.follows_rules(votes, slates, seats, minimum)
-
-  claim range_list(0, votes.size).sum(list => council.seats_of(list))
-    == range_list(0, votes.size).sum(list => council.first.seats_of(list))
-  claim if votes.sum() == 0 { council.first.sharing.vacant_seats == seats }
-
-  seats_add_up(council.first, seats)
-  people_fill_the_council(council, votes, slates, seats, minimum)
-}
-
-pub proof fn no_quotient_is_passed_over(
-  first: Round,
-  votes: [Votes],
-  slates: [Slate],
-  seats: Int,
-  a: Size,
-  b: Size,
-) {
-  require is_first_round(first, votes, slates, seats) and a < votes.size and b < votes.size
-
-  claim first.seats_of(b) <= seats
-  claim first.seats_of(b) == quotients_of(slates, b, seats)
-    or votes[a] * (first.seats_of(b) + 1) >= votes[b] * first.seats_of(a)
-
-  (x, y) = (first.sharing.shares[a], first.sharing.shares[b])
-  prove holds_off(x, y) and (not x.is_tied or (not x.is_used_up() and is_as_close(x, y)))
-  prove x.seats == 0 or x.divisor_of(x.seats) == x.seats
-}
-
-// A decision changes only the rounds after its own, so it and the earlier ones still fit their
-// ties.
-pub proof fn revision_is_current(
-  votes: [Votes],
-  slates: [Slate],
-  seats: Seats,
-  minimum: Minimum,
-  decisions: Decisions,
-  tie: Round,
-  chosen: [Number],
-  revised: Decisions,
-) {
-  require slates.size == votes.size and minimum <= seats
-  require elect(votes, slates, seats, minimum, decisions).rests_on(decisions)
-  require elect(votes, slates, seats, minimum, decisions).next_tie() == tie
-  require tie.is_decided_by(chosen) and revised == decisions.revised(tie.rule, chosen)
-
-  claim elect(votes, slates, seats, minimum, revised).rests_on(revised)
-
-  earlier_rounds_stay(votes, slates, seats, minimum, decisions, revised)
 }
 
 proof fn earlier_rounds_stay(

@@ -1,10 +1,6 @@
 // The steps that prove `seats_add_up`.
 part of round
 
-spec fn is_among(winners: [Number], position: Int) -> Bool {
-  any winner in winners { winner == position + 1 }
-}
-
 proof fn decision_adds_up(round: Round) {
   require round.is_decided_by(round.chosen)
 

@@ -1,5 +1,5 @@
 // The steps that prove `cant_move_is_true`.
-part of words
+part of theorems
 
 proof fn gains_only_unsettled(now: [Ballot], later: [Ballot], list: Int) {
   require later.size == now.size
