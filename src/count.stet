@@ -71,15 +71,18 @@ pub type Count {
   claim every list in 0..@slates.size { fits_in(@slates, list, @slates[list], saved_key) }
 
   // The committee's decisions, if there are any, are about the ties as they stand now.
-  claim if outcome_of(@election, @ballots, @slates, @minimum, @decisions) returns outcome {
-    @decisions == Decisions {} or are_current(@decisions, outcome)
-  }
+  claim if can_be_counted(@election, @ballots, @slates, @minimum)
+      and outcome_of(@election, @ballots, @slates, @minimum, @decisions) returns outcome {
+        @decisions == Decisions {} or are_current(@decisions, outcome)
+      }
 
   // No result is final while a ballot is unsettled, a tie is undecided or candidates are lacking,
   // and a final result never changes.
   claim @final_at is none or every ballot in @ballots { ballot.standing() is :settled(_) }
-  claim @final_at is none
-    or not outcome_of(@election, @ballots, @slates, @minimum, @decisions).has_open_tie()
+  claim if @final_at is not none and can_be_counted(@election, @ballots, @slates, @minimum) {
+    not outcome_of(@election, @ballots, @slates, @minimum, @decisions).has_open_tie()
+  }
+
   claim @final_at is none or is_complete(@slates, @minimum)
   claim every method { old @final_at is none or identical(self, old self) }
 
@@ -181,6 +184,20 @@ pub spec fn Count.has_outcome(self, outcome: Outcome) -> Bool {
   @outcome() returns _ and @outcome() == outcome
 }
 
+// This is true of every Count. But with some proofs in its cache, `stet prove` can try a claim of
+// Count's on values that break the others, so those that call `outcome_of` ask this first.
+spec fn can_be_counted(
+  election: Election,
+  ballots: [Ballot],
+  slates: [Slate],
+  minimum: Int,
+) -> Bool {
+  slates.size == election.lists.size
+    and minimum <= election.seats
+    and ballots.size <= max_ballots
+    and every ballot in ballots { ballot.is_in_order(election.lists.size) }
+}
+
 fn outcome_of(
   election: Election,
   ballots: [Ballot],
@@ -188,9 +205,7 @@ fn outcome_of(
   minimum: Minimum,
   decisions: Decisions,
 ) -> Outcome {
-  proved require slates.size == election.lists.size and minimum <= election.seats
-  proved require ballots.size <= max_ballots
-  proved require every ballot in ballots { ballot.is_in_order(election.lists.size) }
+  proved require can_be_counted(election, ballots, slates, minimum)
 
   claim never panics
   claim terminates
