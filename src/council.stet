@@ -12,7 +12,7 @@ import ./seats {
 
 // The lists that the committee has chosen in each rule's tie.
 pub data Decisions {
-  seats: List<Number> = [],
+  winning: List<Number> = [],
   stepping_back: List<Number> = [],
   filling: List<Number> = [],
 }
@@ -20,8 +20,8 @@ pub data Decisions {
 // A new decision withdraws the later ones.
 pub fn Decisions.revised(take self, rule: Rule, chosen: [Number]) -> Decisions {
   match rule {
-    :seats => Decisions { seats: chosen }
-    :stepping_back => Decisions { seats: @seats, stepping_back: chosen }
+    :winning => Decisions { winning: chosen }
+    :stepping_back => Decisions { winning: @winning, stepping_back: chosen }
     :filling => Decisions { ..self, filling: chosen }
   }
 }
@@ -37,7 +37,7 @@ pub data Person { candidate: Candidate, fate: Fate }
 
 // The later rounds are held only if every list has candidates, and no earlier tie is open.
 pub data Council {
-  first: Round,
+  winning: Round,
   teams: List<Team> = [],
   stepping_back: Round? = none,
   filling: Round? = none,
@@ -48,21 +48,21 @@ pub data Council {
 // The rounds that have a tie, decided or not.
 pub fn Council.ties(self) -> List<Round> {
   var ties = List<Round>()
-  if @first.sharing.tied_seats > 0 { ties.push(@first) }
+  if @winning.sharing.tied_seats > 0 { ties.push(@winning) }
   if @stepping_back is some(round) and round.sharing.tied_seats > 0 { ties.push(round) }
   if @filling is some(round) and round.sharing.tied_seats > 0 { ties.push(round) }
   ties
 }
 
 pub spec fn Council.is_closed(self) -> Bool {
-  @first.is_closed()
+  @winning.is_closed()
     and (if @stepping_back is some(round) { round.is_closed() })
     and (if @filling is some(round) { round.is_closed() })
 }
 
 // Each of these decisions settles the tie in its round.
 pub spec fn Council.rests_on(self, decisions: Decisions) -> Bool {
-  is_about(decisions.seats, @first)
+  is_about(decisions.winning, @winning)
     and is_about(decisions.stepping_back, @stepping_back)
     and is_about(decisions.filling, @filling)
 }
@@ -72,14 +72,14 @@ spec fn is_about(chosen: [Number], round: Round?) -> Bool {
 }
 
 pub fn Council.open_tie(self) -> Round? {
-  latest = @filling else @stepping_back else @first
+  latest = @filling else @stepping_back else @winning
   if latest.has_open_tie() { latest } else { none }
 }
 
 // The tie that the committee decides next. Once all are decided, it starts over.
 pub fn Council.next_tie(self) -> Round? {
   claim never panics
-  claim if result is some(tie) { tie == @first or @stepping_back == tie or @filling == tie }
+  claim if result is some(tie) { tie == @winning or @stepping_back == tie or @filling == tie }
 
   if @open_tie() is some(open) { return open }
   try @ties().first()
@@ -92,13 +92,13 @@ pub fn Council.shortfall(self) -> Size? { @filling?.sharing.vacant_seats }
 pub fn Council.seats(self, list: Size) -> Size {
   claim result == @seats_of(list)
 
-  people = @people else return @first.seats(list)
+  people = @people else return @winning.seats(list)
   people[list].count(person => person.fate.is_elected)
 }
 
 // The same, for claims to add up.
 pub spec fn Council.seats_of(self, list: Int) -> Int {
-  people = @people else return @first.seats_of(list)
+  people = @people else return @winning.seats_of(list)
   if 0 <= list < people.size { people[list].count(person => person.fate.is_elected) } else { 0 }
 }
 
@@ -117,16 +117,16 @@ pub fn elect(
   claim never panics
   claim terminates
   claim result.follows_rules(votes, slates, seats, minimum)
-  claim result.first.chosen == decisions.seats
+  claim result.winning.chosen == decisions.winning
   claim if result.stepping_back is some(round) { round.chosen == decisions.stepping_back }
   claim if result.filling is some(round) { round.chosen == decisions.filling }
 
-  sharing = share_seats(votes, first_divisors(slates, seats), seats)
-  first = Round { rule: :seats, sharing, chosen: decisions.seats }
-  if first.has_open_tie() or not are_in_effect(slates) { return Council { first } }
+  sharing = share_seats(votes, winning_divisors(slates, seats), seats)
+  winning = Round { rule: :winning, sharing, chosen: decisions.winning }
+  if winning.has_open_tie() or not are_in_effect(slates) { return Council { winning } }
 
-  teams = teams_after(first, slates)
-  proof enough_can_step_back(first, teams, votes, slates, seats)
+  teams = teams_after(winning, slates)
+  proof enough_can_step_back(winning, teams, votes, slates, seats)
   missing = max(minimum - teams.sum(team => team.marked), 0)
   stepping_back = Round {
     rule: :stepping_back,
@@ -134,7 +134,7 @@ pub fn elect(
     chosen: decisions.stepping_back,
   }
 
-  if stepping_back.has_open_tie() { return Council { first, teams, stepping_back } }
+  if stepping_back.has_open_tie() { return Council { winning, teams, stepping_back } }
 
   proof refills_are_missing(stepping_back, votes, teams, missing)
   filling = Round {
@@ -143,24 +143,25 @@ pub fn elect(
     chosen: decisions.filling,
   }
 
-  if filling.has_open_tie() { return Council { first, teams, stepping_back, filling } }
+  if filling.has_open_tie() { return Council { winning, teams, stepping_back, filling } }
 
   proof seats_add_up(filling, missing - refilled(teams, stepping_back))
   people = name_people(slates, teams, stepping_back, filling)
-  Council { first, teams, stepping_back, filling, people }
+  Council { winning, teams, stepping_back, filling, people }
 }
 
 // Returns whether the ballots could change who is chosen under any rule, or make or break a tie
 // there. A later round is right to be judged as it stands, since it matters only if the earlier
 // ones can't change.
 pub fn could_change(council: Council, unsettled: Votes) -> Bool {
-  could_move(council.first.sharing, unsettled)
-    or (council.stepping_back is some(second) and could_move(second.sharing, unsettled))
-    or (council.filling is some(third) and could_move(third.sharing, unsettled))
+  could_move(council.winning.sharing, unsettled)
+    or (council.stepping_back is some(stepping_back)
+      and could_move(stepping_back.sharing, unsettled))
+    or (council.filling is some(filling) and could_move(filling.sharing, unsettled))
 }
 
 // With no candidates, even a list that wins every seat has a quotient left.
-fn first_divisors(slates: [Slate], seats: Seats) -> List<Divisors> {
+fn winning_divisors(slates: [Slate], seats: Seats) -> List<Divisors> {
   claim never panics
   claim result.size == slates.size
   claim every list in 0..slates.size {
@@ -196,14 +197,14 @@ fn Team.new(slate: [Candidate], won: Size) -> Team {
   }
 }
 
-fn teams_after(first: Round, slates: [Slate]) -> List<Team> {
-  proved require first.sharing.shares.size == slates.size
-  proved require every list in 0..slates.size { first.seats_of(list) <= slates[list].size }
+fn teams_after(winning: Round, slates: [Slate]) -> List<Team> {
+  proved require winning.sharing.shares.size == slates.size
+  proved require every list in 0..slates.size { winning.seats_of(list) <= slates[list].size }
 
   claim never panics
-  claim are_teams(result, first, slates)
+  claim are_teams(result, winning, slates)
 
-  List.filled_by(slates.size, list => Team.new(slates[list], first.seats(list)))
+  List.filled_by(slates.size, list => Team.new(slates[list], winning.seats(list)))
 }
 
 fn Team.won(self) -> Int { @marked + @unmarked.size() }

@@ -74,7 +74,7 @@ fn check_must_hold(count: Count, votes: [Int]) {
   council = count.outcome().council
   people = (council.people else panic("no tie is open")).flat_map(persons => persons)
   elected = people.filter(person => person.fate.is_elected)
-  expect elected.size + council.first.sharing.vacant_seats == count.election.seats
+  expect elected.size + council.winning.sharing.vacant_seats == count.election.seats
 
   marked = elected.count(person => person.candidate.is_marked)
   running = [0, 1, 2].filter(list => votes[list] > 0).flat_map(list => count.slates[list])

@@ -12,7 +12,7 @@ pub proof fn people_fill_the_council(
   require council.follows_rules(votes, slates, seats, minimum)
 
   claim if council.people is some(people) {
-    head_count(people, person => person.fate.is_elected) + council.first.sharing.vacant_seats
+    head_count(people, person => person.fate.is_elected) + council.winning.sharing.vacant_seats
       == seats
   }
 
@@ -24,19 +24,19 @@ pub proof fn people_fill_the_council(
   }
 
   if council.people is some(people)
-      and council.stepping_back is some(second)
-      and council.filling is some(third) {
+      and council.stepping_back is some(stepping_back)
+      and council.filling is some(filling) {
     rounds_add_up(
-      council.first,
+      council.winning,
       council.teams,
-      second,
-      third,
+      stepping_back,
+      filling,
       votes,
       slates,
       seats,
       missing_from(minimum, council.teams),
     )
-    people_add_up(people, slates, council.first, council.teams, second, third)
+    people_add_up(people, slates, council.winning, council.teams, stepping_back, filling)
   }
 }
 
@@ -64,19 +64,19 @@ pub proof fn the_minimum_is_met(
   }
 
   if council.people is some(people)
-      and council.stepping_back is some(second)
-      and council.filling is some(third) {
+      and council.stepping_back is some(stepping_back)
+      and council.filling is some(filling) {
     rounds_add_up(
-      council.first,
+      council.winning,
       council.teams,
-      second,
-      third,
+      stepping_back,
+      filling,
       votes,
       slates,
       seats,
       missing_from(minimum, council.teams),
     )
-    people_add_up(people, slates, council.first, council.teams, second, third)
+    people_add_up(people, slates, council.winning, council.teams, stepping_back, filling)
   }
 }
 
@@ -108,39 +108,53 @@ pub proof fn safe_people_stay(
 ) {
   require before.follows_rules(now, slates, seats, minimum)
   require after.follows_rules(later, slates, seats, minimum)
-  require gain_at_most(now, later, unsettled)
+  require votes_rise_by_at_most(now, later, unsettled)
   require could_change(before, unsettled) returns _ and not could_change(before, unsettled)
 
   claim after.has_no_tie()
   claim after.people == before.people
   claim every list in 0..slates.size { after.seats_of(list) == before.seats_of(list) }
 
-  first_round_stays(before.first, after.first, now, later, slates, seats, unsettled)
-  if before.stepping_back is some(second) and after.stepping_back is some(new_second) {
+  winning_stays(before.winning, after.winning, now, later, slates, seats, unsettled)
+  if before.stepping_back is some(stepping_back)
+      and after.stepping_back is some(new_stepping_back) {
     (teams, missing) = (before.teams, missing_from(minimum, before.teams))
-    teams_stay(teams, after.teams, before.first, after.first, slates)
-    if before.filling is some(third) {
-      rounds_add_up(before.first, teams, second, third, now, slates, seats, missing)
-      as_many_step_back(teams, second, third, now, later, missing, unsettled)
-      round_stays(second, new_second, now, later, staying_in(now, teams, missing), unsettled)
-      if after.filling is some(new_third) {
-        filling_stays(teams, second, new_second, third, new_third, now, later, missing, unsettled)
+    teams_stay(teams, after.teams, before.winning, after.winning, slates)
+    if before.filling is some(filling) {
+      rounds_add_up(before.winning, teams, stepping_back, filling, now, slates, seats, missing)
+      as_many_step_back(teams, stepping_back, filling, now, later, missing, unsettled)
+      round_stays(
+        stepping_back,
+        new_stepping_back,
+        now,
+        later,
+        staying_in(now, teams, missing),
+        unsettled,
+      )
+      if after.filling is some(new_filling) {
+        filling_stays(
+          teams, stepping_back, new_stepping_back, filling, new_filling, now, later, missing,
+          unsettled,
+        )
         if before.people is some(people) and after.people is some(new_people) {
-          names_stay(people, new_people, slates, teams, second, new_second, third, new_third)
+          names_stay(
+            people, new_people, slates, teams, stepping_back, new_stepping_back, filling,
+            new_filling,
+          )
         }
       }
     }
   }
 }
 
-spec fn gain_at_most(now: [Votes], later: [Votes], unsettled: Int) -> Bool {
+spec fn votes_rise_by_at_most(now: [Votes], later: [Votes], unsettled: Int) -> Bool {
   unsettled > 0
     and later.size == now.size
     and every list in 0..now.size { now[list] <= later[list] <= now[list] + unsettled }
 }
 
 pub spec fn Council.has_no_tie(self) -> Bool {
-  @first.sharing.tied_seats == 0
+  @winning.sharing.tied_seats == 0
     and (if @stepping_back is some(round) { round.sharing.tied_seats == 0 })
     and (if @filling is some(round) { round.sharing.tied_seats == 0 })
 }
@@ -156,29 +170,29 @@ pub proof fn shown_seats_add_up(
   require council.follows_rules(votes, slates, seats, minimum)
 
   claim range_list(0, votes.size).sum(list => council.seats_of(list))
-    == range_list(0, votes.size).sum(list => council.first.seats_of(list))
-  claim if votes.sum() == 0 { council.first.sharing.vacant_seats == seats }
+    == range_list(0, votes.size).sum(list => council.winning.seats_of(list))
+  claim if votes.sum() == 0 { council.winning.sharing.vacant_seats == seats }
 
-  seats_add_up(council.first, seats)
+  seats_add_up(council.winning, seats)
   people_fill_the_council(council, votes, slates, seats, minimum)
 }
 
 // Under rule 1, no quotient of list `a` that got a seat is below one of list `b` that didn't.
 pub proof fn no_quotient_is_passed_over(
-  first: Round,
+  winning: Round,
   votes: [Votes],
   slates: [Slate],
   seats: Int,
   a: Size,
   b: Size,
 ) {
-  require is_first_round(first, votes, slates, seats) and a < votes.size and b < votes.size
+  require is_winning(winning, votes, slates, seats) and a < votes.size and b < votes.size
 
-  claim first.seats_of(b) <= seats
-  claim first.seats_of(b) == quotients_of(slates, b, seats)
-    or votes[a] * (first.seats_of(b) + 1) >= votes[b] * first.seats_of(a)
+  claim winning.seats_of(b) <= seats
+  claim winning.seats_of(b) == quotients_of(slates, b, seats)
+    or votes[a] * (winning.seats_of(b) + 1) >= votes[b] * winning.seats_of(a)
 
-  (x, y) = (first.sharing.shares[a], first.sharing.shares[b])
+  (x, y) = (winning.sharing.shares[a], winning.sharing.shares[b])
   prove holds_off(x, y) and (not x.is_tied or (not x.is_used_up() and is_as_close(x, y)))
   prove x.seats == 0 or x.divisor_of(x.seats) == x.seats
 }

@@ -96,7 +96,7 @@ pub fn Outcome.has_open_tie(self) -> Bool { @council.open_tie() is not none }
 
 // Whether the list at this position is in a tie under rule 1 that the committee has yet to decide.
 pub fn Outcome.is_tied_for_a_seat(self, list: Size) -> Bool {
-  @council.first.sharing.shares[list].is_tied and @council.first.has_open_tie()
+  @council.winning.sharing.shares[list].is_tied and @council.winning.has_open_tie()
 }
 
 pub fn Outcome.seats(self, list: Size) -> Size {

@@ -82,7 +82,7 @@ test "changing a ballot withdraws the decision on a tie" {
 test "a count with no valid ballot can be final, and gives no seats" {
   var count = counted("xx", 3)
   count.apply(declare)
-  expect count.outcome().council.first.sharing.shares.all(share => share.seats == 0)
+  expect count.outcome().council.winning.sharing.shares.all(share => share.seats == 0)
 }
 
 test "the box can be corrected, but not so that it drops an entry" {

@@ -54,7 +54,7 @@ fn candidates_dialog(edit app: App, list: Number, take typed: Text) {
 }
 
 table being_chosen(rule: Rule) -> Str {
-  :seats         => "A chosen list gets a seat."
+  :winning       => "A chosen list gets a seat."
   :stepping_back => "A chosen list's candidate STEPS BACK, and isn't elected."
   :filling       => "A chosen list gets a seat for its next marked candidate."
 }

@@ -61,7 +61,7 @@ fn could_reach(rival: Share, holder: Share, extra: Votes) -> Bool {
 }
 
 // The lists are the same, and each has gained no more than this many votes.
-pub spec fn gains_at_most(before: Sharing, after: Sharing, unsettled: Int) -> Bool {
+pub spec fn could_become(before: Sharing, after: Sharing, unsettled: Int) -> Bool {
   before.shares.size == after.shares.size and every list in 0..before.shares.size {
     (now, later) = (before.shares[list], after.shares[list])
     now.divisors == later.divisors and now.votes <= later.votes <= now.votes + unsettled
@@ -72,7 +72,7 @@ pub spec fn gains_at_most(before: Sharing, after: Sharing, unsettled: Int) -> Bo
 // gains as many votes as there are unsettled ballots.
 pub proof fn safe_seats_stay(before: Sharing, after: Sharing, seats: Int, unsettled: Votes) {
   require is_fair(before, seats) and is_fair(after, seats)
-  require unsettled > 0 and gains_at_most(before, after, unsettled)
+  require unsettled > 0 and could_become(before, after, unsettled)
   require could_move(before, unsettled) returns _ and not could_move(before, unsettled)
 
   claim after.tied_seats == 0

@@ -51,7 +51,7 @@ fn places_of(round: Round) -> List<Place> {
 pub fn highest_quotients(count: Count, outcome: Outcome) -> List<Place> {
   proved require count.has_outcome(outcome)
 
-  claim are_the_places(result, outcome.council.first)
+  claim are_the_places(result, outcome.council.winning)
 
   // The highest come first, and no seat comes after a quotient that lost.
   claim every i in 0..result.size {
@@ -62,7 +62,7 @@ pub fn highest_quotients(count: Count, outcome: Outcome) -> List<Place> {
     every j in 0..i { result[j].is_seat or not result[i].is_seat }
   }
 
-  places = ranked(places_of(outcome.council.first))
+  places = ranked(places_of(outcome.council.winning))
   prove every won in places {
     every lost in places {
       if won.is_seat and not lost.is_seat { won.quotient.is_at_least(lost.quotient) }

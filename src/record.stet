@@ -72,7 +72,8 @@ const not_named = "Nobody is named while a tie is open.\n"
 fn people_sections(count: Count, council: Council) -> List<Text> {
   var sections = List<Text>()
   if council.people is some(people) {
-    footer = "Vacant seats: {council.first.sharing.vacant_seats}\nA * marks the minority gender.\n"
+    footer =
+      "Vacant seats: {council.winning.sharing.vacant_seats}\nA * marks the minority gender.\n"
     sections.push(section("Elected", roll(count.election, people, is_elected: true) + footer))
     sections.push(section("Stand-ins", roll(count.election, people, is_elected: false)))
   } else if are_in_effect(count.slates) {
@@ -104,7 +105,7 @@ fn minimum_findings(count: Count, council: Council) -> Text {
   people = council.people else return not_named
   filling = council.filling else panic("people are named only after the last round")
 
-  var moves = table_of("Stepped back", stepped_back(count.election, people, council.first))
+  var moves = table_of("Stepped back", stepped_back(count.election, people, council.winning))
   if moves.is_empty() { moves = "Nobody stepped back.\n" }
   moves.add(table_of("Came in", came_in(count.election, people, filling)))
   moves.add(table_of("Next in line", next_in_line(count.election, people, filling)))
@@ -129,9 +130,9 @@ fn person_row(election: Election, list: Size, person: Person, quotient: Quotient
   who + [words.division(deciding), mixed_number(deciding)]
 }
 
-fn stepped_back(election: Election, people: [List<Person>], first: Round) -> List<Row> {
+fn stepped_back(election: Election, people: [List<Person>], winning: Round) -> List<Row> {
   var rows = List<Row>()
-  for list, share in first.sharing.shares {
+  for list, share in winning.sharing.shares {
     for at, person in people[list] {
       if person.fate != :stepped_back { continue }
       rows.push(person_row(election, list, person, share.quotient(at)))

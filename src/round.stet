@@ -4,8 +4,9 @@ part proofs/round
 import ./ballot { Number }
 import ./seats { Sharing, Votes, is_fair }
 
-// Under `stepping_back`, the unmarked winners compete for the seats that they may keep.
-pub type Rule = seats | stepping_back | filling
+// Rules 1, 2 and 3, whose rounds go by these names everywhere. Under `stepping_back`, the unmarked
+// winners compete for the seats that they may keep.
+pub type Rule = winning | stepping_back | filling
 
 // `chosen` is empty until the committee has decided.
 pub data Round { rule: Rule, sharing: Sharing, chosen: List<Number> = [] }

@@ -8,14 +8,14 @@ pub spec fn Council.follows_rules(
   seats: Int,
   minimum: Int,
 ) -> Bool {
-  if not is_first_round(@first, votes, slates, seats) { return false }
-  if not (@first.is_closed() and every slate in slates { slate.size > 0 }) {
+  if not is_winning(@winning, votes, slates, seats) { return false }
+  if not (@winning.is_closed() and every slate in slates { slate.size > 0 }) {
     return @stepping_back is none and @filling is none and @people is none
   }
 
   missing = missing_from(minimum, @teams)
   stepping_back = @stepping_back else return false
-  if not (are_teams(@teams, @first, slates)
+  if not (are_teams(@teams, @winning, slates)
       and is_stepping_back(stepping_back, votes, @teams, missing)) {
     return false
   }
@@ -29,8 +29,8 @@ pub spec fn Council.follows_rules(
 }
 
 // Rule 1: the seats go to the highest quotients, and a list has one for each candidate.
-spec fn is_first_round(round: Round, votes: [Votes], slates: [Slate], seats: Int) -> Bool {
-  round.rule == :seats
+spec fn is_winning(round: Round, votes: [Votes], slates: [Slate], seats: Int) -> Bool {
+  round.rule == :winning
     and slates.size == votes.size
     and round.shares_out(votes, seats)
     and every list in 0..votes.size {
@@ -65,9 +65,9 @@ spec fn Team.is_for(self, slate: [Candidate], won: Int) -> Bool {
     and @unmarked.numbers.value == unmarked_places(slate[..won])
 }
 
-spec fn are_teams(teams: [Team], first: Round, slates: [Slate]) -> Bool {
+spec fn are_teams(teams: [Team], winning: Round, slates: [Slate]) -> Bool {
   teams.size == slates.size
-    and every list in 0..slates.size { teams[list].is_for(slates[list], first.seats_of(list)) }
+    and every list in 0..slates.size { teams[list].is_for(slates[list], winning.seats_of(list)) }
 }
 
 spec fn missing_from(minimum: Int, teams: [Team]) -> Int {

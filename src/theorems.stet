@@ -15,9 +15,11 @@ import ./words { prospect, says }
 pub proof fn seats_fill_the_council(count: Count, outcome: Outcome) {
   require count.has_outcome(outcome)
 
-  spec first = outcome.council.first
+  spec winning = outcome.council.winning
   spec given = range_list(0, count.election.lists.size).sum(list => outcome.council.seats_of(list))
-  claim if count.final_at is not none { given + first.sharing.vacant_seats == count.election.seats }
+  claim if count.final_at is not none {
+    given + winning.sharing.vacant_seats == count.election.seats
+  }
 
   // A final result has every tie decided, and names the people if any were entered.
   claim if count.final_at is not none {
@@ -26,16 +28,17 @@ pub proof fn seats_fill_the_council(count: Count, outcome: Outcome) {
   }
 
   // Before it's final too, only the seats in an undecided tie are held back.
-  spec held_back = if first.has_open_tie() { first.sharing.tied_seats } else { 0 }
-  claim given + held_back + first.sharing.vacant_seats == count.election.seats
+  spec held_back = if winning.has_open_tie() { winning.sharing.tied_seats } else { 0 }
+  claim given + held_back + winning.sharing.vacant_seats == count.election.seats
 
   // With no votes every seat is vacant. With some, none is unless the candidates have run out.
   claim if outcome.tally.votes.sum() == 0 { given + held_back == 0 }
-  claim first.sharing.vacant_seats == 0 or every list, votes in outcome.tally.votes {
-    votes == 0 or (are_in_effect(count.slates) and first.seats_of(list) == count.slates[list].size)
+  claim winning.sharing.vacant_seats == 0 or every list, votes in outcome.tally.votes {
+    votes == 0
+      or (are_in_effect(count.slates) and winning.seats_of(list) == count.slates[list].size)
   }
 
-  seats_add_up(first, count.election.seats)
+  seats_add_up(winning, count.election.seats)
   shown_seats_add_up(
     outcome.council, outcome.tally.votes, count.slates, count.election.seats, count.minimum,
   )
@@ -47,16 +50,21 @@ pub proof fn seats_follow_the_votes(count: Count, outcome: Outcome, a: Size, b: 
   require a < count.election.lists.size and b < count.election.lists.size
 
   spec votes = outcome.tally.votes
-  spec first = outcome.council.first
-  spec has_nobody_left = are_in_effect(count.slates) and first.seats_of(b) == count.slates[b].size
+  spec winning = outcome.council.winning
+  spec has_nobody_left = are_in_effect(count.slates) and winning.seats_of(b) == count.slates[b].size
 
   // No quotient that got a seat is below one that didn't.
-  claim has_nobody_left or votes[a] * (first.seats_of(b) + 1) >= votes[b] * first.seats_of(a)
+  claim has_nobody_left or votes[a] * (winning.seats_of(b) + 1) >= votes[b] * winning.seats_of(a)
 
-  claim if votes[b] > votes[a] { has_nobody_left or first.seats_of(b) >= first.seats_of(a) }
-  claim if votes[a] == 0 { first.seats_of(a) == 0 and outcome.council.seats_of(a) == 0 }
+  claim if votes[b] > votes[a] {
+    has_nobody_left or winning.seats_of(b) >= winning.seats_of(a)
+  }
 
-  no_quotient_is_passed_over(first, votes, count.slates, count.election.seats, a, b)
+  claim if votes[a] == 0 {
+    winning.seats_of(a) == 0 and outcome.council.seats_of(a) == 0
+  }
+
+  no_quotient_is_passed_over(winning, votes, count.slates, count.election.seats, a, b)
   people_fill_the_council(outcome.council, votes, count.slates, count.election.seats, count.minimum)
 }
 

@@ -71,8 +71,8 @@ fn closest_race(count: Count, outcome: Outcome) -> Text {
   if count.minimum > 0 and are_in_effect(count.slates) { return "" }
 
   election = count.election
-  shares = outcome.council.first.sharing.shares
-  if outcome.council.first.sharing.vacant_seats > 0 and outcome.tally.votes.sum() > 0 {
+  shares = outcome.council.winning.sharing.shares
+  if outcome.council.winning.sharing.vacant_seats > 0 and outcome.tally.votes.sum() > 0 {
     waiting = shares.find_where(share => share.has_next()) else return ""
     return " With 1 more vote, {election.lists[waiting]} would take a vacant seat."
   }
@@ -102,7 +102,7 @@ pub fn tie(count: Count, round: Round) -> Text {
     if not share.is_tied { continue }
     (name, quotient) = (count.election.lists[list], share.next())
     names.push(match round.rule {
-      :seats => name
+      :winning => name
       :stepping_back =>
         "{name} ({count.slates[list][quotient.divisor - 1].name}, {division(quotient)})"
       :filling => "{name} ({division(quotient)})"
@@ -111,8 +111,8 @@ pub fn tie(count: Count, round: Round) -> Text {
 
   number = round.to_choose()
   stake: Text = match round.rule {
-    :seats if number == 1 => "the last seat"
-    :seats => "the last {number} seats"
+    :winning if number == 1 => "the last seat"
+    :winning => "the last {number} seats"
     :stepping_back if number == 1 => "being the last to step back"
     :stepping_back => "being the last {number} to step back"
     :filling if number == 1 => "the last freed seat"

@@ -3,24 +3,24 @@ part of council
 
 // Enough winners are unmarked for rule 2, since nobody is in reserve while a seat is vacant.
 proof fn enough_can_step_back(
-  first: Round,
+  winning: Round,
   teams: [Team],
   votes: [Votes],
   slates: [Slate],
   seats: Int,
 ) {
-  require is_first_round(first, votes, slates, seats) and first.is_closed()
-  require are_teams(teams, first, slates) and every slate in slates { slate.size > 0 }
+  require is_winning(winning, votes, slates, seats) and winning.is_closed()
+  require are_teams(teams, winning, slates) and every slate in slates { slate.size > 0 }
 
   claim teams.sum(team => team.marked)
       + teams.sum(team => team.unmarked.size())
-      + first.sharing.vacant_seats
+      + winning.sharing.vacant_seats
     == seats
-  claim first.sharing.vacant_seats == 0 or available(votes, teams) == 0
+  claim winning.sharing.vacant_seats == 0 or available(votes, teams) == 0
   claim every list in 0..teams.size { votes[list] > 0 or teams[list].won() == 0 }
   claim every list in 0..teams.size { teams[list].won() + teams[list].reserve <= slates[list].size }
 
-  seats_add_up(first, seats)
+  seats_add_up(winning, seats)
 }
 
 proof fn refills_are_missing(stepping_back: Round, votes: [Votes], teams: [Team], missing: Int) {
@@ -42,49 +42,53 @@ spec fn given_by(round: Round) -> Int {
 }
 
 // No list keeps or gets more seats than it has people for.
-spec fn are_within(teams: [Team], second: Round, third: Round) -> Bool {
-  second.sharing.shares.size == third.sharing.shares.size == teams.size
+spec fn are_within(teams: [Team], stepping_back: Round, filling: Round) -> Bool {
+  stepping_back.sharing.shares.size == filling.sharing.shares.size == teams.size
     and every list in 0..teams.size {
-      0 <= second.seats_of(list) <= teams[list].unmarked.size()
-        and 0 <= third.seats_of(list) <= teams[list].reserve - refilled_on(teams, second, list)
+      0 <= stepping_back.seats_of(list) <= teams[list].unmarked.size()
+        and 0
+          <= filling.seats_of(list)
+          <= teams[list].reserve - refilled_on(teams, stepping_back, list)
     }
 }
 
 proof fn rounds_add_up(
-  first: Round,
+  winning: Round,
   teams: [Team],
-  second: Round,
-  third: Round,
+  stepping_back: Round,
+  filling: Round,
   votes: [Votes],
   slates: [Slate],
   seats: Int,
   missing: Int,
 ) {
-  require is_first_round(first, votes, slates, seats) and first.is_closed()
-  require are_teams(teams, first, slates) and every slate in slates { slate.size > 0 }
-  require is_stepping_back(second, votes, teams, missing) and second.is_closed() and missing >= 0
-  require is_filling(third, votes, teams, missing, second) and third.is_closed()
+  require is_winning(winning, votes, slates, seats) and winning.is_closed()
+  require are_teams(teams, winning, slates) and every slate in slates { slate.size > 0 }
+  require is_stepping_back(stepping_back, votes, teams, missing)
+    and stepping_back.is_closed()
+    and missing >= 0
+  require is_filling(filling, votes, teams, missing, stepping_back) and filling.is_closed()
 
   spec marked = teams.sum(team => team.marked)
   spec moved = min(missing, available(votes, teams))
-  claim are_within(teams, second, third)
-  claim marked + teams.sum(team => team.unmarked.size()) + first.sharing.vacant_seats == seats
-  claim given_by(second) + moved == teams.sum(team => team.unmarked.size())
-  claim refilled(teams, second) + given_by(third) == moved
-  claim third.sharing.vacant_seats == missing - moved
+  claim are_within(teams, stepping_back, filling)
+  claim marked + teams.sum(team => team.unmarked.size()) + winning.sharing.vacant_seats == seats
+  claim given_by(stepping_back) + moved == teams.sum(team => team.unmarked.size())
+  claim refilled(teams, stepping_back) + given_by(filling) == moved
+  claim filling.sharing.vacant_seats == missing - moved
   claim marked + available(votes, teams) == marked_with_votes(votes, slates)
   claim every list in 0..teams.size {
-    votes[list] > 0 or teams[list].won() == third.seats_of(list) == 0
+    votes[list] > 0 or teams[list].won() == filling.seats_of(list) == 0
   }
 
-  enough_can_step_back(first, teams, votes, slates, seats)
-  all_others_stay(second, votes, teams, missing)
-  freed_seats_are_filled(teams, second, third, votes, missing)
-  marked_add_up(first, teams, votes, slates)
+  enough_can_step_back(winning, teams, votes, slates, seats)
+  all_others_stay(stepping_back, votes, teams, missing)
+  freed_seats_are_filled(teams, stepping_back, filling, votes, missing)
+  marked_add_up(winning, teams, votes, slates)
 }
 
-proof fn marked_add_up(first: Round, teams: [Team], votes: [Votes], slates: [Slate]) {
-  require are_teams(teams, first, slates) and votes.size == slates.size
+proof fn marked_add_up(winning: Round, teams: [Team], votes: [Votes], slates: [Slate]) {
+  require are_teams(teams, winning, slates) and votes.size == slates.size
   require every list in 0..teams.size { votes[list] > 0 or teams[list].won() == 0 }
 
   claim teams.sum(team => team.marked) + available(votes, teams) == marked_with_votes(votes, slates)
@@ -94,43 +98,51 @@ proof fn marked_add_up(first: Round, teams: [Team], votes: [Votes], slates: [Sla
   }
 }
 
-proof fn all_others_stay(second: Round, votes: [Votes], teams: [Team], missing: Int) {
-  require is_stepping_back(second, votes, teams, missing) and second.is_closed() and missing >= 0
+proof fn all_others_stay(stepping_back: Round, votes: [Votes], teams: [Team], missing: Int) {
+  require is_stepping_back(stepping_back, votes, teams, missing)
+    and stepping_back.is_closed()
+    and missing >= 0
   require every list in 0..teams.size { votes[list] > 0 or teams[list].won() == 0 }
 
-  claim given_by(second) == staying_in(votes, teams, missing)
+  claim given_by(stepping_back) == staying_in(votes, teams, missing)
 
-  seats_add_up(second, staying_in(votes, teams, missing))
-  if second.sharing.vacant_seats > 0 {
-    prove every list in 0..teams.size { second.seats_of(list) == teams[list].unmarked.size() }
+  seats_add_up(stepping_back, staying_in(votes, teams, missing))
+  if stepping_back.sharing.vacant_seats > 0 {
+    prove every list in 0..teams.size {
+      stepping_back.seats_of(list) == teams[list].unmarked.size()
+    }
   }
 }
 
 proof fn freed_seats_are_filled(
   teams: [Team],
-  second: Round,
-  third: Round,
+  stepping_back: Round,
+  filling: Round,
   votes: [Votes],
   missing: Int,
 ) {
-  require is_filling(third, votes, teams, missing, second) and third.is_closed()
-  require second.sharing.shares.size == teams.size
-  require every list in 0..teams.size { 0 <= second.seats_of(list) <= teams[list].unmarked.size() }
+  require is_filling(filling, votes, teams, missing, stepping_back) and filling.is_closed()
+  require stepping_back.sharing.shares.size == teams.size
+  require every list in 0..teams.size {
+    0 <= stepping_back.seats_of(list) <= teams[list].unmarked.size()
+  }
+
   require every list in 0..teams.size { votes[list] > 0 or teams[list].won() == 0 }
 
-  claim are_within(teams, second, third)
-  claim refilled(teams, second) + given_by(third) == min(missing, available(votes, teams))
-  claim refilled(teams, second) + given_by(third) + third.sharing.vacant_seats == missing
-  claim every list in 0..teams.size { votes[list] > 0 or third.seats_of(list) == 0 }
+  claim are_within(teams, stepping_back, filling)
+  claim refilled(teams, stepping_back) + given_by(filling) == min(missing, available(votes, teams))
+  claim refilled(teams, stepping_back) + given_by(filling) + filling.sharing.vacant_seats == missing
+  claim every list in 0..teams.size { votes[list] > 0 or filling.seats_of(list) == 0 }
 
-  seats_add_up(third, missing - refilled(teams, second))
+  seats_add_up(filling, missing - refilled(teams, stepping_back))
   prove every list in 0..teams.size {
-    third.room_of(list) + refilled_on(teams, second, list) == available_on(votes, teams, list)
+    filling.room_of(list) + refilled_on(teams, stepping_back, list)
+      == available_on(votes, teams, list)
   }
 
   // The minimum is missed only if everyone who was left has come in.
-  room = range_list(0, teams.size).sum(list => third.room_of(list))
-  prove third.sharing.vacant_seats == 0 or given_by(third) == room
+  room = range_list(0, teams.size).sum(list => filling.room_of(list))
+  prove filling.sharing.vacant_seats == 0 or given_by(filling) == room
 }
 
 // How many people of each kind one list has.
@@ -145,25 +157,25 @@ spec fn has_numbers(people: [Person], team: Team, staying: Int, coming_in: Int) 
 proof fn people_add_up(
   people: [List<Person>],
   slates: [Slate],
-  first: Round,
+  winning: Round,
   teams: [Team],
-  second: Round,
-  third: Round,
+  stepping_back: Round,
+  filling: Round,
 ) {
-  require are_teams(teams, first, slates) and are_within(teams, second, third)
-  require are_named(people, slates, teams, second, third)
+  require are_teams(teams, winning, slates) and are_within(teams, stepping_back, filling)
+  require are_named(people, slates, teams, stepping_back, filling)
 
   spec marked = teams.sum(team => team.marked)
-  spec coming_in = refilled(teams, second) + given_by(third)
+  spec coming_in = refilled(teams, stepping_back) + given_by(filling)
   claim head_count(people, person => person.fate.is_elected)
-    == marked + given_by(second) + coming_in
+    == marked + given_by(stepping_back) + coming_in
   claim head_count(people, person => person.fate.is_elected and person.candidate.is_marked)
     == marked + coming_in
   claim head_count(people, person => person.fate == :won and person.candidate.is_marked) == marked
-  claim head_count(people, person => person.fate == :stepped_back) + given_by(second)
+  claim head_count(people, person => person.fate == :stepped_back) + given_by(stepping_back)
     == teams.sum(team => team.unmarked.size())
   claim every list in 0..teams.size {
-    if teams[list].won() == third.seats_of(list) == 0 {
+    if teams[list].won() == filling.seats_of(list) == 0 {
       people[list].count(person => person.fate.is_elected) == 0
     }
   }
@@ -172,16 +184,16 @@ proof fn people_add_up(
     has_numbers(
       people[list],
       teams[list],
-      second.seats_of(list),
-      refilled_on(teams, second, list) + third.seats_of(list),
+      stepping_back.seats_of(list),
+      refilled_on(teams, stepping_back, list) + filling.seats_of(list),
     )
   } by {
     fates_add_up(
       people[list],
       slates[list],
       teams[list].won(),
-      second.seats_of(list),
-      refilled_on(teams, second, list) + third.seats_of(list),
+      stepping_back.seats_of(list),
+      refilled_on(teams, stepping_back, list) + filling.seats_of(list),
       slates[list].size,
     )
   }
@@ -232,7 +244,7 @@ proof fn round_stays(
   unsettled: Votes,
 ) {
   require before.shares_out(now, seats) and after.shares_out(later, seats)
-  require gain_at_most(now, later, unsettled) and is_safe(before, unsettled)
+  require votes_rise_by_at_most(now, later, unsettled) and is_safe(before, unsettled)
   require every list in 0..now.size {
     before.sharing.shares[list].divisors == after.sharing.shares[list].divisors
   }
@@ -242,7 +254,7 @@ proof fn round_stays(
   safe_seats_stay(before.sharing, after.sharing, seats, unsettled)
 }
 
-proof fn first_round_stays(
+proof fn winning_stays(
   before: Round,
   after: Round,
   now: [Votes],
@@ -251,8 +263,8 @@ proof fn first_round_stays(
   seats: Int,
   unsettled: Votes,
 ) {
-  require is_first_round(before, now, slates, seats) and is_first_round(after, later, slates, seats)
-  require gain_at_most(now, later, unsettled) and is_safe(before, unsettled)
+  require is_winning(before, now, slates, seats) and is_winning(after, later, slates, seats)
+  require votes_rise_by_at_most(now, later, unsettled) and is_safe(before, unsettled)
 
   claim give_the_same(before, after)
 
@@ -275,21 +287,22 @@ proof fn teams_stay(
 // Only a list that has no votes yet could make more marked candidates available.
 proof fn as_many_step_back(
   teams: [Team],
-  second: Round,
-  third: Round,
+  stepping_back: Round,
+  filling: Round,
   now: [Votes],
   later: [Votes],
   missing: Int,
   unsettled: Votes,
 ) {
-  require is_filling(third, now, teams, missing, second) and are_within(teams, second, third)
-  require third.sharing.vacant_seats == missing - min(missing, available(now, teams))
+  require is_filling(filling, now, teams, missing, stepping_back)
+    and are_within(teams, stepping_back, filling)
+  require filling.sharing.vacant_seats == missing - min(missing, available(now, teams))
   require every list in 0..teams.size { now[list] > 0 or teams[list].won() == 0 }
-  require gain_at_most(now, later, unsettled) and is_safe(third, unsettled)
+  require votes_rise_by_at_most(now, later, unsettled) and is_safe(filling, unsettled)
 
   claim staying_in(later, teams, missing) == staying_in(now, teams, missing)
 
-  if third.sharing.vacant_seats > 0 {
+  if filling.sharing.vacant_seats > 0 {
     prove every list in 0..teams.size {
       available_on(later, teams, list) == available_on(now, teams, list)
     }
@@ -298,23 +311,23 @@ proof fn as_many_step_back(
 
 proof fn filling_stays(
   teams: [Team],
-  second: Round,
-  new_second: Round,
-  third: Round,
-  new_third: Round,
+  stepping_back: Round,
+  new_stepping_back: Round,
+  filling: Round,
+  new_filling: Round,
   now: [Votes],
   later: [Votes],
   missing: Int,
   unsettled: Votes,
 ) {
-  require is_filling(third, now, teams, missing, second)
-  require is_filling(new_third, later, teams, missing, new_second)
-  require give_the_same(second, new_second)
-  require gain_at_most(now, later, unsettled) and is_safe(third, unsettled)
+  require is_filling(filling, now, teams, missing, stepping_back)
+  require is_filling(new_filling, later, teams, missing, new_stepping_back)
+  require give_the_same(stepping_back, new_stepping_back)
+  require votes_rise_by_at_most(now, later, unsettled) and is_safe(filling, unsettled)
 
-  claim give_the_same(third, new_third)
+  claim give_the_same(filling, new_filling)
 
-  round_stays(third, new_third, now, later, missing - refilled(teams, second), unsettled)
+  round_stays(filling, new_filling, now, later, missing - refilled(teams, stepping_back), unsettled)
 }
 
 proof fn names_stay(
@@ -322,14 +335,14 @@ proof fn names_stay(
   new_people: [List<Person>],
   slates: [Slate],
   teams: [Team],
-  second: Round,
-  new_second: Round,
-  third: Round,
-  new_third: Round,
+  stepping_back: Round,
+  new_stepping_back: Round,
+  filling: Round,
+  new_filling: Round,
 ) {
-  require are_named(people, slates, teams, second, third)
-  require are_named(new_people, slates, teams, new_second, new_third)
-  require give_the_same(second, new_second) and give_the_same(third, new_third)
+  require are_named(people, slates, teams, stepping_back, filling)
+  require are_named(new_people, slates, teams, new_stepping_back, new_filling)
+  require give_the_same(stepping_back, new_stepping_back) and give_the_same(filling, new_filling)
 
   claim new_people == people
 }
@@ -346,12 +359,12 @@ proof fn earlier_rounds_stay(
 
   spec a = elect(votes, slates, seats, minimum, one)
   spec b = elect(votes, slates, seats, minimum, other)
-  claim a.first.sharing == b.first.sharing
-  claim if one.seats == other.seats and a.stepping_back is some(round) {
+  claim a.winning.sharing == b.winning.sharing
+  claim if one.winning == other.winning and a.stepping_back is some(round) {
     b.stepping_back is some(same) and same.sharing == round.sharing
   }
 
-  claim if one.seats == other.seats
+  claim if one.winning == other.winning
       and one.stepping_back == other.stepping_back
       and a.filling is some(round) {
     b.filling is some(same) and same.sharing == round.sharing

@@ -3,8 +3,8 @@ part of ranking
 
 proof fn seats_rank_first(count: Count, outcome: Outcome, won: Place, lost: Place) {
   require count.has_outcome(outcome)
-    and won.is_right_for(outcome.council.first)
-    and lost.is_right_for(outcome.council.first)
+    and won.is_right_for(outcome.council.winning)
+    and lost.is_right_for(outcome.council.winning)
 
   claim if won.is_seat and not lost.is_seat { won.quotient.is_at_least(lost.quotient) }
 
