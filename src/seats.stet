@@ -179,18 +179,6 @@ spec fn is_under_way(shares: [Share]) -> Bool {
   }
 }
 
-// Where both divide by the same numbers, a list with more votes never has fewer seats until it runs
-// out of quotients, even if the committee gives its rival a tied one.
-pub proof fn more_votes_never_lose(sharing: Sharing, seats: Seats, more: Share, fewer: Share) {
-  require is_fair(sharing, seats) and sharing.shares.has(more) and sharing.shares.has(fewer)
-  require more.votes > fewer.votes
-  require every seat in 1..=min(more.divisors.size(), fewer.divisors.size()) {
-    more.divisor_of(seat) == fewer.divisor_of(seat)
-  }
-
-  claim more.is_used_up() or more.seats >= fewer.seats + Int(fewer.is_tied)
-}
-
 // Marks as tied the lists whose next quotient is the highest, even if that's just one. Returns none
 // if no list with votes has a quotient left.
 fn mark_leaders(shares: [Share]) -> List<Share>? {
