@@ -53,8 +53,6 @@
 - Each ballot goes through the steps in order, but a step needn't wait for the rest of the box.
 - After a key, the cursor goes to the next ballot that has no entry for that step. Backspace
   reaches back only to when the step was opened.
-- An entry can't change while its ballot has a later one. That has to be erased first.
-- A wrong key, or one that can't be saved, stops the keying until Esc is pressed.
 - A paste, Tab and Shift-Tab are wrong keys in a pile, and so is Enter before its end.
 - A key that arrives within 50 ms of Esc is an Alt key, so a script has to pause after Esc. Two Escs
   that arrive at once are Alt-Esc.
@@ -78,13 +76,11 @@
 - Saving a list with no names takes its candidates away.
 - A correction withdraws the decisions on ties even if it changes nothing.
 - The seats can't go below the minimum even while that isn't in effect.
-- The box can't be made smaller than the highest ballot that has an entry.
 - A seat that's filled from its own list uses up no quotient.
 
 ### Saving
 - While a tie is open, the record's "Minimum" names nobody. With ballots unsettled and no tie, the
   record names people as the count stands.
-- The record is also saved when the result is declared, and whenever the program ends.
 - The record's time is in UTC.
 - A last line of the journal that was cut short isn't counted, and each start gives an alert until
   the next entry replaces it. Such a line is no longer than one entry, and lacks its end or holds
